@@ -1,0 +1,57 @@
+// One engine, and how a flight ages it.
+import json { Json }
+import ./parts { Part }
+import ./units { Celsius, Degrees, Name }
+
+pub data Engine {
+  name: Name,
+  margin: Celsius,
+  parts: List<Part>,
+  damaged_modules: List<Name> = [],
+  ready_day: Int = 0,  // the first day after its latest shop visit, counting from 0
+}
+
+// The least that an engine has to have, whether to leave the shop or to be returned.
+pub data Standard { margin: Celsius, part_flights: Int }
+
+// A kind of surprise. If it names a module, the engine can't fly until that has been opened.
+pub data Damage is Json {
+  name: Name,
+  per_1000_flights: DamageRate,
+  margin_loss_c: Degrees = 0,
+  module: Name?,
+}
+
+pub type DamageRate = F64 where 0.0 <= it <= 1000.0, "must be 0 to 1000"
+
+pub fn Engine.is_in_shop(self, day: Int) -> Bool { day < @ready_day }
+
+pub fn Engine.is_damaged(self) -> Bool { not @damaged_modules.is_empty() }
+
+pub fn Engine.has_part_life(self, flights: Int) -> Bool {
+  @parts.all(part => part.flights_left() >= flights)
+}
+
+pub fn Engine.meets(self, standard: Standard) -> Bool {
+  not @is_damaged() and @margin >= standard.margin and @has_part_life(standard.part_flights)
+}
+
+pub fn Engine.fly(edit self, wear: Celsius) {
+  proved require @has_part_life(1)
+
+  // The flight is counted once on every part.
+  claim @parts.size == old @parts.size
+  claim every at, before in old @parts {
+    @parts[at].serial == before.serial and @parts[at].flown == before.flown + 1
+  }
+
+  @margin -= wear
+  for edit part in @parts { part.fly() }
+}
+
+pub fn Engine.suffer(edit self, damage: Damage) {
+  claim @parts == old @parts
+
+  @margin -= damage.margin_loss_c
+  if damage.module is some(module) { @damaged_modules.push(module) }
+}

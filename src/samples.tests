@@ -1,0 +1,17 @@
+// Small values that the tests of several modules share.
+import ./engine { Engine }
+import ./parts { PartKind, Shelf }
+import ./units { Celsius, Flights }
+
+pub const hub = PartKind { name: "hub", module: "fan", flight_limit: 200, price: 2000 }
+pub const disk = PartKind { name: "disk", module: "core", flight_limit: 100, price: 5000 }
+
+pub fn engine_with(
+  edit shelf: Shelf,
+  margin: Celsius,
+  hub_flown: Flights,
+  disk_flown: Flights,
+) -> Engine {
+  parts = [shelf.register(hub, hub_flown), shelf.register(disk, disk_flown)]
+  Engine { name: "A", margin, parts }
+}
