@@ -1,6 +1,7 @@
 // Small values that the tests of several modules share.
 import ./engine { Engine }
 import ./parts { PartKind, Shelf }
+import ./shop { Package }
 import ./units { Celsius, Flights }
 
 pub const hub = PartKind { name: "hub", module: "fan", flight_limit: 200, price: 2000 }
@@ -15,3 +16,10 @@ pub fn engine_with(
   parts = [shelf.register(hub, hub_flown), shelf.register(disk, disk_flown)]
   Engine { name: "A", margin, parts }
 }
+
+// These are out of order on purpose.
+pub const packages: List<Package> = [
+  Package { name: "full", price: 900, days: 9, restores_margin_to_c: 80, opens: ["fan", "core"] },
+  Package { name: "fan", price: 100, days: 2, restores_margin_to_c: none, opens: ["fan"] },
+  Package { name: "core", price: 500, days: 5, restores_margin_to_c: 60, opens: ["core"] },
+]

@@ -1,0 +1,130 @@
+// A shop visit: choosing the repair package, and carrying it out.
+import json { Json }
+import ./engine { Engine, Standard }
+import ./parts { Exchange, Part, Shelf, copies }
+import ./units { Celsius, Days, Degrees, Name, Price }
+
+pub data Package is Json {
+  name: Name,
+  price: Price,  // not counting new parts
+  days: Days,
+  restores_margin_to_c: Degrees?,
+  opens: List<Name> = [],  // the modules in which it can repair damage and replace parts
+}
+
+fn Package.margin_after(self, margin: Celsius) -> Celsius {
+  if @restores_margin_to_c is some(restored) and restored > margin { restored } else { margin }
+}
+
+fn Package.reaches(self, engine: Engine, target: Standard) -> Bool {
+  @margin_after(engine.margin) >= target.margin
+    and engine.damaged_modules.all(module => @opens.has(module))
+    and engine.parts.all(part => {
+      part.flights_left() >= target.part_flights
+        or (@opens.has(part.kind.module) and part.kind.flight_limit >= target.part_flights)
+    })
+}
+
+// What it means for a package to meet a target, said without the code's helpers.
+spec fn is_enough(package: Package, engine: Engine, target: Standard) -> Bool {
+  has_margin = engine.margin >= target.margin
+    or (package.restores_margin_to_c is some(restored) and restored >= target.margin)
+  mends_damage = every module in engine.damaged_modules { package.opens.has(module) }
+  renews_parts = every part in engine.parts {
+    if part.flown + target.part_flights > part.kind.flight_limit {
+      package.opens.has(part.kind.module) and target.part_flights <= part.kind.flight_limit
+    }
+  }
+
+  has_margin and mends_damage and renews_parts
+}
+
+pub data Work {
+  package: Package,
+  margin_before: Celsius,
+  margin_after: Celsius,
+  exchanges: List<Exchange>,
+}
+
+// Rebuilds the engine to the target, or returns none if no package can. Of packages with the same
+// price, the quickest is used, and then the first listed.
+pub fn visit(
+  edit engine: Engine,
+  edit shelf: Shelf,
+  packages: [Package],
+  target: Standard,
+  day: Int,
+) -> Work? {
+  // The visit uses the cheapest listed package that meets the target.
+  claim (result is not none) == any package in packages { is_enough(package, old engine, target) }
+  claim if result is some(work) {
+    packages.has(work.package) and is_enough(work.package, old engine, target)
+  }
+
+  claim if result is some(work) {
+    every other in packages {
+      if is_enough(other, old engine, target) { work.package.price <= other.price }
+    }
+  }
+
+  // Nobody pays for a visit that leaves the engine short, or with less margin than it came with.
+  claim if result is not none { engine.meets(target) and engine.margin >= old engine.margin }
+  claim if result is none { engine == old engine and shelf.parts == old shelf.parts }
+
+  // A part's count follows it, between the engine and the shelf.
+  claim are_kept(
+    old engine.parts + old shelf.parts,
+    engine.parts + shelf.parts,
+    old shelf.last_serial,
+  )
+
+  // Every package that reaches the target replaces the same parts, so the lowest price is also the
+  // lowest bill.
+  package = try packages
+    .filter(package => package.reaches(engine, target))
+    .min_by(package => (package.price, package.days))
+
+  margin_before = engine.margin
+  engine.margin = package.margin_after(margin_before)
+  engine.damaged_modules.clear()
+  engine.ready_day = day + package.days
+  exchanges = replace_short_parts(edit engine.parts, edit shelf, target.part_flights)
+  Work { package, margin_before, margin_after: engine.margin, exchanges }
+}
+
+fn replace_short_parts(edit fitted: List<Part>, edit shelf: Shelf, needed: Int) -> List<Exchange> {
+  claim fitted.size == old fitted.size
+  claim every at, before in old fitted { is_renewed(before, fitted[at], needed) }
+  claim are_kept(old fitted + old shelf.parts, fitted + shelf.parts, old shelf.last_serial)
+
+  var exchanges = List<Exchange>()
+  for slot in 0..fitted.size {
+    invariant fitted.size == old fitted.size and shelf.last_serial >= old shelf.last_serial
+    invariant every at, before in old fitted {
+      if at < slot { is_renewed(before, fitted[at], needed) } else { fitted[at] == before }
+    }
+
+    invariant are_kept(old fitted + old shelf.parts, fitted + shelf.parts, old shelf.last_serial)
+
+    if fitted[slot].flights_left() < needed {
+      exchanges.push(shelf.exchange(edit fitted[slot], needed))
+    }
+  }
+
+  exchanges
+}
+
+// A part with enough life stays. Any other gives way to one of its kind that has enough, if one
+// can.
+spec fn is_renewed(before: Part, after: Part, needed: Int) -> Bool {
+  if before.flights_left() >= needed { return after == before }
+  after.kind == before.kind and (after.flights_left() >= needed or needed > after.kind.flight_limit)
+}
+
+// No part has been lost, copied or given another count. Only unflown parts with new serial numbers
+// have been added.
+spec fn are_kept(before: [Part], after: [Part], last_serial: Int) -> Bool {
+  every part: Part {
+    if part.serial <= last_serial or part.flown > 0 { copies(after, part) == copies(before, part) }
+  }
+}
