@@ -1,0 +1,69 @@
+// Turns the weekly routes into the flights of each day, and the wear that each one causes.
+import json { Json }
+import ./units { Celsius, Name }
+
+pub data Route is Json {
+  name: Name,
+  flights_per_week: WeeklyFlights,
+  hours: FlightHours,
+  severity: Severity = 1.0,  // multiplies the wear, for heat, dust or short runways
+}
+
+pub type Routes = List<Route>
+  where not it.is_empty(), "can't be empty",
+    fit_in_a_week(it), "can't add up to more than the 168 hours of a week"
+
+// Degrees of margin lost on a route of severity 1.
+pub data Wear is Json {
+  c_per_1000_flights: WearRate,
+  c_per_1000_hours: WearRate = 0.0,
+  spread_percent: Percent = 0,  // how much faster or slower than that an engine may wear
+}
+
+pub type WeeklyFlights = Int where it >= 1
+pub type FlightHours = F64 where 0.1 <= it <= 24.0, "must be 0.1 to 24"
+pub type Severity = F64 where 0.0 <= it <= 100.0, "must be 0 to 100"
+pub type WearRate = F64 where 0.0 <= it <= 1000.0, "must be 0 to 1000"
+pub type Percent = Int where 0 <= it <= 100
+
+fn fit_in_a_week(routes: [Route]) -> Bool {
+  hours = routes.sum(route => F64(route.flights_per_week) * route.hours)
+  (hours * 60.0).round() <= 168.0 * 60.0
+}
+
+fn Wear.per_flight(self, route: Route) -> Celsius {
+  degrees = (@c_per_1000_flights + @c_per_1000_hours * route.hours) * route.severity / 1000.0
+  Celsius.from_float(degrees, :half_even) else panic("the rates' bounds keep this in range")
+}
+
+// The wear of each flight of a week, in order. Flights and days are counted from 0.
+pub type Timetable { week: List<Celsius> }
+
+pub fn Timetable.new(routes: Routes, wear: Wear) -> Timetable {
+  // Each route's flights are spaced evenly through the week.
+  var departures = List<(F64, Celsius)>()
+  for route in routes {
+    for flight in 0..route.flights_per_week {
+      departures.push(((F64(flight) + 0.5) / F64(route.flights_per_week), wear.per_flight(route)))
+    }
+  }
+
+  departures.sort_by(((time, _)) => time)
+  Timetable { week: departures.map(((_, degrees)) => degrees) }
+}
+
+pub fn Timetable.flights_before(self, day: Int) -> Int { day * @week.size / 7 }
+
+pub fn Timetable.wear_of(self, flight: Int) -> Celsius { @week[flight % @week.size] }
+
+// What an engine can expect if it makes every flight of a period, at the usual rate of wear.
+pub data Outlook { flights: Int, wear: Celsius }
+
+pub fn Timetable.outlook(self, first_day: Int, end_day: Int) -> Outlook {
+  (first, end) = (@flights_before(first_day), @flights_before(end_day))
+  Outlook { flights: end - first, wear: @wear_before(end) - @wear_before(first) }
+}
+
+fn Timetable.wear_before(self, flight: Int) -> Celsius {
+  @week.sum() * (flight / @week.size) + @week[..flight % @week.size].sum()
+}
