@@ -1,0 +1,56 @@
+// A repair policy: when an engine comes off the wing, and how much of it is rebuilt.
+import json { Json }
+import ./engine { Engine, Standard }
+import ./handback { ReturnConditions }
+import ./timetable { Outlook }
+import ./units { Days, Degrees, Flights, Name }
+
+pub data Policy is Json {
+  name: Name,
+  remove_below_c: Degrees = 0,
+  target_margin_c: Degrees,
+  target_part_flights: Flights,
+  taper: Bool = false,  // whether to lower the target to what the rest of the lease needs
+  // how long before the return to rebuild an engine that would miss it
+  return_check_days: Days? = none,
+  cushion_c: Degrees = 0,  // extra margin, in case an engine wears faster than forecast
+}
+  where target_margin_c >= remove_below_c, "target_margin_c can't be under remove_below_c",
+    target_part_flights >= 1, "target_part_flights must be at least 1"
+
+pub table Cause | label: Str {
+  margin        | "margin"
+  part_limit    | "part limit"
+  damage        | "damage"
+  return_check  | "return check"
+}
+
+// Why the engine can't make another flight, or none if it can.
+pub fn Policy.removal_cause(self, engine: Engine) -> Cause? {
+  claim (result is none) == engine.meets(Standard { margin: @remove_below_c, part_flights: 1 })
+
+  if engine.is_damaged() { return :damage }
+  if not engine.has_part_life(1) { return :part_limit }
+  if engine.margin < @remove_below_c { return :margin }
+  none
+}
+
+// What an engine needs now, to stay on the wing for the rest of the lease and then be returned.
+pub fn Policy.return_standard(self, conditions: ReturnConditions, rest: Outlook) -> Standard {
+  Standard {
+    margin: max(conditions.margin_c, @remove_below_c) + rest.wear + @cushion_c,
+    part_flights: conditions.part_flights + rest.flights,
+  }
+}
+
+// What an engine that can't make another flight is rebuilt to.
+pub fn Policy.target(self, conditions: ReturnConditions, rest: Outlook) -> Standard {
+  full = Standard { margin: @target_margin_c, part_flights: @target_part_flights }
+  if not @taper { return full }
+
+  enough = @return_standard(conditions, rest)
+  Standard {
+    margin: min(full.margin, enough.margin),
+    part_flights: min(full.part_flights, enough.part_flights),
+  }
+}
