@@ -23,3 +23,5 @@ pub const packages: List<Package> = [
   Package { name: "fan", price: 100, days: 2, restores_margin_to_c: none, opens: ["fan"] },
   Package { name: "core", price: 500, days: 5, restores_margin_to_c: 60, opens: ["core"] },
 ]
+
+pub const example: [u8] = embed "../examples/narrowbody.json"

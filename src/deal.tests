@@ -1,0 +1,47 @@
+import ./samples { example }
+
+// What's said about the example once `from` is changed to `to`.
+fn complaint(from: Str, to: Str) -> Text {
+  _ = Deal.parse(example.replace(from, to)) catch e { return e.message }
+  "accepted"
+}
+
+test "the example is read" {
+  deal = Deal.parse(example)
+  expect deal.lease_days() == 4383
+  expect deal.engines[1].flown_by("fan disk") == 4000
+  expect deal.engines[1].flown_by("high turbine disk") == 11500
+}
+
+test "a part may be delivered at its limit, but not beyond it" {
+  expect complaint("11500", "20000") == "accepted"
+  expect complaint("11500", "20001")
+    == `"engines[1]": "high turbine disk" has flown 20001, beyond its limit of 20000`
+  expect complaint(`"flown": 9000`, `"flown": 20001`)
+    == `"engines[0]": "compressor spool" has flown 20001, beyond its limit of 20000`
+  expect complaint("7000", "20001")
+    == `"spare_parts[0]": "high turbine disk" has flown 20001, beyond its limit of 20000`
+}
+
+test "a misspelled or repeated name is refused" {
+  expect complaint(`{"high turbine disk"`, `{"disk"`)
+    == `"engines[1]": "disk" isn't listed in parts`
+  expect complaint(`["core"]`, `["cor"]`) == `"packages[2].opens": "cor" isn't listed in modules`
+  expect complaint(`"fan"}`, `"fin"}`) == `"damage[0].module": "fin" isn't listed in modules`
+  expect complaint(`"fan", "flight`, `"fin", "flight`)
+    == `"parts[0].module": "fin" isn't listed in modules`
+  expect complaint("heavy", "light") == `"policies[2].name": "light" is listed twice`
+  expect complaint("severity", "severty")
+    == `"routes[2]": line 8: severty isn't allowed here. Did you mean severity?`
+}
+
+test "numbers that make no sense are refused" {
+  expect complaint(`wing": 2`, `wing": 3`) == `"engines": lists 2, but engines_on_wing is 3`
+  expect complaint("350000,", "-1,") == `"packages[0].price": must be at least 0`
+  expect complaint("4.6", "23") == `"routes": can't add up to more than the 168 hours of a week`
+  expect complaint("0.012", "1001") == `"damage[0].per_1000_flights": must be 0 to 1000`
+  expect complaint(`margin_c": 25`, `margin_c": 4`)
+    == `"policies[0]": target_margin_c can't be under remove_below_c`
+  expect complaint(`flights": 4000`, `flights": 0`)
+    == `"policies[0]": target_part_flights must be at least 1`
+}
