@@ -44,6 +44,11 @@ pub fn Shelf.register(edit self, kind: PartKind, flown: Flights) -> Part {
   Part { serial: @last_serial, kind, flown }
 }
 
+pub fn Shelf.stock(edit self, kind: PartKind, flown: Flights) {
+  part = @register(kind, flown)
+  @parts.push(part)
+}
+
 // A record of one part giving way to another.
 pub data Exchange { removed: Part, fitted: Part, is_bought: Bool }
 

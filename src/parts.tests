@@ -4,11 +4,7 @@ const shaft = PartKind { name: "shaft", module: "core", flight_limit: 100, price
 // A shelf of used disks that have flown this many flights.
 fn shelf_of_disks(counts: [Flights]) -> Shelf {
   var shelf = Shelf.new()
-  for flown in counts {
-    part = shelf.register(disk, flown)
-    shelf.parts.push(part)
-  }
-
+  for flown in counts { shelf.stock(disk, flown) }
   shelf
 }
 

@@ -1,7 +1,11 @@
 // Small values that the tests of several modules share.
+import ./deal { Deal, DeliveredEngine }
 import ./engine { Engine }
+import ./handback { ReturnConditions }
 import ./parts { PartKind, Shelf }
+import ./policy { Policy }
 import ./shop { Package }
+import ./timetable { Route, Wear }
 import ./units { Celsius, Flights }
 
 pub const hub = PartKind { name: "hub", module: "fan", flight_limit: 200, price: 2000 }
@@ -25,3 +29,20 @@ pub const packages: List<Package> = [
 ]
 
 pub const example: [u8] = embed "../examples/narrowbody.json"
+
+// A lease that can be worked out by hand: 121 days of one flight a day, at 0.1 degrees a flight.
+pub fn small_deal() -> Deal {
+  Deal {
+    lease_months: 4,
+    engines_on_wing: 1,
+    grounded_day_cost: 10,
+    routes: [Route { name: "shuttle", flights_per_week: 7, hours: 1.0 }],
+    wear: Wear { c_per_1000_flights: 100.0 },
+    modules: ["fan", "core"],
+    parts: [hub, disk],
+    engines: [DeliveredEngine { name: "A", margin_c: 70, flown: 50 }],
+    packages,
+    return_conditions: ReturnConditions { margin_c: 20, part_flights: 30, penalty_per_engine: 7 },
+    policies: [Policy { name: "modest", target_margin_c: 60, target_part_flights: 80 }],
+  }
+}

@@ -59,9 +59,9 @@ pub fn Timetable.wear_of(self, flight: Int) -> Celsius { @week[flight % @week.si
 // What an engine can expect if it makes every flight of a period, at the usual rate of wear.
 pub data Outlook { flights: Int, wear: Celsius }
 
-pub fn Timetable.outlook(self, first_day: Int, end_day: Int) -> Outlook {
-  (first, end) = (@flights_before(first_day), @flights_before(end_day))
-  Outlook { flights: end - first, wear: @wear_before(end) - @wear_before(first) }
+pub fn Timetable.outlook(self, next_flight: Int, end_day: Int) -> Outlook {
+  end = @flights_before(end_day)
+  Outlook { flights: end - next_flight, wear: @wear_before(end) - @wear_before(next_flight) }
 }
 
 fn Timetable.wear_before(self, flight: Int) -> Celsius {

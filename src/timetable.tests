@@ -28,7 +28,7 @@ test "the outlook adds up the flights one by one" (start: u8, days: u8) {
     expected.wear += timetable.wear_of(flight)
   }
 
-  expect timetable.outlook(start, end) == expected
+  expect timetable.outlook(timetable.flights_before(start), end) == expected
 }
 
 expect fit_in_a_week([Route { name: "full", flights_per_week: 1680, hours: 0.1 }])

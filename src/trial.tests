@@ -1,0 +1,71 @@
+import ./deal { DeliveredEngine, SparePart }
+import ./engine { Damage }
+import ./samples { small_deal }
+
+fn fly_lease(deal: Deal) -> Trial { run(Plan.new(deal, deal.policies[0], 1), 1) }
+
+fn Trial.log(self) -> List<Text> {
+  @visits.map(visit => "{visit.day} {visit.engine} {visit.cause.name} {visit.work.package.name}")
+}
+
+fn Trial.counts(self, engine: Int) -> List<Int> {
+  @engines[engine].parts.map(part => Int(part.flown))
+}
+
+test "a part flies its last flight and no more, and the aircraft waits for the shop" {
+  trial = fly_lease(small_deal())
+  expect trial.log() == ["50 A part_limit core"]
+  expect (trial.grounded_days, trial.flights) == (5, 116)
+  expect trial.counts(0) == [166, 66] and trial.engines[0].margin == 58.4
+  expect trial.shelved.map(part => part.flown) == [100]
+}
+
+test "an engine comes off when its margin runs out" {
+  var deal = small_deal()
+  deal.engines[0].margin_c = 3
+  expect fly_lease(deal).log() == ["31 A margin core"]
+}
+
+test "a spare takes over at once, and stays on the wing" {
+  var deal = small_deal()
+  deal.engines.push(DeliveredEngine { name: "B", margin_c: 70, flown: 0 })
+  trial = fly_lease(deal)
+  expect (trial.grounded_days, trial.flights) == (0, 121)
+  expect trial.counts(0) == [100, 0] and trial.counts(1) == [71, 71]
+}
+
+test "an engine that's delivered with a spent part goes straight to the shop" {
+  var deal = small_deal()
+  deal.engines[0].flown_by_part["disk"] = 100
+  deal.spare_parts = [SparePart { part: "disk", flown: 20 }]
+  expect fly_lease(deal).log() == ["0 A part_limit core", "85 A part_limit full"]
+}
+
+test "damage takes an engine off before its next flight" {
+  var deal = small_deal()
+  deal.engines[0].flown = 0
+  deal.damage = [Damage { name: "bird", per_1000_flights: 1000.0, module: "fan" }]
+  expect fly_lease(deal).log()[..2] == ["1 A damage fan", "4 A damage fan"]
+}
+
+test "a part that's too short for one engine finishes the lease in another" {
+  var deal = small_deal()
+  deal.engines = [
+    DeliveredEngine { name: "A", margin_c: 0.95, flown: 20 },
+    DeliveredEngine { name: "B", margin_c: 70, flown: 0 },
+  ]
+  deal.engines_on_wing = 2
+  deal.policies[0].taper = true
+  trial = fly_lease(deal)
+  expect trial.log() == ["10 A margin core", "105 B part_limit core", "120 A part_limit core"]
+
+  // A's disk had flown 20, and made 10 flights in A. It makes 10 more in B, on days 110 to 119.
+  moved = trial.engines[1].parts[1]
+  expect (moved.serial, moved.flown) == (2, 40)
+}
+
+test "a target that no package meets stops the trial" {
+  var deal = small_deal()
+  deal.policies[0].target_margin_c = 81
+  expect fly_lease(deal) fails NoPackage { policy: "modest", trial: 1, day: 50, .. }
+}
