@@ -36,6 +36,7 @@ pub data NoPackage { policy: Name, trial: Int, day: Int, engine: Engine, target:
 pub fn run(plan: Plan, number: Int) -> Trial {
   var fleet = Fleet.deliver(plan, number), grounded_days = 0, flights = 0
   for day in 0..plan.deal.lease_days() {
+    fleet.check_for_return(plan, day)
     for flight in plan.timetable.flights_before(day)..plan.timetable.flights_before(day + 1) {
       fleet.repair_unfit(plan, day, flight)
       if not fleet.fill_wing(plan, day) { break }
@@ -51,7 +52,7 @@ pub fn run(plan: Plan, number: Int) -> Trial {
 }
 
 type Fleet { trial: Int, members: List<Member>, shelf: Shelf, visits: List<Visit> = [] }
-type Member { engine: Engine, luck: Luck, is_on_wing: Bool = false }
+type Member { engine: Engine, luck: Luck, is_on_wing: Bool = false, had_return_check: Bool = false }
 
 fn Fleet.deliver(plan: Plan, trial: Int) -> Fleet {
   var shelf = Shelf.new(), members = List<Member>()
@@ -92,6 +93,27 @@ fn Fleet.repair_unfit(edit self, plan: Plan, day: Int, flight: Int) {
 
     member.is_on_wing = false
     @visits.push(Visit { day, engine: member.engine.name, cause, target, work })
+  }
+}
+
+// Near the end of the lease, rebuilds each engine that's forecast to miss the return conditions. An
+// engine is checked once, on the policy's day or as soon after as it's out of the shop.
+fn Fleet.check_for_return(edit self, plan: Plan, day: Int) {
+  lead_days = plan.policy.return_check_days else return
+  if day < plan.deal.lease_days() - lead_days { return }
+
+  for edit member in @members {
+    if member.had_return_check or member.engine.is_in_shop(day) { continue }
+    member.had_return_check = true
+    rest = plan.rest_of_lease(plan.timetable.flights_before(day))
+    target = plan.policy.return_standard(plan.deal.return_conditions, rest)
+    if member.engine.meets(target) { continue }
+
+    // If no package would get it there, it flies on, and the final inspection judges it.
+    work =
+      shop.visit(edit member.engine, edit @shelf, plan.deal.packages, target, day) else continue
+    member.is_on_wing = false
+    @visits.push(Visit { day, engine: member.engine.name, cause: :return_check, target, work })
   }
 }
 

@@ -69,3 +69,28 @@ test "a target that no package meets stops the trial" {
   deal.policies[0].target_margin_c = 81
   expect fly_lease(deal) fails NoPackage { policy: "modest", trial: 1, day: 50, .. }
 }
+
+test "the return check rebuilds only an engine that would miss" {
+  var deal = small_deal()
+  deal.policies[0].return_check_days = 20
+  deal.return_conditions.part_flights = 34
+  expect fly_lease(deal).log() == ["50 A part_limit core"]
+
+  deal.return_conditions.part_flights = 35
+  expect fly_lease(deal).log() == ["50 A part_limit core", "101 A return_check full"]
+}
+
+test "the return check waits for an engine that's in the shop" {
+  var deal = small_deal()
+  deal.policies[0].return_check_days = 69
+  deal.return_conditions.part_flights = 0
+  deal.return_conditions.margin_c = 70
+  expect fly_lease(deal).log() == ["50 A part_limit core", "55 A return_check full"]
+}
+
+test "the return check pays for no visit that would fall short" {
+  var deal = small_deal()
+  deal.policies[0].return_check_days = 20
+  deal.return_conditions.margin_c = 90
+  expect fly_lease(deal).log() == ["50 A part_limit core"]
+}
