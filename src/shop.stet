@@ -46,6 +46,8 @@ pub data Work {
   exchanges: List<Exchange>,
 }
 
+pub fn Work.new_parts_cost(self) -> i128 { @exchanges.sum(exchange => i128(exchange.cost())) }
+
 // Rebuilds the engine to the target, or returns none if no package can. Of packages with the same
 // price, the quickest is used, and then the first listed.
 pub fn visit(

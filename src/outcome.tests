@@ -1,0 +1,42 @@
+import ./deal { DeliveredEngine, SparePart }
+import ./samples { small_deal }
+import ./trial { Plan }
+
+fn outcome_of(deal: Deal) -> Outcome {
+  Outcome.new(deal, trial.run(Plan.new(deal, deal.policies[0], 1), 1))
+}
+
+test "the bill has the package, the new part and the grounded days" {
+  outcome = outcome_of(small_deal())
+  expect outcome.bill == Bill { packages: 500, new_parts: 5000, grounding: 50, penalties: 0 }
+  expect outcome.bill.total() == 5550 and outcome.package_uses == [0, 0, 1]
+  expect outcome.wasted_flights == 0 and not outcome.is_miss()
+}
+
+test "a part that's removed early is thrown away, but an unused spare isn't" {
+  var deal = small_deal()
+  deal.engines[0].margin_c = 3
+  deal.spare_parts = [SparePart { part: "hub", flown: 0 }]
+  outcome = outcome_of(deal)
+  expect (outcome.wasted_flights, outcome.wasted_value) == (19, 950)
+}
+
+test "a spare engine that never flew can miss the return, and is charged once" {
+  var deal = small_deal()
+  deal.lease_months = 1
+  deal.engines[0].flown = 0
+  deal.engines.push(DeliveredEngine { name: "B", margin_c: 19, flown: 71 })
+  outcome = outcome_of(deal)
+  expect outcome.shortfalls == [:low_margin, :low_part_life] and outcome.bill.total() == 7
+}
+
+test "an engine that's rebuilt too late is a miss, even with no penalty" {
+  var deal = small_deal()
+  deal.policies[0].return_check_days = 8
+  deal.return_conditions.part_flights = 35
+  deal.return_conditions.penalty_per_engine = 0
+  expect outcome_of(deal).shortfalls == [:in_shop]
+
+  deal.policies[0].return_check_days = 9
+  expect not outcome_of(deal).is_miss()
+}
