@@ -1,0 +1,88 @@
+// Runs a policy's trials, and sums up their outcomes.
+import parallel
+import ./handback { Shortfall }
+import ./outcome { Bill, Outcome }
+import ./policy { Cause }
+import ./trial { Plan }
+import ./units { Name }
+
+// Every outcome is held in memory, for the percentiles.
+pub type TrialCount = Int where 1 <= it <= 1_000_000
+
+// Counts and amounts are totals over all the trials.
+pub data Summary {
+  policy: Name,
+  trials: Int,
+  cost: Spread,
+  bill: Bill,
+  grounded_days: Spread,
+  wasted_flights: Spread,
+  wasted_value: i128,
+  flights: Int,
+  visits_by_cause: List<Int>,  // in the order of Cause.all
+  package_uses: List<Int>,     // in the order of the deal's packages
+  misses: Int,
+  misses_by_shortfall: List<Int>,  // in the order of Shortfall.all
+  first_miss: Int?,                // the number of a trial, counting from 1
+}
+
+pub data Spread { total: i128, least: i128, p10: i128, median: i128, p90: i128, most: i128 }
+
+fn Spread.new(take values: List<i128>) -> Spread {
+  require not values.is_empty()
+
+  values.sort()
+  Spread {
+    total: values.sum(),
+    least: values[0],
+    p10: percentile(values, 10),
+    median: percentile(values, 50),
+    p90: percentile(values, 90),
+    most: values[values.size - 1],
+  }
+}
+
+// The smallest value that at least this share of the trials didn't exceed.
+fn percentile(sorted: [i128], percent: Int) -> i128 {
+  sorted[(sorted.size * percent).ceil_div(100) - 1]
+}
+
+pub fn run_trials(plan: Plan, trials: TrialCount) -> Summary {
+  claim if succeeds { result.trials == trials }
+
+  outcomes = parallel.filled_by(trials, at => Outcome.new(plan.deal, trial.run(plan, at + 1)))
+  Summary.new(plan, outcomes)
+}
+
+fn Summary.new(plan: Plan, outcomes: [Outcome]) -> Summary {
+  // No miss is left out of the count.
+  claim result.trials == outcomes.size
+  claim result.misses == outcomes.size - outcomes.count(outcome => outcome.shortfalls.size == 0)
+
+  Summary {
+    policy: plan.policy.name,
+    trials: outcomes.size,
+    cost: Spread.new(outcomes.map(outcome => outcome.bill.total())),
+    bill: Bill {
+      packages: outcomes.sum(outcome => outcome.bill.packages),
+      new_parts: outcomes.sum(outcome => outcome.bill.new_parts),
+      grounding: outcomes.sum(outcome => outcome.bill.grounding),
+      penalties: outcomes.sum(outcome => outcome.bill.penalties),
+    },
+    grounded_days: Spread.new(outcomes.map(outcome => i128(outcome.grounded_days))),
+    wasted_flights: Spread.new(outcomes.map(outcome => i128(outcome.wasted_flights))),
+    wasted_value: outcomes.sum(outcome => outcome.wasted_value),
+    flights: outcomes.sum(outcome => outcome.flights),
+    visits_by_cause: Cause.all.map(cause => {
+      outcomes.sum(outcome => outcome.visit_causes.count(other => other == cause))
+    }),
+    package_uses: List.filled_by(plan.deal.packages.size, at => {
+      outcomes.sum(outcome => outcome.package_uses[at])
+    }),
+    misses: outcomes.count(outcome => outcome.is_miss()),
+    misses_by_shortfall: Shortfall.all.map(shortfall => {
+      outcomes.count(outcome => outcome.shortfalls.has(shortfall))
+    }),
+    first_miss: outcomes.find_where(outcome => outcome.is_miss()).map(at => at + 1),
+  }
+}
