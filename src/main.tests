@@ -1,0 +1,77 @@
+// These run the real main on a simulated machine.
+import server/scenarios { CommandResult, run_command, write_file }
+import ./samples
+
+// This deal leaves nothing to chance, so its reports can be checked by hand.
+const small: Str = embed "../test/small.json"
+const small_report: Str = embed "../test/small.compare.txt"
+
+fn with_tool(scene: fn()) {
+  scenarios.run(main, autostart: false, files: [("small.json", small)], scene)
+}
+
+fn refusal(exit_code: u8, message: Str) -> CommandResult {
+  CommandResult { exit_code, stderr: "shopvisits: {message}\n" }
+}
+
+test "compare prints the whole report" with scenarios {
+  with_tool(() => {
+    expect run_command("compare small.json --trials 2") == CommandResult { stdout: small_report }
+  })
+}
+
+test "a policy's figures depend on the seed, and not on the other policies" {
+  var deal = Deal.parse(samples.example)
+  deal.lease_months = 72
+  deal.policies.truncate(2)
+  among_others = rows_of_medium(deal, 5)
+  deal.policies.remove_range(0, 1)
+  expect rows_of_medium(deal, 5) == among_others
+  expect rows_of_medium(deal, 6) != among_others
+}
+
+fn rows_of_medium(deal: Deal, seed: Int) -> List<Text> {
+  text = compare(deal, Compare { trials: 3, seed })
+  text.lines().filter(line => line.starts_with("medium")).map(line => line.words().list().join(" "))
+}
+
+test "a target that no package meets is explained" with scenarios {
+  with_tool(() => {
+    start = `policy "fixed", trial 1, day 11, engine "A": no listed package restores`
+    write_file("deal.json", small.replace(": 61,", ": 81,"))
+    expect run_command("compare deal.json")
+      == refusal(1, start + ` 81 C of margin and opens "core"`)
+
+    write_file("deal.json", small.replace(": 90}", ": 101}"))
+    expect run_command("compare deal.json")
+      == refusal(1, start + ` 61 C of margin and gives "disk" 101 flights (its limit is 100)`)
+  })
+}
+
+test "bad input ends with 2" with scenarios {
+  with_tool(() => {
+    expect run_command("compare nowhere") == refusal(2, `"nowhere": no such file or folder`)
+    expect run_command("compare small.json --trials 0").exit_code == 2
+
+    write_file("deal.json", small.replace(`"flown": 20`, `"flown": 101`))
+    expect run_command("compare deal.json") == refusal(
+      2,
+      `the deal is invalid: "engines[0]": "disk" has flown 101, beyond its limit of 100`,
+    )
+  })
+}
+
+test "a damaged deal is refused or flown, and never panics" (
+  position: u16,
+  digit: u8,
+  inserts: Bool,
+) {
+  var source = copy small.bytes
+  digits = List.filled_by(source.size, at => at).filter(at => source[at].is_digit())
+  at = digits[Int(position) % digits.size]
+  byte = "0123456789-.e"[Int(digit) % 13]
+  if inserts { source.insert(at, byte) } else { source[at] = byte }
+
+  deal = Deal.parse(source) catch _ { return }
+  _ = compare(deal, Compare { trials: 1 }) catch e { expect e.exit_code == 1 }
+}
