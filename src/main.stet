@@ -3,6 +3,7 @@ import cli
 import io
 import system
 import ./deal { Deal }
+import ./logbook
 import ./report
 import ./summary { TrialCount }
 import ./trial { NoPackage, Plan }
@@ -10,14 +11,22 @@ import ./trial { NoPackage, Plan }
 // Ages aircraft engines through a proposed lease, to compare repair policies.
 type Command =
   | compare(deal: cli.File, Compare)  // compare the deal's policies over many trials
+  | logbook(deal: cli.File, Logbook)  // show one trial, visit by visit
 
 data Compare {
   trials: TrialCount = 1000,  // how many trials to run for each policy
   seed: Int = 1,              // the same seed gives the same trials
 }
 
+data Logbook {
+  policy: Text,           // one of the deal's policies
+  trial: TrialCount = 1,  // the number of the trial, as compare gives it
+  seed: Int = 1,          // the seed that compare was given
+}
+
 Command is cli.Cli
 Compare is cli.Cli
+Logbook is cli.Cli { policy as "--policy NAME" }
 
 // Why a run stopped without a report.
 data Failure { exit_code: u8, message: Text }
@@ -60,9 +69,21 @@ fn compare(deal: Deal, options: Compare) -> Text {
   report.compare(deal, summaries, options.trials, options.seed)
 }
 
+fn show_logbook(deal: Deal, options: Logbook) -> Text {
+  policy = deal.policies.first_where(policy => policy.name == options.policy) else {
+    names = deal.policies.map(policy => policy.name).join(", ")
+    fail bad_input("there's no policy \"{options.policy}\". The deal has: {names}")
+  }
+
+  plan = Plan.new(deal, policy, options.seed)
+  flown = trial.run(plan, options.trial) catch e { fail unmet_target(e) }
+  logbook.write(plan, options.trial, flown)
+}
+
 fn run(command: Command) {
   output = match command {
     :compare(file, options) => compare(read_deal(file), options)
+    :logbook(file, options) => show_logbook(read_deal(file), options)
   }
 
   io.write_stdout(output) catch e {

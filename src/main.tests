@@ -5,6 +5,7 @@ import ./samples
 // This deal leaves nothing to chance, so its reports can be checked by hand.
 const small: Str = embed "../test/small.json"
 const small_report: Str = embed "../test/small.compare.txt"
+const small_logbook: Str = embed "../test/small.logbook.txt"
 
 fn with_tool(scene: fn()) {
   scenarios.run(main, autostart: false, files: [("small.json", small)], scene)
@@ -17,6 +18,15 @@ fn refusal(exit_code: u8, message: Str) -> CommandResult {
 test "compare prints the whole report" with scenarios {
   with_tool(() => {
     expect run_command("compare small.json --trials 2") == CommandResult { stdout: small_report }
+  })
+}
+
+test "the logbook follows a part from one engine to another" with scenarios {
+  with_tool(() => {
+    expect run_command("logbook small.json --policy tapered")
+      == CommandResult { stdout: small_logbook }
+    expect run_command("logbook small.json --policy lavish")
+      == refusal(2, `there's no policy "lavish". The deal has: fixed, tapered`)
   })
 }
 

@@ -1,0 +1,75 @@
+// Tells the story of one trial: each shop visit, each part that moved, and the return inspection.
+import printf
+import ./deal { Deal }
+import ./engine { Engine }
+import ./handback
+import ./outcome { Outcome }
+import ./parts { Exchange, Part }
+import ./report { amount }
+import ./trial { Plan, Trial, Visit }
+import ./units { Celsius }
+
+pub fn write(plan: Plan, number: Int, trial: Trial) -> Text {
+  outcome = Outcome.new(plan.deal, trial)
+  var lines: List<Text> = ["Policy {plan.policy.name}, trial {number}, seed {plan.seed}", ""]
+  for visit in trial.visits { lines += visit_lines(visit) }
+  if trial.visits.is_empty() { lines.push("No shop visits") }
+
+  verdict = if outcome.is_miss() { "MISS" } else { "conditions met" }
+  lines += ["", "Return after day {plan.deal.lease_days()}: {verdict}"]
+  for engine in trial.engines { lines += return_lines(plan.deal, engine) }
+
+  lines += [
+    "",
+    "Flights: {amount(outcome.flights)}",
+    "Grounded days: {amount(outcome.grounded_days)}",
+    "Part life thrown away: {amount(outcome.wasted_flights)} flights",
+    "Total cost: {amount(outcome.bill.total())}",
+  ]
+  lines.map(line => "{printf.replace_control_chars(line)}\n").join("")
+}
+
+fn visit_lines(visit: Visit) -> List<Text> {
+  (work, target) = (visit.work, visit.target)
+  lines: List<Text> = [
+    "Day {visit.day + 1}: engine {visit.engine} goes to the shop ({visit.cause.label})",
+    "  target: {degrees(target.margin)}, and {target.part_flights.with_noun("flight", "flights")} left on every part",
+    "  package: {work.package.name}, for {amount(work.package.price)}, in {work.package.days.with_noun("day", "days")}",
+    "  margin: {degrees(work.margin_before)} to {degrees(work.margin_after)}",
+  ]
+  lines + work.exchanges.map(exchange_line)
+}
+
+fn exchange_line(exchange: Exchange) -> Text {
+  source = if exchange.is_bought {
+    "bought for {amount(exchange.cost())}"
+  } else {
+    "from the shelf"
+  }
+
+  "  {exchange.removed.kind.name}: out {life(exchange.removed)}, in {life(exchange.fitted)}, {source}"
+}
+
+fn return_lines(deal: Deal, engine: Engine) -> List<Text> {
+  shortfalls = handback.inspect(engine, deal.return_conditions, deal.lease_days())
+  finding = if shortfalls.is_empty() {
+    "passes"
+  } else {
+    shortfalls.map(shortfall => shortfall.label).join(", ")
+  }
+
+  ["  engine {engine.name}, {degrees(engine.margin)}: {finding}"]
+    + engine.parts.map(part => "    {part.kind.name} {life(part)}")
+}
+
+fn life(part: Part) -> Text {
+  "#{part.serial} ({amount(part.flown)} flown, {amount(part.flights_left())} left)"
+}
+
+type Hundredths = Decimal(2)
+
+// This rounds toward less margin, so that a narrow miss doesn't look like a pass.
+fn degrees(margin: Celsius) -> Text { "{Hundredths.units(margin.units.floor_div(10_000_000))} C" }
+
+expect degrees(19.999) == "19.99 C"
+expect degrees(-0.001) == "-0.01 C"
