@@ -1,0 +1,15 @@
+#!/bin/sh
+# Runs the built program on the example, at its real size and on real threads.
+set -eu
+deal="$(dirname "$0")/../examples/narrowbody.json"
+
+"$PROGRAM" compare "$deal" > first
+"$PROGRAM" compare "$deal" > second
+diff first second
+
+# The trial that the report names as the first miss is one, and the trial before it isn't.
+miss=$(sed -n '/^Trials that miss/,/^$/p' first | awk '$1 == "tapered" { print $NF }')
+"$PROGRAM" logbook "$deal" --policy tapered --trial "$miss" > missed
+"$PROGRAM" logbook "$deal" --policy tapered --trial "$((miss - 1))" > met
+grep -q '^Return.*: MISS$' missed
+grep -q '^Return.*: conditions met$' met
