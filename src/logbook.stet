@@ -31,10 +31,12 @@ pub fn write(plan: Plan, number: Int, trial: Trial) -> Text {
 
 fn visit_lines(visit: Visit) -> List<Text> {
   (work, target) = (visit.work, visit.target)
+  flights = target.part_flights.with_noun("flight", "flights")
+  days = work.package.days.with_noun("day", "days")
   lines: List<Text> = [
     "Day {visit.day + 1}: engine {visit.engine} goes to the shop ({visit.cause.label})",
-    "  target: {degrees(target.margin)}, and {target.part_flights.with_noun("flight", "flights")} left on every part",
-    "  package: {work.package.name}, for {amount(work.package.price)}, in {work.package.days.with_noun("day", "days")}",
+    "  target: {degrees(target.margin)}, and {flights} left on every part",
+    "  package: {work.package.name}, for {amount(work.package.price)}, in {days}",
     "  margin: {degrees(work.margin_before)} to {degrees(work.margin_after)}",
   ]
   lines + work.exchanges.map(exchange_line)
@@ -47,7 +49,8 @@ fn exchange_line(exchange: Exchange) -> Text {
     "from the shelf"
   }
 
-  "  {exchange.removed.kind.name}: out {life(exchange.removed)}, in {life(exchange.fitted)}, {source}"
+  (removed, fitted) = (exchange.removed, exchange.fitted)
+  "  {removed.kind.name}: out {life(removed)}, in {life(fitted)}, {source}"
 }
 
 fn return_lines(deal: Deal, engine: Engine) -> List<Text> {

@@ -45,13 +45,13 @@ fn unmet_target(e: NoPackage) -> Failure {
   }
 
   for module in e.engine.damaged_modules { needs.push_unique("opens \"{module}\"") }
+  flights = e.target.part_flights
   for part in e.engine.parts {
-    if part.kind.flight_limit < e.target.part_flights {
-      needs.push(
-        "gives \"{part.kind.name}\" {e.target.part_flights} flights (its limit is {part.kind.flight_limit})"
-      )
-    } else if part.flights_left() < e.target.part_flights {
-      needs.push_unique("opens \"{part.kind.module}\"")
+    kind = part.kind
+    if kind.flight_limit < flights {
+      needs.push("gives \"{kind.name}\" {flights} flights (its limit is {kind.flight_limit})")
+    } else if part.flights_left() < flights {
+      needs.push_unique("opens \"{kind.module}\"")
     }
   }
 

@@ -6,11 +6,8 @@ import ./policy { Cause }
 import ./summary { Spread, Summary }
 
 pub fn compare(deal: Deal, summaries: [Summary], trials: Int, seed: Int) -> Text {
-  spares = deal.engines.size - deal.engines_on_wing
-  heading = "{deal.lease_months}-month lease, {deal.engines_on_wing.with_noun("engine", "engines")} on the wing "
-    + "and {spares.with_noun("spare", "spares")}. {trials.with_noun("trial", "trials")} of each policy, seed {seed}.\n"
   sections = [
-    heading,
+    heading(deal, trials, seed),
     spread_table("Total cost", summaries, summary => summary.cost),
     miss_table(summaries),
     bill_table(summaries),
@@ -20,6 +17,13 @@ pub fn compare(deal: Deal, summaries: [Summary], trials: Int, seed: Int) -> Text
     waste_table(summaries),
   ]
   sections.join("\n")
+}
+
+fn heading(deal: Deal, trials: Int, seed: Int) -> Text {
+  engines = deal.engines_on_wing.with_noun("engine", "engines")
+  spares = (deal.engines.size - deal.engines_on_wing).with_noun("spare", "spares")
+  "{deal.lease_months}-month lease, {engines} on the wing and {spares}. "
+    + "{trials.with_noun("trial", "trials")} of each policy, seed {seed}.\n"
 }
 
 fn spread_table(title: Str, summaries: [Summary], pick: fn(Summary) -> Spread) -> Text {
