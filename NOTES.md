@@ -12,3 +12,18 @@
 3. Each visit uses the cheapest listed package that meets the policy's target.
 4. A trial that misses the return conditions is always reported as a miss.
 5. The same deal and seed give the same report, and every policy faces the same luck.
+
+## Other rules
+- A year is 365.25 days. A week's flights are spread evenly over its days, and flights lost to grounding aren't made up.
+- An engine goes to the shop just before the first flight that it isn't fit for. So one that's damaged on the lease's last flight isn't repaired, and misses.
+- Margin can go under `remove_below_c`, and under zero, on the last flight before a visit.
+- A spare is fitted at once and for free, first listed first, and stays on until it needs a visit itself. The shop takes any number of engines at a time.
+- A day is grounded if it ends with the aircraft short of an engine, whether or not it had flights.
+- Of packages with the same price, the quickest is used, and then the first listed. No package lowers a margin.
+- A part from the shelf is free. A spare part that was never fitted isn't thrown away. Wasted life is valued at its share of a new part's price.
+- An engine's pace of wear is drawn evenly from the spread, once for each trial, and a visit doesn't change it.
+- A forecast assumes that the engine makes every remaining flight, even if it's a spare or is about to go to the shop.
+- The return check looks at each engine once, and waits for one that's in the shop. Its target is what the return needs, even if that's above the policy's usual one. If no package meets it, the engine flies on with no visit.
+- Costs aren't discounted or escalated. A visit that runs past the end of the lease is paid in full, but only days within the lease count as grounded.
+- The share of misses is rounded up, and the logbook's margins down, so that neither hides a miss.
+- To keep the arithmetic exact and the memory bounded, a lease is at most 100 years, a flight 0.1 to 24 hours, a severity at most 100, a margin or a wear rate at most 1,000, a count at most a billion flights, a wait at most a million days, and a run at most a million trials. Margins have at most nine decimal places, and the routes have to fit in a week's 168 hours.
