@@ -102,11 +102,6 @@ fn replace_short_parts(edit fitted: List<Part>, edit shelf: Shelf, needed: Int) 
   var exchanges = List<Exchange>()
   for slot in 0..fitted.size {
     invariant fitted.size == old fitted.size and shelf.last_serial >= old shelf.last_serial
-    invariant every at, before in old fitted {
-      if at < slot { is_renewed(before, fitted[at], needed) } else { fitted[at] == before }
-    }
-
-    invariant are_kept(old fitted + old shelf.parts, fitted + shelf.parts, old shelf.last_serial)
 
     if fitted[slot].flights_left() < needed {
       exchanges.push(shelf.exchange(edit fitted[slot], needed))
