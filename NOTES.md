@@ -2,6 +2,7 @@
 
 ## Open questions
 - **What if no listed package meets a policy's target?** The run stops and says what was needed. A lesser package would break rule 3, and leaving the trial out would skew the figures.
+- **Can a policy's target vary?** Only if the policy asks, by `taper` or `return_check_days`. A return check's target is what the return needs, whether that's above or below the usual one.
 - **Is an engine that's still in the shop when the lease ends a miss?** It is taken to be one, as is an engine with unrepaired damage.
 - **Does a lease cover one aircraft?** It is taken to, with any number of engines and spares. The spares have to meet the return conditions too.
 - **When is part life "thrown away"?** When a part is taken out with flights left and isn't in an engine at the end of the lease. It earns no resale credit.
@@ -23,7 +24,7 @@
 - A part from the shelf is free. A spare part that was never fitted isn't thrown away. Wasted life is valued at its share of a new part's price.
 - An engine's pace of wear is drawn evenly from the spread, once for each trial, and a visit doesn't change it.
 - A forecast assumes that the engine makes every remaining flight, even if it's a spare or is about to go to the shop.
-- The return check looks at each engine once, and waits for one that's in the shop. Its target is what the return needs, even if that's above the policy's usual one. If no package meets it, the engine flies on with no visit.
+- The return check looks at each engine once, and waits for one that's in the shop or due there. If no package meets its target, the engine flies on with no visit.
 - Costs aren't discounted or escalated. A visit that runs past the end of the lease is paid in full, but only days within the lease count as grounded.
 - The share of misses is rounded up, and the logbook's margins down, so that neither hides a miss.
 - To keep the arithmetic exact and the memory bounded, a lease is at most 100 years, a flight 0.1 to 24 hours, a severity at most 100, a margin or a wear rate at most 1,000, a count at most a billion flights, a wait at most a million days, and a run at most a million trials. Margins have at most nine decimal places, and the routes have to fit in a week's 168 hours.

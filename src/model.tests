@@ -149,6 +149,7 @@ fn Model.pass_day(edit self, day: Int) {
   for at in 0..@engines.size {
     is_time = policy.return_check_days is some(days) and lease_days - day <= days
     if not is_time or @engines[at].is_checked or @engines[at].shop_days_left > 0 { continue }
+    if not @is_good(at, policy.remove_below_c, 1) { continue }
     @engines[at].is_checked = true
     to_go = all_flights - day * weekly / 7
     (margin, life) = (end_margin + wear * to_go, conditions.part_flights + to_go)

@@ -104,6 +104,10 @@ fn Fleet.check_for_return(edit self, plan: Plan, day: Int) {
 
   for edit member in @members {
     if member.had_return_check or member.engine.is_in_shop(day) { continue }
+
+    // One that's already due for a visit has that first, to the policy's usual target.
+    if plan.policy.removal_cause(member.engine) is not none { continue }
+
     member.had_return_check = true
     rest = plan.rest_of_lease(plan.timetable.flights_before(day))
     target = plan.policy.return_standard(plan.deal.return_conditions, rest)

@@ -94,3 +94,11 @@ test "the return check pays for no visit that would fall short" {
   deal.return_conditions.margin_c = 90
   expect fly_lease(deal).log() == ["50 A part_limit core"]
 }
+
+test "an engine that falls due on the day of the return check still gets the usual target" {
+  var deal = small_deal()
+  deal.policies[0].return_check_days = 71
+  deal.policies[0].target_margin_c = 80
+  deal.return_conditions.part_flights = 0
+  expect fly_lease(deal).log() == ["50 A part_limit full"]
+}
