@@ -55,6 +55,6 @@ Proved, for every input:
 - A visit uses the cheapest listed package that meets the target that it's given, and the engine leaves meeting that target. It's refused only if no package meets it.
 - A trial is a miss exactly when one of its engines ends the lease short of margin or part life, damaged or in the shop, and the count of misses leaves none out.
 
-Only tested: which engines fly and when they come off, which target a policy sets, and the costs, grounded days and wasted life, all by hand-worked cases and against a separate plain model. So are the timetable, the random draws, that a seed repeats and gives every policy the same luck, the percentiles and the printed text.
+Only tested: which engines fly and when they come off, which target a policy sets, and the costs, grounded days and wasted life, all by hand-worked cases and against a separate plain model. Also only tested are the lease's length in days, the timetable, the random draws, that a seed repeats and gives every policy the same luck, the percentiles and the printed text.
 
 Checked at run time: a deal is refused if a number is out of range, a name is unknown or repeated, or a part arrives beyond its limit.

@@ -33,6 +33,12 @@ pub fn Engine.has_part_life(self, flights: Int) -> Bool {
 }
 
 pub fn Engine.meets(self, standard: Standard) -> Bool {
+  // Other claims rest on this function, so its meaning is stated without helpers.
+  claim result
+    == (@damaged_modules.size == 0
+      and @margin >= standard.margin
+      and every part in @parts { part.flown + standard.part_flights <= part.kind.flight_limit })
+
   not @is_damaged() and @margin >= standard.margin and @has_part_life(standard.part_flights)
 }
 

@@ -73,6 +73,10 @@ pub fn visit(
   claim if result is not none { engine.meets(target) and engine.margin >= old engine.margin }
   claim if result is none { engine == old engine and shelf.parts == old shelf.parts }
 
+  // The engine leaves with a full set of parts.
+  claim engine.parts.size == old engine.parts.size
+  claim every at, before in old engine.parts { engine.parts[at].kind == before.kind }
+
   // A part's count follows it, between the engine and the shelf.
   claim are_kept(
     old engine.parts + old shelf.parts,
