@@ -8,6 +8,8 @@ import ./outcome { Outcome }
 import ./policy { Policy }
 import ./samples
 import ./shop { Package }
+import ./summary { TrialCount }
+import ./timetable { Route }
 import ./trial { Plan }
 import ./units { Celsius }
 
@@ -24,25 +26,61 @@ data State {
 
 data Model {
   deal: Deal,
+  policy: Policy,
+  days: Int,
+  wear_to_go: List<Celsius>,  // for each flight, the usual wear of it and all that follow it
   ledger: List<Line> = [],
   engines: List<State> = [],
   wing: List<Int> = [],
   log: List<Text> = [],
   cost: Int = 0,
+  flights: Int = 0,
   grounded_days: Int = 0,
 }
 
 data Stuck { day: Int }
 
-fn Model.new(deal: Deal, seed: Int) -> Model {
-  var model = Model { deal }
+// The routes of a week's flights, in order. Each flight leaves in the middle of its share of the
+// week, and the first route listed wins a tie.
+fn week_of(routes: [Route]) -> List<Route> {
+  var week = List<Route>(), made = List.filled(routes.size, 0)
+  for _ in 0..routes.sum(route => route.flights_per_week) {
+    var next = 0
+    for at, route in routes {
+      is_sooner = (2 * made[at] + 1) * routes[next].flights_per_week
+        < (2 * made[next] + 1) * route.flights_per_week
+      if is_sooner { next = at }
+    }
+
+    made[next] += 1
+    week.push(routes[next])
+  }
+
+  week
+}
+
+fn usual_wear(deal: Deal, route: Route) -> Celsius {
+  per_1000 = deal.wear.c_per_1000_flights + deal.wear.c_per_1000_hours * route.hours
+  Celsius.units((per_1000 * route.severity * 1e6).round().to_int() else panic("it's small"))
+}
+
+fn Model.new(deal: Deal, policy: Policy, seed: Int, number: Int) -> Model {
+  days = deal.lease_months * 36_525 / 1200
+  week = week_of(deal.routes).map(route => usual_wear(deal, route))
+  var wear_to_go: List<Celsius> = [0]
+  for flight in reverse 0..days * week.size / 7 {
+    wear_to_go.push(wear_to_go[wear_to_go.size - 1] + week[flight % week.size])
+  }
+
+  var model = Model { deal, policy, days, wear_to_go: wear_to_go.reversed() }
   for at, engine in deal.engines {
-    var first = random.stream(seed, 1), rng = random.stream(first.next(), at)
+    var first = random.stream(seed, number), rng = random.stream(first.next(), at)
     reach = 100 * deal.wear.spread_percent
     pace = rng.between(10_000 - reach, 10_000 + reach)
     model.engines.push(State { margin: engine.margin_c, pace, rng })
     for kind, part in deal.parts {
-      model.ledger.push(Line { kind, left: part.flight_limit - engine.flown, engine: at })
+      flown = engine.flown_by_part.get(part.name) else engine.flown
+      model.ledger.push(Line { kind, left: part.flight_limit - flown, engine: at })
     }
   }
 
@@ -76,11 +114,11 @@ fn Model.would_do(self, package: Package, engine: Int, margin: Celsius, life: In
     and max(state.margin, package.restores_margin_to_c else state.margin) >= margin
 }
 
-fn Model.rebuild(edit self, day: Int, engine: Int, margin: Celsius, life: Int) -> Bool {
+fn Model.rebuild(edit self, day: Int, engine: Int, cause: Str, margin: Celsius, life: Int) -> Bool {
   by_price = @deal.packages.sorted_by(package => package.price)
   package =
     by_price.first_where(package => @would_do(package, engine, margin, life)) else return false
-  @log.push("{day} {@deal.engines[engine].name} {package.name}")
+  @log.push("{day} {@deal.engines[engine].name} {cause} {margin} {life} {package.name}")
   @cost += package.price
   @wing.retain(other => other != engine)
   for short in @short_lines(engine, life).sorted_by(line => line.kind) {
@@ -123,14 +161,16 @@ fn Model.can_fly(edit self) -> Bool {
   @wing.size == @deal.engines_on_wing
 }
 
-fn Model.fly(edit self) {
+fn Model.fly(edit self, flight: Int) {
+  wear = @wear_to_go[flight] - @wear_to_go[flight + 1]
+  @flights += 1
   for edit line in @ledger {
     if line.engine is some(at) and @wing.has(at) { line.left -= 1 }
   }
 
   for at in @wing {
     edit state = @engines[at]
-    state.margin -= wear.div(10_000, :down) * state.pace
+    state.margin -= (wear * state.pace).div(10_000, :down)
     for damage in @deal.damage {
       if state.rng.float() >= damage.per_1000_flights / 1000.0 { continue }
       state.margin -= damage.margin_loss_c
@@ -139,53 +179,65 @@ fn Model.fly(edit self) {
   }
 }
 
+fn Model.complaint(self, engine: Int) -> Text {
+  if not @engines[engine].broken.is_empty() { return "damage" }
+  if @short_lines(engine, 1).is_empty() { "margin" } else { "part limit" }
+}
+
 fn Model.pass_day(edit self, day: Int) {
-  policy = @deal.policies[0]
+  policy = @policy
   conditions = @deal.return_conditions
-  weekly = @deal.routes[0].flights_per_week
-  all_flights = lease_days * weekly / 7
+  weekly = @deal.routes.sum(route => route.flights_per_week)
+  all_flights = @days * weekly / 7
   end_margin = max(conditions.margin_c, policy.remove_below_c) + policy.cushion_c
 
   for at in 0..@engines.size {
-    is_time = policy.return_check_days is some(days) and lease_days - day <= days
+    is_time = policy.return_check_days is some(days) and @days - day <= days
     if not is_time or @engines[at].is_checked or @engines[at].shop_days_left > 0 { continue }
     if not @is_good(at, policy.remove_below_c, 1) { continue }
     @engines[at].is_checked = true
-    to_go = all_flights - day * weekly / 7
-    (margin, life) = (end_margin + wear * to_go, conditions.part_flights + to_go)
-    if not @is_good(at, margin, life) { _ = @rebuild(day, at, margin, life) }
+    next = day * weekly / 7
+    (margin, life) = (end_margin + @wear_to_go[next], conditions.part_flights + all_flights - next)
+    if not @is_good(at, margin, life) { _ = @rebuild(day, at, "return check", margin, life) }
   }
 
   for flight in day * weekly / 7..(day + 1) * weekly / 7 {
     to_go = all_flights - flight
     var margin: Celsius = policy.target_margin_c, life: Int = policy.target_part_flights
     if policy.taper {
-      margin = min(margin, end_margin + wear * to_go)
+      margin = min(margin, end_margin + @wear_to_go[flight])
       life = min(life, conditions.part_flights + to_go)
     }
 
     for at in 0..@engines.size {
       if @is_good(at, policy.remove_below_c, 1) { continue }
-      if not @rebuild(day, at, margin, life) { fail Stuck { day } }
+      if not @rebuild(day, at, @complaint(at), margin, life) { fail Stuck { day } }
     }
 
-    if @can_fly() { @fly() }
+    if @can_fly() { @fly(flight) }
   }
 
   if not @can_fly() { @grounded_days += 1 }
   for edit state in @engines { state.shop_days_left -= 1 }
 }
 
-const lease_days = 121
-const wear: Celsius = 0.1
+fn fly_lease(deal: Deal, policy: Policy, seed: Int, number: Int) -> Model {
+  var model = Model.new(deal, policy, seed, number)
+  for day in 0..model.days { model.pass_day(day) }
+  model
+}
 
 type Small = Int where 0 <= it <= 100
 type Positive = Int where 1 <= it <= 100
 
 data Choices {
+  extra_months: Small,
   engines: [(Small, Small); 3],
+  hub_flown: Small?,
   on_wing: Small,
   weekly_flights: Positive,
+  other_routes: [(Small, Small, Small)?; 2],
+  hourly_wear: Small,
   spare_disks: [Small; 2],
   damage_rate: Small,
   spread: Small,
@@ -206,8 +258,21 @@ fn Choices.deal(self) -> Deal {
     DeliveredEngine { name: "E{at}", margin_c: degrees(@engines[at].0), flown: @engines[at].1 }
   })
 
+  if @hub_flown is some(flown) { deal.engines[1].flown_by_part["hub"] = 2 * flown }
+  deal.lease_months += @extra_months % 3
   deal.engines_on_wing = 1 + @on_wing % 3
   deal.routes[0].flights_per_week = @weekly_flights
+  for other in @other_routes {
+    (flights, hours, severity) = other else continue
+    deal.routes.push(Route {
+      name: "other",
+      flights_per_week: 1 + flights % 8,
+      hours: F64(1 + hours % 40) / 10.0,
+      severity: F64(severity) / 20.0,
+    })
+  }
+
+  deal.wear.c_per_1000_hours = F64(@hourly_wear) / 2.0
   deal.wear.spread_percent = @spread
   deal.spare_parts = @spare_disks.map(flown => SparePart { part: "disk", flown })
   deal.damage = [
@@ -234,25 +299,26 @@ fn Choices.deal(self) -> Deal {
   deal
 }
 
-test "a trial agrees with the plain model" (choices: Choices, seed: Int) {
+test "a trial agrees with the plain model" (choices: Choices, seed: Int, number: TrialCount) {
   deal = choices.deal()
   plan = Plan.new(deal, deal.policies[0], seed)
-  var model = Model.new(deal, seed)
-  for day in 0..lease_days {
-    model.pass_day(day) catch stuck {
-      _ = trial.run(plan, 1) catch e {
-        expect e.day == stuck.day
-        return
-      }
-
-      panic("only the model found no package")
+  model = fly_lease(deal, deal.policies[0], seed, number) catch stuck {
+    _ = trial.run(plan, number) catch e {
+      expect (e.trial, e.day) == (number, stuck.day)
+      return
     }
+
+    panic("only the model found no package")
   }
 
-  flown = trial.run(plan, 1)
-  expect flown.visits.map(visit => "{visit.day} {visit.engine} {visit.work.package.name}")
-    == model.log
-  expect flown.grounded_days == model.grounded_days
+  flown = trial.run(plan, number)
+  log = flown.visits.map(visit => {
+    target = "{visit.target.margin} {visit.target.part_flights}"
+    "{visit.day} {visit.engine} {visit.cause.label} {target} {visit.work.package.name}"
+  })
+
+  expect log == model.log
+  expect (flown.flights, flown.grounded_days) == (model.flights, model.grounded_days)
 
   var missed = 0
   for at, engine in flown.engines {

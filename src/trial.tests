@@ -1,6 +1,7 @@
 import ./deal { DeliveredEngine, SparePart }
 import ./engine { Damage }
 import ./samples { small_deal }
+import ./timetable { Route }
 
 fn fly_lease(deal: Deal) -> Trial { run(Plan.new(deal, deal.policies[0], 1), 1) }
 
@@ -24,6 +25,18 @@ test "an engine comes off when its margin runs out" {
   var deal = small_deal()
   deal.engines[0].margin_c = 3
   expect fly_lease(deal).log() == ["31 A margin core"]
+}
+
+test "each flight wears the engine by its own route" {
+  var deal = small_deal()
+  deal.lease_months = 1
+  deal.routes = [
+    Route { name: "mild", flights_per_week: 6, hours: 1.0 },
+    Route { name: "desert", flights_per_week: 1, hours: 1.0, severity: 10.0 },
+  ]
+
+  // The desert flight is the fourth of each week, so 30 days have 4 of them and 26 mild ones.
+  expect fly_lease(deal).engines[0].margin == 63.4
 }
 
 test "a spare takes over at once, and stays on the wing" {
