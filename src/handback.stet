@@ -25,8 +25,29 @@ pub spec fn is_returnable(engine: Engine, conditions: ReturnConditions, lease_da
     }
 }
 
+pub spec fn falls_short(
+  engine: Engine,
+  shortfall: Shortfall,
+  conditions: ReturnConditions,
+  lease_days: Int,
+) -> Bool {
+  match shortfall {
+    :low_margin => engine.margin < conditions.margin_c
+    :low_part_life => any part in engine.parts {
+      part.kind.flight_limit - part.flown < conditions.part_flights
+    }
+    :damaged => engine.damaged_modules.size > 0
+    :in_shop => engine.ready_day > lease_days
+  }
+}
+
 pub fn inspect(engine: Engine, conditions: ReturnConditions, lease_days: Int) -> List<Shortfall> {
   claim result.is_empty() == is_returnable(engine, conditions, lease_days)
+
+  // One shortfall never hides another.
+  claim every shortfall: Shortfall {
+    result.has(shortfall) == falls_short(engine, shortfall, conditions, lease_days)
+  }
 
   var shortfalls = List<Shortfall>()
   if engine.margin < conditions.margin_c { shortfalls.push(:low_margin) }

@@ -3,7 +3,7 @@ import printf
 import ./deal { Deal }
 import ./engine { Engine }
 import ./handback
-import ./outcome { Outcome }
+import ./outcome { Outcome, misses_return }
 import ./parts { Exchange, Part }
 import ./report { amount }
 import ./trial { Plan, Trial, Visit }
@@ -15,8 +15,7 @@ pub fn write(plan: Plan, number: Int, trial: Trial) -> Text {
   for visit in trial.visits { lines += visit_lines(visit) }
   if trial.visits.is_empty() { lines.push("No shop visits") }
 
-  verdict = if outcome.is_miss() { "MISS" } else { "conditions met" }
-  lines += ["", "Return after day {plan.deal.lease_days()}: {verdict}"]
+  lines += ["", "Return after day {plan.deal.lease_days()}: {verdict(plan.deal, trial)}"]
   for engine in trial.engines { lines += return_lines(plan.deal, engine) }
 
   lines += [
@@ -27,6 +26,13 @@ pub fn write(plan: Plan, number: Int, trial: Trial) -> Text {
     "Total cost: {amount(outcome.bill.total())}",
   ]
   lines.map(line => "{printf.replace_control_chars(line)}\n").join("")
+}
+
+fn verdict(deal: Deal, trial: Trial) -> Text {
+  // A miss is never called a pass, nor a pass a miss.
+  claim result == if misses_return(deal, trial) { "MISS" } else { "conditions met" }
+
+  if Outcome.new(deal, trial).is_miss() { "MISS" } else { "conditions met" }
 }
 
 fn visit_lines(visit: Visit) -> List<Text> {

@@ -1,6 +1,6 @@
 // What one trial came to: its bill, the part life that it wasted, and whether it missed the return.
 import ./deal { Deal }
-import ./handback { Shortfall, is_returnable }
+import ./handback { Shortfall, falls_short, is_returnable }
 import ./parts { Part }
 import ./policy { Cause }
 import ./trial { Trial }
@@ -22,11 +22,27 @@ pub fn Bill.total(self) -> i128 { @packages + @new_parts + @grounding + @penalti
 
 pub fn Outcome.is_miss(self) -> Bool { not @shortfalls.is_empty() }
 
-pub fn Outcome.new(deal: Deal, trial: Trial) -> Outcome {
-  // A trial is a miss if any engine misses any return condition, and not otherwise.
-  claim result.is_miss() == any engine in trial.engines {
+// A trial is a miss if any engine misses any return condition, and not otherwise.
+pub spec fn misses_return(deal: Deal, trial: Trial) -> Bool {
+  any engine in trial.engines {
     not is_returnable(engine, deal.return_conditions, deal.lease_days())
   }
+}
+
+pub fn Outcome.new(deal: Deal, trial: Trial) -> Outcome {
+  claim result.is_miss() == misses_return(deal, trial)
+
+  // It lists every way in which they miss, and pays one penalty for each engine that does.
+  claim every shortfall: Shortfall {
+    result.shortfalls.has(shortfall) == any engine in trial.engines {
+      falls_short(engine, shortfall, deal.return_conditions, deal.lease_days())
+    }
+  }
+
+  claim result.bill.penalties
+    == deal.return_conditions.penalty_per_engine * trial.engines.count(
+      engine => not is_returnable(engine, deal.return_conditions, deal.lease_days())
+    )
 
   findings =
     trial.engines.map(engine => handback.inspect(engine, deal.return_conditions, deal.lease_days()))

@@ -1,7 +1,7 @@
 // Runs a policy's trials, and sums up their outcomes.
 import parallel
 import ./handback { Shortfall }
-import ./outcome { Bill, Outcome }
+import ./outcome { Bill, Outcome, misses_return }
 import ./policy { Cause }
 import ./trial { Plan }
 import ./units { Name }
@@ -47,17 +47,57 @@ fn percentile(sorted: [i128], percent: Int) -> i128 {
   sorted[(sorted.size * percent).ceil_div(100) - 1]
 }
 
+spec fn is_missed(plan: Plan, number: Int) -> Bool {
+  trial.run(plan, number) returns flown and misses_return(plan.deal, flown)
+}
+
 pub fn run_trials(plan: Plan, trials: TrialCount) -> Summary {
   claim if succeeds { result.trials == trials }
 
-  outcomes = parallel.filled_by(trials, at => Outcome.new(plan.deal, trial.run(plan, at + 1)))
+  // The first miss is that of the same trials flown one by one, as the logbook flies them.
+  claim if succeeds { (result.misses > 0) == (result.first_miss is not none) }
+  claim if succeeds and result.first_miss is some(first) { is_missed(plan, first) }
+  claim every number in 1..=trials {
+    if succeeds and is_missed(plan, number) { result.first_miss is some(first) and first <= number }
+  }
+
+  outcomes = parallel.filled_by(trials, at => run_trial(plan, at + 1))
+  prove every at in 0..trials { run_trial(plan, at + 1) returns _ }
+  prove every at in 0..trials {
+    if run_trial(plan, at + 1) returns alone { outcomes[at].shortfalls == alone.shortfalls }
+  }
+
+  prove every at in 0..trials {
+    (outcomes[at].shortfalls.size > 0) == is_missed(plan, at + 1)
+  }
+
   Summary.new(plan, outcomes)
+}
+
+fn run_trial(plan: Plan, number: Int) -> Outcome {
+  claim if succeeds { (result.shortfalls.size > 0) == is_missed(plan, number) }
+
+  Outcome.new(plan.deal, trial.run(plan, number))
 }
 
 fn Summary.new(plan: Plan, outcomes: [Outcome]) -> Summary {
   // No miss is left out of the count.
   claim result.trials == outcomes.size
   claim result.misses == outcomes.size - outcomes.count(outcome => outcome.shortfalls.size == 0)
+
+  // A trial counts under each of its shortfalls.
+  claim result.misses_by_shortfall.size == Shortfall.all.size
+  claim every at, shortfall in Shortfall.all {
+    result.misses_by_shortfall[at] == outcomes.count(outcome => outcome.shortfalls.has(shortfall))
+  }
+
+  // The trial that's named is a miss, and none before it is.
+  claim (result.first_miss is none) == (result.misses == 0)
+  claim if result.first_miss is some(number) {
+    1 <= number <= outcomes.size
+      and outcomes[number - 1].shortfalls.size > 0
+      and every at in 0..number - 1 { outcomes[at].shortfalls.size == 0 }
+  }
 
   Summary {
     policy: plan.policy.name,
