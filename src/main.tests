@@ -1,5 +1,7 @@
 // These run the real main on a simulated machine.
 import server/scenarios { CommandResult, run_command, write_file }
+import ./model { Choices }
+import ./model_report { plain_lines }
 import ./samples
 
 // This deal leaves nothing to chance, so its reports can be checked by hand.
@@ -7,8 +9,16 @@ const small: Str = embed "../test/small.json"
 const small_report: Str = embed "../test/small.compare.txt"
 const small_logbook: Str = embed "../test/small.logbook.txt"
 
+// In this one the trials differ widely. It has a spare engine, mixed routes and frequent damage.
+const eventful: Str = embed "../test/eventful.json"
+
 fn with_tool(scene: fn()) {
-  scenarios.run(main, autostart: false, files: [("small.json", small)], scene)
+  scenarios.run(
+    main,
+    autostart: false,
+    files: [("small.json", small), ("eventful.json", eventful)],
+    scene,
+  )
 }
 
 fn refusal(exit_code: u8, message: Str) -> CommandResult {
@@ -19,6 +29,41 @@ test "compare prints the whole report" with scenarios {
   with_tool(() => {
     expect run_command("compare small.json --trials 2") == CommandResult { stdout: small_report }
   })
+}
+
+test "every figure that compare prints is the plain model's" with scenarios {
+  (seed, trials) = each((3, 60), (-7, 23))
+  with_tool(() => {
+    printed = run_command("compare eventful.json --trials {trials} --seed={seed}")
+    expect (printed.exit_code, printed.stderr) == (0, "")
+    expect plain_lines(printed.stdout)
+      == model_report.comparison(Deal.parse(eventful), seed, trials)
+  })
+}
+
+// Otherwise the test above couldn't tell one column from another.
+test "no two figures of a spread are alike in the eventful deal" {
+  lines = model_report.comparison(Deal.parse(eventful), 3, 60)
+  title = each("Total cost", "Grounded days", "Part life thrown away")
+  at = lines.find(title) else panic("the report has this table")
+  cells = lines[at + 2].words().list()
+  expect Set.of(cells).size == cells.size
+}
+
+type FewTrials = Int where 1 <= it <= 4
+
+test "compare agrees with the plain model on any deal" (
+  choices: Choices,
+  seed: Int,
+  trials: FewTrials,
+) {
+  deal = choices.deal()
+  expected = model_report.comparison(deal, seed, trials) catch _ {
+    expect compare(deal, Compare { trials, seed }) fails Failure { exit_code: 1, .. }
+    return
+  }
+
+  expect plain_lines(compare(deal, Compare { trials, seed })) == expected
 }
 
 test "the logbook follows a part from one engine to another" with scenarios {

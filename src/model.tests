@@ -13,18 +13,21 @@ import ./timetable { Route }
 import ./trial { Plan }
 import ./units { Celsius }
 
-data Line { kind: Int, left: Int, engine: Int?, was_removed: Bool = false }
+pub data Line { kind: Int, left: Int, engine: Int?, was_removed: Bool = false }
 
-data State {
+pub data State {
   margin: Celsius,
   pace: Int,
   rng: random.Rng,
   broken: List<Text> = [],
   shop_days_left: Int = 0,
   is_checked: Bool = false,
+  flights: Int = 0,
 }
 
-data Model {
+pub data Entry { day: Int, engine: Text, cause: Text, margin: Celsius, life: Int, package: Text }
+
+pub data Model {
   deal: Deal,
   policy: Policy,
   days: Int,
@@ -32,13 +35,14 @@ data Model {
   ledger: List<Line> = [],
   engines: List<State> = [],
   wing: List<Int> = [],
-  log: List<Text> = [],
-  cost: Int = 0,
+  log: List<Entry> = [],
+  package_cost: Int = 0,
+  part_cost: Int = 0,
   flights: Int = 0,
   grounded_days: Int = 0,
 }
 
-data Stuck { day: Int }
+pub data Stuck { day: Int }
 
 // The routes of a week's flights, in order. Each flight leaves in the middle of its share of the
 // week, and the first route listed wins a tie.
@@ -118,8 +122,9 @@ fn Model.rebuild(edit self, day: Int, engine: Int, cause: Str, margin: Celsius, 
   by_price = @deal.packages.sorted_by(package => package.price)
   package =
     by_price.first_where(package => @would_do(package, engine, margin, life)) else return false
-  @log.push("{day} {@deal.engines[engine].name} {cause} {margin} {life} {package.name}")
-  @cost += package.price
+  name = @deal.engines[engine].name
+  @log.push(Entry { day, engine: name, cause, margin, life, package: package.name })
+  @package_cost += package.price
   @wing.retain(other => other != engine)
   for short in @short_lines(engine, life).sorted_by(line => line.kind) {
     @renew(engine, short.kind, life)
@@ -150,7 +155,7 @@ fn Model.renew(edit self, engine: Int, kind: Int, life: Int) {
   }
 
   @ledger.push(Line { kind, left: part.flight_limit, engine })
-  @cost += part.price
+  @part_cost += part.price
 }
 
 fn Model.can_fly(edit self) -> Bool {
@@ -170,6 +175,7 @@ fn Model.fly(edit self, flight: Int) {
 
   for at in @wing {
     edit state = @engines[at]
+    state.flights += 1
     state.margin -= (wear * state.pace).div(10_000, :down)
     for damage in @deal.damage {
       if state.rng.float() >= damage.per_1000_flights / 1000.0 { continue }
@@ -221,16 +227,61 @@ fn Model.pass_day(edit self, day: Int) {
   for edit state in @engines { state.shop_days_left -= 1 }
 }
 
-fn fly_lease(deal: Deal, policy: Policy, seed: Int, number: Int) -> Model {
+pub fn fly_lease(deal: Deal, policy: Policy, seed: Int, number: Int) -> Model {
   var model = Model.new(deal, policy, seed, number)
   for day in 0..model.days { model.pass_day(day) }
   model
 }
 
-type Small = Int where 0 <= it <= 100
-type Positive = Int where 1 <= it <= 100
+pub const shortfalls: List<Text> = ["low margin", "low part life", "damaged", "in the shop"]
 
-data Choices {
+// The ways in which one engine misses the return.
+pub fn Model.findings_of(self, engine: Int) -> List<Text> {
+  state = @engines[engine]
+  is_found = [
+    state.margin < @deal.return_conditions.margin_c,
+    @short_lines(engine, @deal.return_conditions.part_flights).size > 0,
+    state.broken.size > 0,
+    state.shop_days_left > 0,
+  ]
+  List.filled_by(4, at => at).filter(at => is_found[at]).map(at => shortfalls[at])
+}
+
+pub fn Model.findings(self) -> List<Text> {
+  List.filled_by(@engines.size, at => at).flat_map(at => @findings_of(at))
+}
+
+pub fn Model.missed_engines(self) -> Int {
+  List.filled_by(@engines.size, at => at).count(at => @findings_of(at).size > 0)
+}
+
+pub fn Model.penalties(self) -> Int {
+  @deal.return_conditions.penalty_per_engine * @missed_engines()
+}
+
+pub fn Model.grounding_cost(self) -> Int { @deal.grounded_day_cost * @grounded_days }
+
+pub fn Model.cost(self) -> Int {
+  @package_cost + @part_cost + @grounding_cost() + @penalties()
+}
+
+fn Model.wasted(self) -> List<Line> {
+  @ledger.filter(line => line.was_removed and line.engine is none)
+}
+
+pub fn Model.wasted_flights(self) -> Int { @wasted().sum(line => line.left) }
+
+pub fn Model.wasted_value(self) -> Int {
+  @wasted().sum(line => {
+    part = @deal.parts[line.kind]
+    part.price * line.left / part.flight_limit
+  })
+}
+
+pub type Small = Int where 0 <= it <= 100
+pub type Positive = Int where 1 <= it <= 100
+
+pub data Choices {
   extra_months: Small,
   engines: [(Small, Small); 3],
   hub_flown: Small?,
@@ -252,7 +303,7 @@ data Choices {
 
 fn degrees(whole: Int) -> Celsius { Celsius.units(whole * 1_000_000_000) }
 
-fn Choices.deal(self) -> Deal {
+pub fn Choices.deal(self) -> Deal {
   var deal = samples.small_deal()
   deal.engines = List.filled_by(3, at => {
     DeliveredEngine { name: "E{at}", margin_c: degrees(@engines[at].0), flown: @engines[at].1 }
@@ -313,27 +364,30 @@ test "a trial agrees with the plain model" (choices: Choices, seed: Int, number:
 
   flown = trial.run(plan, number)
   log = flown.visits.map(visit => {
-    target = "{visit.target.margin} {visit.target.part_flights}"
-    "{visit.day} {visit.engine} {visit.cause.label} {target} {visit.work.package.name}"
+    Entry {
+      day: visit.day,
+      engine: visit.engine,
+      cause: visit.cause.label,
+      margin: visit.target.margin,
+      life: visit.target.part_flights,
+      package: visit.work.package.name,
+    }
   })
 
   expect log == model.log
   expect (flown.flights, flown.grounded_days) == (model.flights, model.grounded_days)
 
-  var missed = 0
   for at, engine in flown.engines {
     lines = model.ledger.filter(line => line.engine == at).sorted_by(line => line.kind)
     expect engine.parts.map(part => part.kind.flight_limit - part.flown)
       == lines.map(line => line.left)
     expect engine.margin == model.engines[at].margin
-    is_good =
-      model.is_good(at, deal.return_conditions.margin_c, deal.return_conditions.part_flights)
-    if not is_good or model.engines[at].shop_days_left > 0 { missed += 1 }
   }
 
   outcome = Outcome.new(deal, flown)
-  wasted = model.ledger.filter(line => line.was_removed and line.engine is none)
-  expect outcome.is_miss() == (missed > 0)
-  expect outcome.bill.total() == model.cost + 10 * model.grounded_days + 7 * missed
-  expect outcome.wasted_flights == wasted.sum(line => line.left)
+  expect outcome.is_miss() == (model.missed_engines() > 0)
+  expect outcome.shortfalls.map(shortfall => "{shortfall.label}") == model.findings()
+  expect outcome.bill.total() == model.cost()
+  expect outcome.wasted_flights == model.wasted_flights()
+  expect outcome.wasted_value == model.wasted_value()
 }

@@ -1,0 +1,128 @@
+// What the commands should print, worked out from the plain model's trials. The lines here have
+// single spaces and no commas, so the layout is left to the reports that were checked by hand.
+import ./deal { Deal }
+import ./model { Model }
+import ./policy { Policy }
+
+pub fn plain_lines(text: Str) -> List<Text> {
+  text.replace(",", "").lines().map(line => line.words().list().join(" "))
+}
+
+data Runs { policy: Text, trials: List<Model> }
+
+fn Runs.new(deal: Deal, policy: Policy, seed: Int, trials: Size) -> Runs {
+  flown = List.filled_by(trials, at => model.fly_lease(deal, policy, seed, at + 1))
+  Runs { policy: policy.name, trials: flown }
+}
+
+pub fn comparison(deal: Deal, seed: Int, trials: Size) -> List<Text> {
+  all = deal.policies.map(policy => Runs.new(deal, policy, seed, trials))
+  engines = deal.engines_on_wing.with_noun("engine", "engines")
+  spares = (deal.engines.size - deal.engines_on_wing).with_noun("spare", "spares")
+  count = trials.with_noun("trial", "trials")
+  heading = "{deal.lease_months}-month lease {engines} on the wing and {spares}. "
+    + "{count} of each policy seed {seed}."
+  spread = "mean least P10 median P90 most"
+  [heading]
+    + section("Total cost", spread, all, runs => runs.spread(flown => flown.cost()))
+    + section(
+      "Trials that miss the return conditions",
+      "misses share low margin low part life damaged in the shop first trial",
+      all,
+      runs => runs.misses(),
+    )
+    + section(
+      "Mean cost by kind",
+      "packages new parts grounding penalties",
+      all,
+      runs => runs.bill(),
+    )
+    + section(
+      "Mean shop visits by cause",
+      "all margin part limit damage return check engine flights per visit",
+      all,
+      runs => runs.visits_by_cause(),
+    )
+    + section(
+      "Mean shop visits by package",
+      deal.packages.map(package => package.name).join(" "),
+      all,
+      runs => runs.visits_by_package(deal),
+    )
+    + section("Grounded days", spread, all, runs => runs.spread(flown => flown.grounded_days))
+    + section("Part life thrown away", "mean flights P10 P90 mean value", all, runs => runs.waste())
+}
+
+fn section(title: Str, columns: Str, all: [Runs], cells: fn(Runs) -> List<Text>) -> List<Text> {
+  top: List<Text> = ["", title, "policy {columns}"]
+  top + all.map(runs => "{runs.policy} {cells(runs).join(" ")}")
+}
+
+// The nearest whole number, with a half going up.
+fn nearest(total: Int, count: Int) -> Text {
+  "{total / count + if 2 * (total % count) >= count { 1 } else { 0 }}"
+}
+
+fn Runs.mean(self, figure: fn(Model) -> Int) -> Text { nearest(@trials.sum(figure), @trials.size) }
+
+fn Runs.mean_visits(self, visits: fn(Model) -> Int) -> Text {
+  (F64(@trials.sum(visits)) / F64(@trials.size)).to_fixed(2)
+}
+
+// The least of the trials' figures that this share of them didn't exceed.
+fn Runs.percentile(self, percent: Int, figure: fn(Model) -> Int) -> Text {
+  values = @trials.map(figure)
+  high =
+    values.filter(value => 100 * values.count(other => other <= value) >= percent * values.size)
+  "{high.min() else panic("no trial exceeds the largest")}"
+}
+
+fn Runs.spread(self, figure: fn(Model) -> Int) -> List<Text> {
+  [@mean(figure)] + [0, 10, 50, 90, 100].map(percent => @percentile(percent, figure))
+}
+
+fn Runs.misses(self) -> List<Text> {
+  misses = @trials.count(flown => flown.missed_engines() > 0)
+  var tenths = 0
+  while tenths * @trials.size < 1000 * misses { tenths += 1 }
+
+  by_kind = model.shortfalls.map(kind => "{@trials.count(flown => flown.findings().has(kind))}")
+  first = @trials.find_where(flown => flown.missed_engines() > 0).map(at => "{at + 1}") else "-"
+  ["{misses}", "{tenths / 10}.{tenths % 10}%"] + by_kind + [first]
+}
+
+fn Runs.bill(self) -> List<Text> {
+  [
+    @mean(flown => flown.package_cost),
+    @mean(flown => flown.part_cost),
+    @mean(flown => flown.grounding_cost()),
+    @mean(flown => flown.penalties()),
+  ]
+}
+
+fn Runs.visits_by_cause(self) -> List<Text> {
+  by_cause = ["margin", "part limit", "damage", "return check"].map(cause => {
+    @mean_visits(flown => flown.log.count(entry => entry.cause == cause))
+  })
+
+  // Each engine's flights are counted as it makes them, so a waiting spare adds none.
+  flights = @trials.sum(flown => flown.engines.sum(state => state.flights))
+  visits = @trials.sum(flown => flown.log.size)
+  interval = if visits == 0 { "-" } else { nearest(flights, visits) }
+  [@mean_visits(flown => flown.log.size)] + by_cause + [interval]
+}
+
+fn Runs.visits_by_package(self, deal: Deal) -> List<Text> {
+  deal.packages.map(package => {
+    @mean_visits(flown => flown.log.count(entry => entry.package == package.name))
+  })
+}
+
+fn Runs.waste(self) -> List<Text> {
+  [
+    @mean(flown => flown.wasted_flights()),
+    @percentile(10, flown => flown.wasted_flights()),
+    @percentile(90, flown => flown.wasted_flights()),
+    @mean(flown => flown.wasted_value()),
+  ]
+}
