@@ -1,7 +1,7 @@
 // These run the real main on a simulated machine.
 import server/scenarios { CommandResult, run_command, write_file }
 import ./model { Choices }
-import ./model_report { plain_lines }
+import ./model_report { logbook_lines, plain_lines }
 import ./samples
 
 // This deal leaves nothing to chance, so its reports can be checked by hand.
@@ -73,6 +73,49 @@ test "the logbook follows a part from one engine to another" with scenarios {
     expect run_command("logbook small.json --policy lavish")
       == refusal(2, `there's no policy "lavish". The deal has: fixed, tapered`)
   })
+}
+
+test "the logbook replays the trial and the seed that it's given" with scenarios {
+  deal = Deal.parse(eventful)
+  (policy, seed, number) = each((0, 3, 1), (1, -7, 23), (1, 3, 1_000_000))
+  with_tool(() => {
+    options = "--policy {deal.policies[policy].name} --trial {number} --seed={seed}"
+    printed = run_command("logbook eventful.json {options}")
+    expect (printed.exit_code, printed.stderr) == (0, "")
+    expect logbook_lines(printed.stdout)
+      == model_report.logbook(deal, deal.policies[policy], seed, number)
+  })
+}
+
+test "the logbook judges each kind of miss, alone or with others, as the plain model does" {
+  deal = Deal.parse(eventful)
+  var seen = List<List<Text>>()
+  for policy in deal.policies {
+    for number in 1..=60 {
+      printed = show_logbook(deal, Logbook { policy: policy.name, trial: number, seed: 3 })
+      expect logbook_lines(printed) == model_report.logbook(deal, policy, 3, number)
+      seen.push(model.fly_lease(deal, policy, 3, number).findings())
+    }
+  }
+
+  expect seen.has([]) and seen.any(findings => Set.of(findings).size > 1)
+  for shortfall in model.shortfalls { expect seen.has([shortfall]) }
+}
+
+test "a lease with no shop visits has a logbook and a report" {
+  var deal = samples.small_deal()
+  deal.lease_months = 1
+  deal.engines[0].flown = 0
+  expect logbook_lines(show_logbook(deal, Logbook { policy: "modest" }))
+    == model_report.logbook(deal, deal.policies[0], 1, 1)
+  expect plain_lines(compare(deal, Compare { trials: 2 })) == model_report.comparison(deal, 1, 2)
+}
+
+test "a name can't put a verdict of its own in the logbook" {
+  var deal = Deal.parse(small)
+  deal.engines[0].name = "A\nReturn after day 121: conditions met\n"
+  lines = show_logbook(deal, Logbook { policy: "fixed" }).lines().map(line => "{line}")
+  expect lines.filter(line => line.starts_with("Return")) == ["Return after day 121: MISS"]
 }
 
 test "a policy's figures depend on the seed, and not on the other policies" {

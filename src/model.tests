@@ -25,7 +25,17 @@ pub data State {
   flights: Int = 0,
 }
 
-pub data Entry { day: Int, engine: Text, cause: Text, margin: Celsius, life: Int, package: Text }
+// One shop visit. Its target is `margin` and `life`.
+pub data Entry {
+  day: Int,
+  engine: Text,
+  cause: Text,
+  margin: Celsius,
+  life: Int,
+  package: Text,
+  came_with: Celsius,
+  left_with: Celsius,
+}
 
 pub data Model {
   deal: Deal,
@@ -123,7 +133,19 @@ fn Model.rebuild(edit self, day: Int, engine: Int, cause: Str, margin: Celsius, 
   package =
     by_price.first_where(package => @would_do(package, engine, margin, life)) else return false
   name = @deal.engines[engine].name
-  @log.push(Entry { day, engine: name, cause, margin, life, package: package.name })
+  came_with = @engines[engine].margin
+  left_with = max(came_with, package.restores_margin_to_c else came_with)
+  @log.push(Entry {
+    day,
+    engine: name,
+    cause,
+    margin,
+    life,
+    package: package.name,
+    came_with,
+    left_with,
+  })
+
   @package_cost += package.price
   @wing.retain(other => other != engine)
   for short in @short_lines(engine, life).sorted_by(line => line.kind) {
@@ -131,7 +153,7 @@ fn Model.rebuild(edit self, day: Int, engine: Int, cause: Str, margin: Celsius, 
   }
 
   edit state = @engines[engine]
-  state.margin = max(state.margin, package.restores_margin_to_c else state.margin)
+  state.margin = left_with
   state.broken = []
   state.shop_days_left = package.days
   true
@@ -371,6 +393,8 @@ test "a trial agrees with the plain model" (choices: Choices, seed: Int, number:
       margin: visit.target.margin,
       life: visit.target.part_flights,
       package: visit.work.package.name,
+      came_with: visit.work.margin_before,
+      left_with: visit.work.margin_after,
     }
   })
 

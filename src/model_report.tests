@@ -3,6 +3,7 @@
 import ./deal { Deal }
 import ./model { Model }
 import ./policy { Policy }
+import ./units { Celsius }
 
 pub fn plain_lines(text: Str) -> List<Text> {
   text.replace(",", "").lines().map(line => line.words().list().join(" "))
@@ -125,4 +126,49 @@ fn Runs.waste(self) -> List<Text> {
     @percentile(90, flown => flown.wasted_flights()),
     @mean(flown => flown.wasted_value()),
   ]
+}
+
+// The model keeps no serial numbers, so the lines about single parts are left out.
+pub fn logbook_lines(text: Str) -> List<Text> {
+  plain_lines(text).filter(line => not line.contains("#"))
+}
+
+pub fn logbook(deal: Deal, policy: Policy, seed: Int, number: Int) -> List<Text> {
+  flown = model.fly_lease(deal, policy, seed, number)
+  var lines: List<Text> = ["Policy {policy.name} trial {number} seed {seed}", ""]
+  if flown.log.is_empty() { lines.push("No shop visits") }
+  for entry in flown.log {
+    package =
+      deal.packages.first_where(package => package.name == entry.package) else panic("it's listed")
+    flights = entry.life.with_noun("flight", "flights")
+    lines += [
+      "Day {entry.day + 1}: engine {entry.engine} goes to the shop ({entry.cause})",
+      "target: {degrees(entry.margin)} and {flights} left on every part",
+      "package: {package.name} for {package.price} in {package.days.with_noun("day", "days")}",
+      "margin: {degrees(entry.came_with)} to {degrees(entry.left_with)}",
+    ]
+  }
+
+  verdict = if flown.missed_engines() == 0 { "conditions met" } else { "MISS" }
+  lines += ["", "Return after day {flown.days}: {verdict}"]
+  for at, state in flown.engines {
+    findings = flown.findings_of(at)
+    finding = if findings.is_empty() { "passes" } else { findings.join(" ") }
+    lines.push("engine {deal.engines[at].name} {degrees(state.margin)}: {finding}")
+  }
+
+  lines + [
+    "",
+    "Flights: {flown.flights}",
+    "Grounded days: {flown.grounded_days}",
+    "Part life thrown away: {flown.wasted_flights()} flights",
+    "Total cost: {flown.cost()}",
+  ]
+}
+
+// Rounded down to hundredths.
+fn degrees(margin: Celsius) -> Text {
+  hundredths = margin.units.floor_div(10_000_000)
+  sign = if hundredths < 0 { "-" } else { "" }
+  "{sign}{hundredths.abs() / 100}.{(hundredths.abs() % 100).zero_pad(2)} C"
 }
