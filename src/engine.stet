@@ -1,6 +1,6 @@
 // One engine, and how a flight ages it.
 import json { Json }
-import ./parts { Part }
+import ./parts { Part, total_flown }
 import ./units { Celsius, Degrees, Name }
 
 pub data Engine {
@@ -46,13 +46,19 @@ pub fn Engine.fly(edit self, wear: Celsius) {
   proved require @has_part_life(1)
 
   // The flight is counted once on every part.
-  claim @parts.size == old @parts.size
-  claim every at, before in old @parts {
-    @parts[at].serial == before.serial and @parts[at].flown == before.flown + 1
-  }
+  claim flew_once(old @parts, @parts)
+  claim total_flown(@parts) == total_flown(old @parts) + @parts.size
 
   @margin -= wear
   for edit part in @parts { part.fly() }
+}
+
+pub spec fn flew_once(before: [Part], after: [Part]) -> Bool {
+  after.size == before.size and every at, part in before {
+    after[at].serial == part.serial
+      and after[at].kind == part.kind
+      and after[at].flown == part.flown + 1
+  }
 }
 
 pub fn Engine.suffer(edit self, damage: Damage) {

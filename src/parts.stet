@@ -19,6 +19,8 @@ pub type Part { pub readonly serial: Int, pub readonly kind: PartKind, pub reado
 
 pub fn Part.flights_left(self) -> Int { @kind.flight_limit - @flown }
 
+pub spec fn total_flown(parts: [Part]) -> Int { parts.sum(part => part.flown) }
+
 // The share of a new part's price that the remaining flights stand for, rounded down.
 pub fn Part.value_left(self) -> i128 { i128(@kind.price) * @flights_left() / @kind.flight_limit }
 
@@ -45,6 +47,8 @@ pub fn Shelf.register(edit self, kind: PartKind, flown: Flights) -> Part {
 }
 
 pub fn Shelf.stock(edit self, kind: PartKind, flown: Flights) {
+  claim total_flown(@parts) == total_flown(old @parts) + flown
+
   part = @register(kind, flown)
   @parts.push(part)
 }
@@ -69,6 +73,8 @@ pub fn Shelf.exchange(edit self, edit slot: Part, needed: Int) -> Exchange {
     copies(@parts, part) + (if part == slot and not result.is_bought { 1 } else { 0 })
       == copies(old @parts, part) + (if part == old slot { 1 } else { 0 })
   }
+
+  claim total_flown(@parts) + slot.flown == total_flown(old @parts) + old slot.flown
 
   used = @find_closest_fit(slot.kind, needed)
   fitted = if used is some(at) { @parts.remove(at) } else { @register(slot.kind, 0) }

@@ -1,7 +1,7 @@
 // A shop visit: choosing the repair package, and carrying it out.
 import json { Json }
 import ./engine { Engine, Standard }
-import ./parts { Exchange, Part, Shelf, copies }
+import ./parts { Exchange, Part, Shelf, copies, total_flown }
 import ./units { Celsius, Days, Degrees, Name, Price }
 
 pub data Package is Json {
@@ -84,6 +84,9 @@ pub fn visit(
     old shelf.last_serial,
   )
 
+  claim total_flown(engine.parts) + total_flown(shelf.parts)
+    == total_flown(old engine.parts) + total_flown(old shelf.parts)
+
   // Every package that reaches the target replaces the same parts, so the lowest price is also the
   // lowest bill.
   package = try packages
@@ -102,6 +105,8 @@ fn replace_short_parts(edit fitted: List<Part>, edit shelf: Shelf, needed: Int) 
   claim fitted.size == old fitted.size
   claim every at, before in old fitted { is_renewed(before, fitted[at], needed) }
   claim are_kept(old fitted + old shelf.parts, fitted + shelf.parts, old shelf.last_serial)
+  claim total_flown(fitted) + total_flown(shelf.parts)
+    == total_flown(old fitted) + total_flown(old shelf.parts)
 
   var exchanges = List<Exchange>()
   for slot in 0..fitted.size {

@@ -1,12 +1,12 @@
 // Flies one lease from delivery to return, flight by flight, under one policy.
-import ./deal { Deal }
-import ./engine { Engine, Standard }
+import ./deal { Deal, DeliveredEngine }
+import ./engine { Damage, Engine, Standard, flew_once }
 import ./luck { Luck }
-import ./parts { Part, Shelf }
+import ./parts { Part, Shelf, total_flown }
 import ./policy { Cause, Policy }
 import ./shop { Work }
 import ./timetable { Outlook, Timetable }
-import ./units { Name }
+import ./units { Celsius, Name }
 
 // What all of a policy's trials share.
 pub data Plan { deal: Deal, policy: Policy, timetable: Timetable, seed: Int }
@@ -33,11 +33,47 @@ pub data Visit { day: Int, engine: Name, cause: Cause, target: Standard, work: W
 // An engine couldn't fly on, and no listed package would have brought it to the policy's target.
 pub data NoPackage { policy: Name, trial: Int, day: Int, engine: Engine, target: Standard }
 
+// The counts of all the parts that the deal delivers, added up.
+spec fn flown_before(deal: Deal) -> Int {
+  deal.engines.sum(engine => flown_on_delivery(deal, engine))
+    + deal.spare_parts.sum(spare => spare.flown)
+}
+
+spec fn flown_on_delivery(deal: Deal, engine: DeliveredEngine) -> Int {
+  deal.parts.sum(kind => engine.flown_by(kind.name))
+}
+
+// The engine holds one part of each of the deal's kinds, and so has the deal's limits.
+spec fn is_complete(engine: Engine, deal: Deal) -> Bool {
+  engine.parts.size == deal.parts.size
+    and every at, kind in deal.parts { engine.parts[at].kind == kind }
+}
+
 pub fn run(plan: Plan, number: Int) -> Trial {
+  // Every engine comes back to be inspected, with a full set of parts.
+  claim if succeeds {
+    result.engines.size == plan.deal.engines.size
+      and every engine in result.engines { is_complete(engine, plan.deal) }
+  }
+
+  // No flight goes uncounted, and no count is wound back, anywhere in the lease.
+  claim if succeeds {
+    result.engines.sum(engine => total_flown(engine.parts)) + total_flown(result.shelved)
+      == flown_before(plan.deal) + result.flights * plan.deal.engines_on_wing * plan.deal.parts.size
+  }
+
   var fleet = Fleet.deliver(plan, number), grounded_days = 0, flights = 0
   for day in 0..plan.deal.lease_days() {
+    invariant fleet.is_complete(plan.deal)
+    invariant fleet.total_flown()
+      == flown_before(plan.deal) + flights * plan.deal.engines_on_wing * plan.deal.parts.size
+
     fleet.check_for_return(plan, day)
     for flight in plan.timetable.flights_before(day)..plan.timetable.flights_before(day + 1) {
+      invariant fleet.is_complete(plan.deal)
+      invariant fleet.total_flown()
+        == flown_before(plan.deal) + flights * plan.deal.engines_on_wing * plan.deal.parts.size
+
       fleet.repair_unfit(plan, day, flight)
       if not fleet.fill_wing(plan, day) { break }
       fleet.fly(plan, flight)
@@ -54,22 +90,55 @@ pub fn run(plan: Plan, number: Int) -> Trial {
 type Fleet { trial: Int, members: List<Member>, shelf: Shelf, visits: List<Visit> = [] }
 type Member { engine: Engine, luck: Luck, is_on_wing: Bool = false, had_return_check: Bool = false }
 
+spec fn Fleet.total_flown(self) -> Int {
+  @members.sum(member => total_flown(member.engine.parts)) + total_flown(@shelf.parts)
+}
+
+spec fn Fleet.is_complete(self, deal: Deal) -> Bool {
+  @members.size == deal.engines.size
+    and every member in @members { is_complete(member.engine, deal) }
+}
+
 fn Fleet.deliver(plan: Plan, trial: Int) -> Fleet {
+  claim result.is_complete(plan.deal) and result.total_flown() == flown_before(plan.deal)
+
   var shelf = Shelf.new(), members = List<Member>()
   for at, delivered in plan.deal.engines {
-    fitted = plan.deal.parts.map(kind => shelf.register(kind, delivered.flown_by(kind.name)))
+    invariant shelf.parts.is_empty()
+    invariant members.sum(member => total_flown(member.engine.parts))
+      == plan.deal.engines[..at].sum(engine => flown_on_delivery(plan.deal, engine))
+
+    fitted = register_parts(edit shelf, plan.deal, delivered)
     members.push(Member {
       engine: Engine { name: delivered.name, margin: delivered.margin_c, parts: fitted },
       luck: luck.for_engine(plan.seed, trial, at, plan.deal.wear.spread_percent),
     })
   }
 
-  for spare in plan.deal.spare_parts {
+  for at, spare in plan.deal.spare_parts {
+    invariant total_flown(shelf.parts) == plan.deal.spare_parts[..at].sum(other => other.flown)
+
     kind = plan.deal.part_named(spare.part) else panic("a deal's names are checked as it's read")
     shelf.stock(kind, spare.flown)
   }
 
   Fleet { trial, members, shelf }
+}
+
+fn register_parts(edit shelf: Shelf, deal: Deal, delivered: DeliveredEngine) -> List<Part> {
+  claim result.size == deal.parts.size and shelf.parts == old shelf.parts
+  claim every at, kind in deal.parts {
+    result[at].kind == kind and result[at].flown == delivered.flown_by(kind.name)
+  }
+
+  claim total_flown(result) == flown_on_delivery(deal, delivered)
+
+  var fitted = List<Part>()
+  for kind in deal.parts {
+    fitted.push(shelf.register(kind, delivered.flown_by(kind.name)))
+  }
+
+  fitted
 }
 
 // Sends each engine that isn't fit for this flight to the shop.
@@ -78,6 +147,9 @@ fn Fleet.repair_unfit(edit self, plan: Plan, day: Int, flight: Int) {
   claim if succeeds {
     every member in @members { member.engine.has_part_life(1) }
   }
+
+  claim if (old self).is_complete(plan.deal) { @is_complete(plan.deal) }
+  claim @total_flown() == (old self).total_flown()
 
   for edit member in @members {
     cause = plan.policy.removal_cause(member.engine) else continue
@@ -99,6 +171,9 @@ fn Fleet.repair_unfit(edit self, plan: Plan, day: Int, flight: Int) {
 // Near the end of the lease, rebuilds each engine that's forecast to miss the return conditions. An
 // engine is checked once, on the policy's day or as soon after as it's out of the shop.
 fn Fleet.check_for_return(edit self, plan: Plan, day: Int) {
+  claim if (old self).is_complete(plan.deal) { @is_complete(plan.deal) }
+  claim @total_flown() == (old self).total_flown()
+
   lead_days = plan.policy.return_check_days else return
   if day < plan.deal.lease_days() - lead_days { return }
 
@@ -123,6 +198,11 @@ fn Fleet.check_for_return(edit self, plan: Plan, day: Int) {
 
 // Puts waiting engines in any empty places on the wing, and returns whether the aircraft can fly.
 fn Fleet.fill_wing(edit self, plan: Plan, day: Int) -> Bool {
+  claim result == (@members.count(member => member.is_on_wing) == plan.deal.engines_on_wing)
+  claim @members.size == old @members.size
+  claim every at, before in old @members { @members[at].engine == before.engine }
+  claim @total_flown() == (old self).total_flown()
+
   var empty = plan.deal.engines_on_wing - @members.count(member => member.is_on_wing)
   for edit member in @members {
     if empty > 0 and not member.is_on_wing and not member.engine.is_in_shop(day) {
@@ -136,13 +216,43 @@ fn Fleet.fill_wing(edit self, plan: Plan, day: Int) -> Bool {
 
 fn Fleet.fly(edit self, plan: Plan, flight: Int) {
   proved require every member in @members { member.engine.has_part_life(1) }
+  proved require @is_complete(plan.deal)
+
+  // The flight is counted on every part that's on the wing, and on no other.
+  claim @members.size == old @members.size and @shelf.parts == old @shelf.parts
+  claim every at, before in old @members {
+    if before.is_on_wing {
+      flew_once(before.engine.parts, @members[at].engine.parts)
+    } else {
+      identical(@members[at], before)
+    }
+  }
+
+  claim @total_flown()
+    == (old self).total_flown()
+      + (old @members).count(member => member.is_on_wing) * plan.deal.parts.size
 
   usual_wear = plan.timetable.wear_of(flight)
-  for edit member in @members {
-    if not member.is_on_wing { continue }
-    member.engine.fly(member.luck.wear(usual_wear))
-    for damage in plan.deal.damage {
-      if member.luck.brings(damage) { member.engine.suffer(damage) }
-    }
+  for at, edit member in @members {
+    invariant @members.size == old @members.size
+    invariant @members.sum(other => total_flown(other.engine.parts))
+      == (old @members).sum(other => total_flown(other.engine.parts))
+        + (old @members)[..at].count(other => other.is_on_wing) * plan.deal.parts.size
+
+    if member.is_on_wing { member.fly(usual_wear, plan.deal.damage) }
+  }
+}
+
+fn Member.fly(edit self, usual_wear: Celsius, hazards: [Damage]) {
+  proved require @engine.has_part_life(1)
+  claim flew_once(old @engine.parts, @engine.parts) and @is_on_wing == old @is_on_wing
+  claim total_flown(@engine.parts) == total_flown(old @engine.parts) + @engine.parts.size
+
+  @engine.fly(@luck.wear(usual_wear))
+  spec counted = @engine.parts
+  for damage in hazards {
+    invariant @engine.parts == counted
+
+    if @luck.brings(damage) { @engine.suffer(damage) }
   }
 }
