@@ -59,7 +59,12 @@ fn unmet_target(e: NoPackage) -> Failure {
   Failure { exit_code: 1, message: "{place}: no listed package {needs.join(" and ")}" }
 }
 
-fn compare(deal: Deal, options: Compare) -> Text {
+fn compare(deal: Deal, options: Compare) -> Text uses nothing {
+  // Every policy flies the same deal from the same seed.
+  claim before summary.run_trials(plan, trials) {
+    identical(plan.deal, deal) and plan.seed == options.seed and trials == options.trials
+  }
+
   summaries = deal.policies.map(policy => {
     summary.run_trials(Plan.new(deal, policy, options.seed), options.trials)
   }) catch e {
@@ -69,7 +74,15 @@ fn compare(deal: Deal, options: Compare) -> Text {
   report.compare(deal, summaries, options.trials, options.seed)
 }
 
-fn show_logbook(deal: Deal, options: Logbook) -> Text {
+fn show_logbook(deal: Deal, options: Logbook) -> Text uses nothing {
+  // It flies the trial that was asked for, as compare would.
+  claim before trial.run(plan, number) {
+    identical(plan.deal, deal)
+      and plan.policy.name == options.policy
+      and plan.seed == options.seed
+      and number == options.trial
+  }
+
   policy = deal.policies.first_where(policy => policy.name == options.policy) else {
     names = deal.policies.map(policy => policy.name).join(", ")
     fail bad_input("there's no policy \"{options.policy}\". The deal has: {names}")

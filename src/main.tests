@@ -128,6 +128,15 @@ test "a policy's figures depend on the seed, and not on the other policies" {
   expect rows_of_medium(deal, 6) != among_others
 }
 
+test "two policies that differ only in name get the same figures" {
+  var deal = Deal.parse(eventful)
+  deal.policies[0] = deal.policies[1]
+  deal.policies[0].name = "twin"
+  lines = plain_lines(compare(deal, Compare { trials: 20 }))
+  twin = lines.filter_map(line => line.strip_prefix("twin "))
+  expect twin.size == 7 and twin == lines.filter_map(line => line.strip_prefix("planned "))
+}
+
 fn rows_of_medium(deal: Deal, seed: Int) -> List<Text> {
   text = compare(deal, Compare { trials: 3, seed })
   text.lines().filter(line => line.starts_with("medium")).map(line => line.words().list().join(" "))

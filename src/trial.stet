@@ -62,6 +62,11 @@ pub fn run(plan: Plan, number: Int) -> Trial {
       == flown_before(plan.deal) + result.flights * plan.deal.engines_on_wing * plan.deal.parts.size
   }
 
+  // The policy has no say in the luck that's dealt.
+  claim before luck.for_engine(seed, trial, _, spread) {
+    seed == plan.seed and trial == number and spread == plan.deal.wear.spread_percent
+  }
+
   var fleet = Fleet.deliver(plan, number), grounded_days = 0, flights = 0
   for day in 0..plan.deal.lease_days() {
     invariant fleet.is_complete(plan.deal)
@@ -99,8 +104,17 @@ spec fn Fleet.is_complete(self, deal: Deal) -> Bool {
     and every member in @members { is_complete(member.engine, deal) }
 }
 
+// An engine uses up its luck only by flying, so a policy can't change what its next flight brings.
+spec fn Fleet.has_luck_of(self, before: Fleet) -> Bool {
+  @members.size == before.members.size
+    and every at, member in before.members { identical(@members[at].luck, member.luck) }
+}
+
 fn Fleet.deliver(plan: Plan, trial: Int) -> Fleet {
   claim result.is_complete(plan.deal) and result.total_flown() == flown_before(plan.deal)
+  claim every at, member in result.members {
+    identical(member.luck, luck.for_engine(plan.seed, trial, at, plan.deal.wear.spread_percent))
+  }
 
   var shelf = Shelf.new(), members = List<Member>()
   for at, delivered in plan.deal.engines {
@@ -150,6 +164,7 @@ fn Fleet.repair_unfit(edit self, plan: Plan, day: Int, flight: Int) {
 
   claim if (old self).is_complete(plan.deal) { @is_complete(plan.deal) }
   claim @total_flown() == (old self).total_flown()
+  claim @has_luck_of(old self)
 
   for edit member in @members {
     cause = plan.policy.removal_cause(member.engine) else continue
@@ -173,6 +188,7 @@ fn Fleet.repair_unfit(edit self, plan: Plan, day: Int, flight: Int) {
 fn Fleet.check_for_return(edit self, plan: Plan, day: Int) {
   claim if (old self).is_complete(plan.deal) { @is_complete(plan.deal) }
   claim @total_flown() == (old self).total_flown()
+  claim @has_luck_of(old self)
 
   lead_days = plan.policy.return_check_days else return
   if day < plan.deal.lease_days() - lead_days { return }
@@ -202,6 +218,7 @@ fn Fleet.fill_wing(edit self, plan: Plan, day: Int) -> Bool {
   claim @members.size == old @members.size
   claim every at, before in old @members { @members[at].engine == before.engine }
   claim @total_flown() == (old self).total_flown()
+  claim @has_luck_of(old self)
 
   var empty = plan.deal.engines_on_wing - @members.count(member => member.is_on_wing)
   for edit member in @members {

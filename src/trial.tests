@@ -1,6 +1,7 @@
 import ./deal { DeliveredEngine, SparePart }
 import ./engine { Damage }
 import ./samples { small_deal }
+import ./summary { TrialCount }
 import ./timetable { Route }
 
 fn fly_lease(deal: Deal) -> Trial { run(Plan.new(deal, deal.policies[0], 1), 1) }
@@ -59,6 +60,44 @@ test "damage takes an engine off before its next flight" {
   deal.engines[0].flown = 0
   deal.damage = [Damage { name: "bird", per_1000_flights: 1000.0, module: "fan" }]
   expect fly_lease(deal).log()[..2] == ["1 A damage fan", "4 A damage fan"]
+}
+
+// How many flights the one engine had made at each of its visits for damage. It flies once
+// on each day that it isn't in the shop.
+fn Trial.flights_at_damage(self) -> List<Int> {
+  var flights = List<Int>(), shop_days = 0
+  for visit in @visits {
+    if visit.cause is :damage { flights.push(visit.day - shop_days) }
+    shop_days += visit.work.package.days
+  }
+
+  flights
+}
+
+test "an engine is damaged on the same of its flights under every policy" (
+  seed: Int,
+  number: TrialCount,
+) {
+  var deal = small_deal()
+  deal.lease_months = 12
+  deal.wear.spread_percent = 50
+  deal.damage = [Damage { name: "bird", per_1000_flights: 50.0, module: "fan" }]
+  eager = Policy {
+    name: "eager",
+    remove_below_c: 78,
+    target_margin_c: 80,
+    target_part_flights: 95,
+    return_check_days: 300,
+  }
+
+  usual = run(Plan.new(deal, deal.policies[0], seed), number)
+  busy = run(Plan.new(deal, eager, seed), number)
+  expect usual.log() != busy.log()
+
+  // One policy may be grounded for longer, so compare the flights that both made.
+  both = min(usual.flights, busy.flights)
+  expect usual.flights_at_damage().filter(flight => flight < both)
+    == busy.flights_at_damage().filter(flight => flight < both)
 }
 
 test "a part that's too short for one engine finishes the lease in another" {
