@@ -45,6 +45,20 @@ pub fn Policy.return_standard(self, conditions: ReturnConditions, rest: Outlook)
 
 // What an engine that can't make another flight is rebuilt to.
 pub fn Policy.target(self, conditions: ReturnConditions, rest: Outlook) -> Standard {
+  claim if not @taper {
+    result.margin == @target_margin_c and result.part_flights == @target_part_flights
+  }
+
+  // Tapering never asks for more, and never saves on what the engine needs to be returned.
+  claim result.margin <= @target_margin_c and result.part_flights <= @target_part_flights
+  claim if result.margin < @target_margin_c {
+    result.margin - rest.wear - @cushion_c >= max(conditions.margin_c, @remove_below_c)
+  }
+
+  claim if result.part_flights < @target_part_flights {
+    result.part_flights - rest.flights >= conditions.part_flights
+  }
+
   full = Standard { margin: @target_margin_c, part_flights: @target_part_flights }
   if not @taper { return full }
 

@@ -62,6 +62,9 @@ pub fn run(plan: Plan, number: Int) -> Trial {
       == flown_before(plan.deal) + result.flights * plan.deal.engines_on_wing * plan.deal.parts.size
   }
 
+  // Every visit chooses among all of the deal's packages.
+  claim before shop.visit(_, _, packages, _, _) { packages == plan.deal.packages }
+
   // The policy has no say in the luck that's dealt.
   claim before luck.for_engine(seed, trial, _, spread) {
     seed == plan.seed and trial == number and spread == plan.deal.wear.spread_percent
@@ -166,6 +169,11 @@ fn Fleet.repair_unfit(edit self, plan: Plan, day: Int, flight: Int) {
   claim @total_flown() == (old self).total_flown()
   claim @has_luck_of(old self)
 
+  // Each is rebuilt to the policy's target.
+  claim before shop.visit(_, _, _, asked, _) {
+    asked == plan.policy.target(plan.deal.return_conditions, plan.rest_of_lease(flight))
+  }
+
   for edit member in @members {
     cause = plan.policy.removal_cause(member.engine) else continue
     target = plan.policy.target(plan.deal.return_conditions, plan.rest_of_lease(flight))
@@ -189,6 +197,14 @@ fn Fleet.check_for_return(edit self, plan: Plan, day: Int) {
   claim if (old self).is_complete(plan.deal) { @is_complete(plan.deal) }
   claim @total_flown() == (old self).total_flown()
   claim @has_luck_of(old self)
+
+  // Each is rebuilt to what the return needs.
+  claim before shop.visit(_, _, _, asked, _) {
+    asked == plan.policy.return_standard(
+      plan.deal.return_conditions,
+      plan.rest_of_lease(plan.timetable.flights_before(day)),
+    )
+  }
 
   lead_days = plan.policy.return_check_days else return
   if day < plan.deal.lease_days() - lead_days { return }
