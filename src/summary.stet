@@ -30,6 +30,12 @@ pub data Spread { total: i128, least: i128, p10: i128, median: i128, p90: i128, 
 
 fn Spread.new(take values: List<i128>) -> Spread {
   require not values.is_empty()
+  claim result.total == (old values).sum()
+  claim (old values).has(result.least) and (old values).has(result.most)
+  claim every value in old values { result.least <= value <= result.most }
+  claim is_percentile(old values, 10, result.p10)
+  claim is_percentile(old values, 50, result.median)
+  claim is_percentile(old values, 90, result.p90)
 
   values.sort()
   Spread {
@@ -43,8 +49,21 @@ fn Spread.new(take values: List<i128>) -> Spread {
 }
 
 // The smallest value that at least this share of the trials didn't exceed.
+spec fn is_percentile(values: [i128], percent: Int, found: i128) -> Bool {
+  100 * values.count(value => value <= found) >= percent * values.size
+    and 100 * values.count(value => value < found) < percent * values.size
+}
+
 fn percentile(sorted: [i128], percent: Int) -> i128 {
-  sorted[(sorted.size * percent).ceil_div(100) - 1]
+  proved require sorted.is_sorted() and sorted.size > 0 and 1 <= percent <= 100
+  claim is_percentile(sorted, percent, result)
+
+  at = (sorted.size * percent).ceil_div(100) - 1
+  prove sorted[..at + 1].count(value => value <= sorted[at]) == at + 1
+  prove sorted[at..].count(value => value < sorted[at]) == 0
+  proof count_join(sorted[..at + 1], sorted[at + 1..], value => value <= sorted[at])
+  proof count_join(sorted[..at], sorted[at..], value => value < sorted[at])
+  sorted[at]
 }
 
 spec fn is_missed(plan: Plan, number: Int) -> Bool {
@@ -99,6 +118,7 @@ fn Summary.new(plan: Plan, outcomes: [Outcome]) -> Summary {
       and every at in 0..number - 1 { outcomes[at].shortfalls.size == 0 }
   }
 
+  proof count_range(outcomes, outcome => outcome.is_miss())
   Summary {
     policy: plan.policy.name,
     trials: outcomes.size,
