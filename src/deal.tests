@@ -31,6 +31,11 @@ test "a misspelled or repeated name is refused" {
   expect complaint(`"fan", "flight`, `"fin", "flight`)
     == `"parts[0].module": "fin" isn't listed in modules`
   expect complaint("heavy", "light") == `"policies[2].name": "light" is listed twice`
+  expect complaint(`"802"`, `"801"`) == `"engines[1].name": "801" is listed twice`
+  expect complaint("booster spool", "fan disk") == `"parts[1].name": "fan disk" is listed twice`
+  expect complaint("restoration", "overhaul") == `"packages[4].name": "overhaul" is listed twice`
+  expect complaint(`"part": "high turbine disk"`, `"part": "disk"`)
+    == `"spare_parts[0]": "disk" isn't listed in parts`
   expect complaint("severity", "severty")
     == `"routes[2]": line 8: severty isn't allowed here. Did you mean severity?`
 }
@@ -44,4 +49,15 @@ test "numbers that make no sense are refused" {
     == `"policies[0]": target_margin_c can't be under remove_below_c`
   expect complaint(`flights": 4000`, `flights": 0`)
     == `"policies[0]": target_part_flights must be at least 1`
+}
+
+test "a deal needs a package and a policy" {
+  deal = Deal.parse(example)
+  expect Deal.parse(json.encode(Deal { ..deal, packages: [] })) fails InvalidDeal {
+    message: `"packages": can't be empty`,
+  }
+
+  expect Deal.parse(json.encode(Deal { ..deal, policies: [] })) fails InvalidDeal {
+    message: `"policies": can't be empty`,
+  }
 }

@@ -1,5 +1,5 @@
 // These run the real main on a simulated machine.
-import server/scenarios { CommandResult, run_command, write_file }
+import server/scenarios { CommandResult, run_command, start_command, write_file }
 import ./model { Choices }
 import ./model_report { logbook_lines, plain_lines }
 import ./samples
@@ -152,6 +152,27 @@ test "a target that no package meets is explained" with scenarios {
     write_file("deal.json", small.replace(": 90}", ": 101}"))
     expect run_command("compare deal.json")
       == refusal(1, start + ` 61 C of margin and gives "disk" 101 flights (its limit is 100)`)
+  })
+}
+
+test "damage that no package mends stops the logbook too" with scenarios {
+  with_tool(() => {
+    leak = `"damage": [{"name": "leak", "per_1000_flights": 1000, "module": "sump"}]`
+    write_file("deal.json", small.replace(`"modules": [`, "{leak}, \"modules\": [\"sump\", "))
+    expect run_command("logbook deal.json --policy tapered --trial 9") == refusal(
+      1,
+      `policy "tapered", trial 9, day 2, engine "A": no listed package `
+        + `restores 32 C of margin and opens "sump" and opens "core"`,
+    )
+  })
+}
+
+test "a report that can't be written ends with 3" with scenarios {
+  with_tool(() => {
+    process = start_command("compare small.json --trials 2", has_piped_output: true)
+    process.close_output()
+    expect process.wait_for_exit(10s) == 3
+    expect process.stderr().starts_with("shopvisits: output was lost: ")
   })
 }
 
