@@ -1,7 +1,7 @@
 // These run the real main on a simulated machine.
 import server/scenarios { CommandResult, run_command, start_command, write_file }
 import ./model { Choices }
-import ./model_report { logbook_lines, plain_lines }
+import ./model_report { plain_lines }
 import ./samples
 
 // This deal leaves nothing to chance, so its reports can be checked by hand.
@@ -82,7 +82,7 @@ test "the logbook replays the trial and the seed that it's given" with scenarios
     options = "--policy {deal.policies[policy].name} --trial {number} --seed={seed}"
     printed = run_command("logbook eventful.json {options}")
     expect (printed.exit_code, printed.stderr) == (0, "")
-    expect logbook_lines(printed.stdout)
+    expect plain_lines(printed.stdout)
       == model_report.logbook(deal, deal.policies[policy], seed, number)
   })
 }
@@ -93,7 +93,7 @@ test "the logbook judges each kind of miss, alone or with others, as the plain m
   for policy in deal.policies {
     for number in 1..=60 {
       printed = show_logbook(deal, Logbook { policy: policy.name, trial: number, seed: 3 })
-      expect logbook_lines(printed) == model_report.logbook(deal, policy, 3, number)
+      expect plain_lines(printed) == model_report.logbook(deal, policy, 3, number)
       seen.push(model.fly_lease(deal, policy, 3, number).findings())
     }
   }
@@ -106,7 +106,7 @@ test "a lease with no shop visits has a logbook and a report" {
   var deal = samples.small_deal()
   deal.lease_months = 1
   deal.engines[0].flown = 0
-  expect logbook_lines(show_logbook(deal, Logbook { policy: "modest" }))
+  expect plain_lines(show_logbook(deal, Logbook { policy: "modest" }))
     == model_report.logbook(deal, deal.policies[0], 1, 1)
   expect plain_lines(compare(deal, Compare { trials: 2 })) == model_report.comparison(deal, 1, 2)
 }

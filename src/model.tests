@@ -13,7 +13,7 @@ import ./timetable { Route }
 import ./trial { Plan }
 import ./units { Celsius }
 
-pub data Line { kind: Int, left: Int, engine: Int?, was_removed: Bool = false }
+pub data Line { serial: Int, kind: Int, left: Int, engine: Int?, was_removed: Bool = false }
 
 pub data State {
   margin: Celsius,
@@ -37,6 +37,9 @@ pub data Entry {
   left_with: Celsius,
 }
 
+// A part that gave way to another, in the visit at this position of the log.
+pub data Swap { visit: Int, removed: Line, fitted: Line, is_bought: Bool }
+
 pub data Model {
   deal: Deal,
   policy: Policy,
@@ -46,6 +49,7 @@ pub data Model {
   engines: List<State> = [],
   wing: List<Int> = [],
   log: List<Entry> = [],
+  swaps: List<Swap> = [],
   package_cost: Int = 0,
   part_cost: Int = 0,
   flights: Int = 0,
@@ -94,18 +98,22 @@ fn Model.new(deal: Deal, policy: Policy, seed: Int, number: Int) -> Model {
     model.engines.push(State { margin: engine.margin_c, pace, rng })
     for kind, part in deal.parts {
       flown = engine.flown_by_part.get(part.name) else engine.flown
-      model.ledger.push(Line { kind, left: part.flight_limit - flown, engine: at })
+      model.add_line(kind, part.flight_limit - flown, at)
     }
   }
 
   for spare in deal.spare_parts {
     for kind, part in deal.parts {
       if part.name != spare.part { continue }
-      model.ledger.push(Line { kind, left: part.flight_limit - spare.flown, engine: none })
+      model.add_line(kind, part.flight_limit - spare.flown, none)
     }
   }
 
   model
+}
+
+fn Model.add_line(edit self, kind: Int, left: Int, engine: Int?) {
+  @ledger.push(Line { serial: @ledger.size + 1, kind, left, engine })
 }
 
 fn Model.short_lines(self, engine: Int, life: Int) -> List<Line> {
@@ -171,12 +179,20 @@ fn Model.renew(edit self, engine: Int, kind: Int, life: Int) {
     for edit line in @ledger {
       if line.engine is none and line.kind == kind and line.left == left {
         line.engine = engine
+        @swaps.push(Swap { visit: @log.size - 1, removed, fitted: line, is_bought: false })
         return
       }
     }
   }
 
-  @ledger.push(Line { kind, left: part.flight_limit, engine })
+  @add_line(kind, part.flight_limit, engine)
+  @swaps.push(Swap {
+    visit: @log.size - 1,
+    removed,
+    fitted: @ledger[@ledger.size - 1],
+    is_bought: true,
+  })
+
   @part_cost += part.price
 }
 
@@ -403,8 +419,8 @@ test "a trial agrees with the plain model" (choices: Choices, seed: Int, number:
 
   for at, engine in flown.engines {
     lines = model.ledger.filter(line => line.engine == at).sorted_by(line => line.kind)
-    expect engine.parts.map(part => part.kind.flight_limit - part.flown)
-      == lines.map(line => line.left)
+    expect engine.parts.map(part => (part.serial, part.kind.flight_limit - part.flown))
+      == lines.map(line => (line.serial, line.left))
     expect engine.margin == model.engines[at].margin
   }
 

@@ -1,7 +1,7 @@
 // What the commands should print, worked out from the plain model's trials. The lines here have
 // single spaces and no commas, so the layout is left to the reports that were checked by hand.
 import ./deal { Deal }
-import ./model { Model }
+import ./model { Line, Model }
 import ./policy { Policy }
 import ./units { Celsius }
 
@@ -128,16 +128,11 @@ fn Runs.waste(self) -> List<Text> {
   ]
 }
 
-// The model keeps no serial numbers, so the lines about single parts are left out.
-pub fn logbook_lines(text: Str) -> List<Text> {
-  plain_lines(text).filter(line => not line.contains("#"))
-}
-
 pub fn logbook(deal: Deal, policy: Policy, seed: Int, number: Int) -> List<Text> {
   flown = model.fly_lease(deal, policy, seed, number)
   var lines: List<Text> = ["Policy {policy.name} trial {number} seed {seed}", ""]
   if flown.log.is_empty() { lines.push("No shop visits") }
-  for entry in flown.log {
+  for visit, entry in flown.log {
     package =
       deal.packages.first_where(package => package.name == entry.package) else panic("it's listed")
     flights = entry.life.with_noun("flight", "flights")
@@ -147,6 +142,13 @@ pub fn logbook(deal: Deal, policy: Policy, seed: Int, number: Int) -> List<Text>
       "package: {package.name} for {package.price} in {package.days.with_noun("day", "days")}",
       "margin: {degrees(entry.came_with)} to {degrees(entry.left_with)}",
     ]
+    for swap in flown.swaps.filter(swap => swap.visit == visit) {
+      part = deal.parts[swap.fitted.kind]
+      source = if swap.is_bought { "bought for {part.price}" } else { "from the shelf" }
+      lines.push(
+        "{part.name}: out {life(deal, swap.removed)} in {life(deal, swap.fitted)} {source}"
+      )
+    }
   }
 
   verdict = if flown.missed_engines() == 0 { "conditions met" } else { "MISS" }
@@ -155,6 +157,9 @@ pub fn logbook(deal: Deal, policy: Policy, seed: Int, number: Int) -> List<Text>
     findings = flown.findings_of(at)
     finding = if findings.is_empty() { "passes" } else { findings.join(" ") }
     lines.push("engine {deal.engines[at].name} {degrees(state.margin)}: {finding}")
+    for line in flown.ledger.filter(line => line.engine == at).sorted_by(line => line.kind) {
+      lines.push("{deal.parts[line.kind].name} {life(deal, line)}")
+    }
   }
 
   lines + [
@@ -164,6 +169,10 @@ pub fn logbook(deal: Deal, policy: Policy, seed: Int, number: Int) -> List<Text>
     "Part life thrown away: {flown.wasted_flights()} flights",
     "Total cost: {flown.cost()}",
   ]
+}
+
+fn life(deal: Deal, line: Line) -> Text {
+  "#{line.serial} ({deal.parts[line.kind].flight_limit - line.left} flown {line.left} left)"
 }
 
 // Rounded down to hundredths.
