@@ -62,7 +62,11 @@ pub spec fn flew_once(before: [Part], after: [Part]) -> Bool {
 }
 
 pub fn Engine.suffer(edit self, damage: Damage) {
-  claim @parts == old @parts
+  claim @parts == old @parts and @margin == old @margin - damage.margin_loss_c
+
+  // New damage never hides old damage from the shop or the inspection.
+  claim every module in old @damaged_modules { @damaged_modules.has(module) }
+  claim if damage.module is some(module) { @damaged_modules.has(module) }
 
   @margin -= damage.margin_loss_c
   if damage.module is some(module) { @damaged_modules.push(module) }

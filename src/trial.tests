@@ -62,6 +62,16 @@ test "damage takes an engine off before its next flight" {
   expect fly_lease(deal).log()[..2] == ["1 A damage fan", "4 A damage fan"]
 }
 
+test "two modules that are damaged on one flight both have to be opened" {
+  var deal = small_deal()
+  deal.engines[0].flown = 0
+  deal.damage = [
+    Damage { name: "bird", per_1000_flights: 1000.0, module: "fan" },
+    Damage { name: "fire", per_1000_flights: 1000.0, module: "core" },
+  ]
+  expect fly_lease(deal).log()[0] == "1 A damage full"
+}
+
 // How many flights the one engine had made at each of its visits for damage. It flies once
 // on each day that it isn't in the shop.
 fn Trial.flights_at_damage(self) -> List<Int> {
