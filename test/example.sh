@@ -13,3 +13,7 @@ miss=$(sed -n '/^Trials that miss/,/^$/p' first | awk '$1 == "tapered" { print $
 "$PROGRAM" logbook "$deal" --policy tapered --trial "$((miss - 1))" > met
 grep -q '^Return.*: MISS$' missed
 grep -q '^Return.*: conditions met$' met
+
+# README.md quotes the first table, at 1,000 trials and seed 1, which are the defaults.
+sed -n '/^    Total cost$/,/^$/s/^    //p' "$(dirname "$0")/../README.md" > quoted
+sed -n '3,8p' first | diff quoted -
