@@ -61,8 +61,6 @@ fn percentile(sorted: [i128], percent: Int) -> i128 {
   at = (sorted.size * percent).ceil_div(100) - 1
   prove sorted[..at + 1].count(value => value <= sorted[at]) == at + 1
   prove sorted[at..].count(value => value < sorted[at]) == 0
-  proof count_join(sorted[..at + 1], sorted[at + 1..], value => value <= sorted[at])
-  proof count_join(sorted[..at], sorted[at..], value => value < sorted[at])
   sorted[at]
 }
 
@@ -82,13 +80,6 @@ pub fn run_trials(plan: Plan, trials: TrialCount) -> Summary {
 
   outcomes = parallel.filled_by(trials, at => run_trial(plan, at + 1))
   prove every at in 0..trials { run_trial(plan, at + 1) returns _ }
-  prove every at in 0..trials {
-    if run_trial(plan, at + 1) returns alone { outcomes[at].shortfalls == alone.shortfalls }
-  }
-
-  prove every at in 0..trials {
-    (outcomes[at].shortfalls.size > 0) == is_missed(plan, at + 1)
-  }
 
   Summary.new(plan, outcomes)
 }

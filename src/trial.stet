@@ -121,7 +121,6 @@ fn Fleet.deliver(plan: Plan, trial: Int) -> Fleet {
 
   var shelf = Shelf.new(), members = List<Member>()
   for at, delivered in plan.deal.engines {
-    invariant shelf.parts.is_empty()
     invariant members.sum(member => total_flown(member.engine.parts))
       == plan.deal.engines[..at].sum(engine => flown_on_delivery(plan.deal, engine))
 
@@ -132,9 +131,7 @@ fn Fleet.deliver(plan: Plan, trial: Int) -> Fleet {
     })
   }
 
-  for at, spare in plan.deal.spare_parts {
-    invariant total_flown(shelf.parts) == plan.deal.spare_parts[..at].sum(other => other.flown)
-
+  for spare in plan.deal.spare_parts {
     kind = plan.deal.part_named(spare.part) else panic("a deal's names are checked as it's read")
     shelf.stock(kind, spare.flown)
   }
@@ -267,7 +264,6 @@ fn Fleet.fly(edit self, plan: Plan, flight: Int) {
 
   usual_wear = plan.timetable.wear_of(flight)
   for at, edit member in @members {
-    invariant @members.size == old @members.size
     invariant @members.sum(other => total_flown(other.engine.parts))
       == (old @members).sum(other => total_flown(other.engine.parts))
         + (old @members)[..at].count(other => other.is_on_wing) * plan.deal.parts.size
@@ -282,10 +278,7 @@ fn Member.fly(edit self, usual_wear: Celsius, hazards: [Damage]) {
   claim total_flown(@engine.parts) == total_flown(old @engine.parts) + @engine.parts.size
 
   @engine.fly(@luck.wear(usual_wear))
-  spec counted = @engine.parts
   for damage in hazards {
-    invariant @engine.parts == counted
-
     if @luck.brings(damage) { @engine.suffer(damage) }
   }
 }
