@@ -26,5 +26,7 @@
 - A forecast assumes that the engine makes every remaining flight, even if it's a spare or is about to go to the shop.
 - The return check looks at each engine once, and waits for one that's in the shop or due there. If no package meets its target, the engine flies on with no visit.
 - Costs aren't discounted or escalated. A visit that runs past the end of the lease is paid in full, but only days within the lease count as grounded.
+- A trial that misses in several ways counts under each, so those columns can add up to more than the misses.
+- "Engine flights per visit" counts an engine's flights only while it's on the wing.
 - The share of misses is rounded up, and the logbook's margins down, so that neither hides a miss.
 - To keep the arithmetic exact and the memory bounded, a lease is at most 100 years, a flight 0.1 to 24 hours, a severity at most 100, a margin or a wear rate at most 1,000, a count at most a billion flights, a wait at most a million days, and a run at most a million trials. Margins have at most nine decimal places, and the routes have to fit in a week's 168 hours.
