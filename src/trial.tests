@@ -3,6 +3,7 @@ import ./engine { Damage }
 import ./samples { small_deal }
 import ./summary { TrialCount }
 import ./timetable { Route }
+import ./units { Days, Flights }
 
 fn fly_lease(deal: Deal) -> Trial { run(Plan.new(deal, deal.policies[0], 1), 1) }
 
@@ -163,4 +164,25 @@ test "an engine that falls due on the day of the return check still gets the usu
   deal.policies[0].target_margin_c = 80
   deal.return_conditions.part_flights = 0
   expect fly_lease(deal).log() == ["50 A part_limit full"]
+}
+
+// Sixty days with one flight a week, on days 6, 13 and so on up to 55.
+fn weekly_deal(disk_flown: Flights, shop_days: Days, check_days: Days) -> Deal {
+  var deal = small_deal()
+  deal.lease_months = 2
+  deal.routes[0].flights_per_week = 1
+  deal.engines[0].flown = disk_flown
+  for edit package in deal.packages { package.days = shop_days }
+  deal.policies[0].return_check_days = check_days
+  deal
+}
+
+test "the return check rebuilds an engine whose part ran out on the last flight" {
+  deal = weekly_deal(disk_flown: 92, shop_days: 3, check_days: 4)
+  expect fly_lease(deal).log() == ["56 A return_check core"]
+}
+
+test "an engine that's due at the return check doesn't wait for its next flight" {
+  deal = weekly_deal(disk_flown: 96, shop_days: 30, check_days: 32)
+  expect fly_lease(deal).log() == ["28 A part_limit core"]
 }
