@@ -195,6 +195,11 @@ fn Fleet.check_for_return(edit self, plan: Plan, day: Int) {
   claim @total_flown() == (old self).total_flown()
   claim @has_luck_of(old self)
 
+  // Once the check's day has come, only being in the shop can put off an engine's check.
+  claim if plan.policy.return_check_days is some(days) and day + days >= plan.deal.lease_days() {
+    every member in @members { member.had_return_check or member.engine.is_in_shop(day) }
+  }
+
   // Each is rebuilt to what the return needs.
   claim before shop.visit(_, _, _, asked, _) {
     asked == plan.policy.return_standard(

@@ -1,5 +1,6 @@
 import ./deal { DeliveredEngine, SparePart }
 import ./engine { Damage }
+import ./handback
 import ./samples { small_deal }
 import ./summary { TrialCount }
 import ./timetable { Route }
@@ -185,4 +186,59 @@ test "the return check rebuilds an engine whose part ran out on the last flight"
 test "an engine that's due at the return check doesn't wait for its next flight" {
   deal = weekly_deal(disk_flown: 96, shop_days: 30, check_days: 32)
   expect fly_lease(deal).log() == ["28 A part_limit core"]
+}
+
+type Few = Int where 0 <= it <= 10
+
+// A lease with no surprises, whose return conditions the full package can always meet. Its engines
+// are delivered close to their limits, so that they fall due around the return check.
+data CloseCall {
+  is_long: Bool,
+  flights_per_week: Few,
+  engines: [(Few, Few); 2],
+  has_spare: Bool,
+  shop_days: Few,
+  days_to_spare: Few,
+  return_life: Few,
+  taper: Bool,
+  is_target_low: Bool,
+}
+
+fn CloseCall.deal(self) -> Deal {
+  var deal = small_deal()
+  deal.lease_months = if @is_long { 2 } else { 1 }
+  deal.routes[0].flights_per_week = 1 + @flights_per_week % 10
+  deal.engines_on_wing = if @has_spare { 1 } else { 2 }
+  deal.engines = List.filled_by(2, at => {
+    (margin, life) = @engines[at]
+    DeliveredEngine {
+      name: "E{at}",
+      margin_c: Celsius.units(margin * 300_000_000),
+      flown: 100 - life,
+    }
+  })
+
+  for edit package in deal.packages { package.days = @shop_days }
+  deal.return_conditions.part_flights = @return_life
+
+  // An engine that's rebuilt to a low target may need a second visit for the return.
+  visits = if @is_target_low { 2 } else { 1 }
+  deal.policies[0] = Policy {
+    name: "careful",
+    target_margin_c: if @is_target_low { 0 } else { 80 },
+    target_part_flights: if @is_target_low { 1 } else { 100 },
+    taper: @taper,
+    return_check_days: max(visits * @shop_days + @days_to_spare, 1),
+  }
+
+  deal
+}
+
+test "a return check that allows for the shop's days prevents every foreseeable miss" (
+  call: CloseCall,
+) {
+  deal = call.deal()
+  for engine in fly_lease(deal).engines {
+    expect handback.inspect(engine, deal.return_conditions, deal.lease_days()) == []
+  }
 }
