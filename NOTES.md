@@ -16,15 +16,15 @@
 
 ## Other rules
 - A year is 365.25 days. A week's flights are spread evenly over its days, and flights lost to grounding aren't made up.
-- An engine goes to the shop just before the first flight that it isn't fit for. So one that's damaged on the lease's last flight isn't repaired, and misses.
+- An engine goes to the shop just before the first flight that it isn't fit for. So one that's damaged on the lease's last flight misses, unless its return check is still to come. From the day of the return check on, it goes without waiting for the day of that flight.
 - Margin can go under `remove_below_c`, and under zero, on the last flight before a visit.
 - A spare is fitted at once and for free, first listed first, and stays on until it needs a visit itself. The shop takes any number of engines at a time.
 - A day is grounded if it ends with the aircraft short of an engine, whether or not it had flights.
 - Of packages with the same price, the quickest is used, and then the first listed. No package lowers a margin.
 - A part from the shelf is free. A spare part that was never fitted isn't thrown away. Wasted life is valued at its share of a new part's price.
 - An engine's pace of wear is drawn evenly from the spread, once for each trial, and a visit doesn't change it.
-- A forecast assumes that the engine makes every remaining flight, even if it's a spare or is about to go to the shop.
-- The return check looks at each engine once, and waits for one that's in the shop or due there. If no package meets its target, the engine flies on with no visit.
+- A forecast assumes that the engine makes every remaining flight, even if it's a spare or is about to go to the shop. Once no flight is left, it needs just the return conditions, with no cushion.
+- The return check looks at each engine once, and waits for one that's in the shop. One that isn't fit for its next flight has its usual visit first. If no package meets its target, the engine flies on with no visit.
 - Costs aren't discounted or escalated. A visit that runs past the end of the lease is paid in full, but only days within the lease count as grounded.
 - A trial that misses in several ways counts under each, so those columns can add up to more than the misses.
 - "Engine flights per visit" counts an engine's flights only while it's on the wing.

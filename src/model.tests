@@ -228,36 +228,54 @@ fn Model.complaint(self, engine: Int) -> Text {
   if @short_lines(engine, 1).is_empty() { "margin" } else { "part limit" }
 }
 
-fn Model.pass_day(edit self, day: Int) {
-  policy = @policy
-  conditions = @deal.return_conditions
-  weekly = @deal.routes.sum(route => route.flights_per_week)
-  all_flights = @days * weekly / 7
-  end_margin = max(conditions.margin_c, policy.remove_below_c) + policy.cushion_c
+fn Model.flights_by(self, day: Int) -> Int {
+  day * @deal.routes.sum(route => route.flights_per_week) / 7
+}
 
-  for at in 0..@engines.size {
-    is_time = policy.return_check_days is some(days) and @days - day <= days
-    if not is_time or @engines[at].is_checked or @engines[at].shop_days_left > 0 { continue }
-    if not @is_good(at, policy.remove_below_c, 1) { continue }
-    @engines[at].is_checked = true
-    next = day * weekly / 7
-    (margin, life) = (end_margin + @wear_to_go[next], conditions.part_flights + all_flights - next)
-    if not @is_good(at, margin, life) { _ = @rebuild(day, at, "return check", margin, life) }
+// The margin and the part life that an engine needs before this flight, to be returned.
+fn Model.needs(self, flight: Int) -> (Celsius, Int) {
+  conditions = @deal.return_conditions
+  to_go = @flights_by(@days) - flight
+  var margin: Celsius = conditions.margin_c
+  if to_go > 0 {
+    margin = max(margin, @policy.remove_below_c) + @policy.cushion_c
   }
 
-  for flight in day * weekly / 7..(day + 1) * weekly / 7 {
-    to_go = all_flights - flight
-    var margin: Celsius = policy.target_margin_c, life: Int = policy.target_part_flights
-    if policy.taper {
-      margin = min(margin, end_margin + @wear_to_go[flight])
-      life = min(life, conditions.part_flights + to_go)
-    }
+  (margin + @wear_to_go[flight], conditions.part_flights + to_go)
+}
 
-    for at in 0..@engines.size {
-      if @is_good(at, policy.remove_below_c, 1) { continue }
-      if not @rebuild(day, at, @complaint(at), margin, life) { fail Stuck { day } }
-    }
+fn Model.mend_before(edit self, day: Int, flight: Int) {
+  var margin: Celsius = @policy.target_margin_c, life: Int = @policy.target_part_flights
+  if @policy.taper {
+    needs = @needs(flight)
+    margin = min(margin, needs.0)
+    life = min(life, needs.1)
+  }
 
+  for at in 0..@engines.size {
+    if @is_good(at, @policy.remove_below_c, 1) { continue }
+    if not @rebuild(day, at, @complaint(at), margin, life) { fail Stuck { day } }
+  }
+}
+
+fn Model.check(edit self, day: Int) {
+  is_time = @policy.return_check_days is some(days) and @days - day <= days
+  if not is_time { return }
+
+  next = @flights_by(day)
+  if next < @flights_by(@days) { @mend_before(day, next) }
+  (margin, life) = @needs(next)
+  for at in 0..@engines.size {
+    if @engines[at].is_checked or @engines[at].shop_days_left > 0 { continue }
+    @engines[at].is_checked = true
+    if not @is_good(at, margin, life) { _ = @rebuild(day, at, "return check", margin, life) }
+  }
+}
+
+fn Model.pass_day(edit self, day: Int) {
+  @check(day)
+  for flight in @flights_by(day)..@flights_by(day + 1) {
+    @mend_before(day, flight)
     if @can_fly() { @fly(flight) }
   }
 

@@ -37,6 +37,11 @@ pub fn Policy.removal_cause(self, engine: Engine) -> Cause? {
 
 // What an engine needs now, to stay on the wing for the rest of the lease and then be returned.
 pub fn Policy.return_standard(self, conditions: ReturnConditions, rest: Outlook) -> Standard {
+  // After the last flight, the engine can neither wear nor be taken off.
+  if rest.flights == 0 {
+    return Standard { margin: conditions.margin_c, part_flights: conditions.part_flights }
+  }
+
   Standard {
     margin: max(conditions.margin_c, @remove_below_c) + rest.wear + @cushion_c,
     part_flights: conditions.part_flights + rest.flights,
@@ -45,6 +50,7 @@ pub fn Policy.return_standard(self, conditions: ReturnConditions, rest: Outlook)
 
 // What an engine that can't make another flight is rebuilt to.
 pub fn Policy.target(self, conditions: ReturnConditions, rest: Outlook) -> Standard {
+  require rest.flights > 0
   claim if not @taper {
     result.margin == @target_margin_c and result.part_flights == @target_part_flights
   }

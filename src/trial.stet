@@ -188,8 +188,8 @@ fn Fleet.repair_unfit(edit self, plan: Plan, day: Int, flight: Int) {
   }
 }
 
-// Near the end of the lease, rebuilds each engine that's forecast to miss the return conditions. An
-// engine is checked once, on the policy's day or as soon after as it's out of the shop.
+// Near the end of the lease, checks each engine against the return conditions. An engine is checked
+// once, on the policy's day or as soon after as it's out of the shop.
 fn Fleet.check_for_return(edit self, plan: Plan, day: Int) {
   claim if (old self).is_complete(plan.deal) { @is_complete(plan.deal) }
   claim @total_flown() == (old self).total_flown()
@@ -197,29 +197,38 @@ fn Fleet.check_for_return(edit self, plan: Plan, day: Int) {
 
   // Once the check's day has come, only being in the shop can put off an engine's check.
   claim if plan.policy.return_check_days is some(days) and day + days >= plan.deal.lease_days() {
-    every member in @members { member.had_return_check or member.engine.is_in_shop(day) }
-  }
-
-  // Each is rebuilt to what the return needs.
-  claim before shop.visit(_, _, _, asked, _) {
-    asked == plan.policy.return_standard(
-      plan.deal.return_conditions,
-      plan.rest_of_lease(plan.timetable.flights_before(day)),
-    )
+    if succeeds {
+      every member in @members { member.had_return_check or member.engine.is_in_shop(day) }
+    }
   }
 
   lead_days = plan.policy.return_check_days else return
   if day < plan.deal.lease_days() - lead_days { return }
 
+  // An engine that isn't fit for the next flight has its usual visit first. That starts today, even
+  // if the flight is days away, since the policy has only allowed time for the shop.
+  flight = plan.timetable.flights_before(day)
+  if plan.rest_of_lease(flight).flights > 0 { @repair_unfit(plan, day, flight) }
+  @rebuild_for_return(plan, day, flight)
+}
+
+// Rebuilds each engine that's still to be checked, if it's forecast to miss the return conditions.
+fn Fleet.rebuild_for_return(edit self, plan: Plan, day: Int, flight: Int) {
+  claim if (old self).is_complete(plan.deal) { @is_complete(plan.deal) }
+  claim @total_flown() == (old self).total_flown()
+  claim @has_luck_of(old self)
+  claim every member in @members { member.had_return_check or member.engine.is_in_shop(day) }
+
+  // Each is rebuilt to what the return needs.
+  claim before shop.visit(_, _, _, asked, _) {
+    asked == plan.policy.return_standard(plan.deal.return_conditions, plan.rest_of_lease(flight))
+  }
+
   for edit member in @members {
     if member.had_return_check or member.engine.is_in_shop(day) { continue }
 
-    // One that's already due for a visit has that first, to the policy's usual target.
-    if plan.policy.removal_cause(member.engine) is not none { continue }
-
     member.had_return_check = true
-    rest = plan.rest_of_lease(plan.timetable.flights_before(day))
-    target = plan.policy.return_standard(plan.deal.return_conditions, rest)
+    target = plan.policy.return_standard(plan.deal.return_conditions, plan.rest_of_lease(flight))
     if member.engine.meets(target) { continue }
 
     // If no package would get it there, it flies on, and the final inspection judges it.

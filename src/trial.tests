@@ -188,6 +188,18 @@ test "an engine that's due at the return check doesn't wait for its next flight"
   expect fly_lease(deal).log() == ["28 A part_limit core"]
 }
 
+test "after the last flight, the return check leaves alone an engine that will pass" {
+  var deal = weekly_deal(disk_flown: 92, shop_days: 9, check_days: 4)
+  deal.return_conditions.part_flights = 0
+  deal.policies[0].cushion_c = 2
+  deal.policies[0].remove_below_c = each(0, 20.25)
+  deal.engines[0].margin_c = 21
+  expect fly_lease(deal).log() == []
+
+  deal.engines[0].flown = 0
+  expect fly_lease(deal).log() == []
+}
+
 type Few = Int where 0 <= it <= 10
 
 // A lease with no surprises, whose return conditions the full package can always meet. Its engines
