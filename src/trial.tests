@@ -200,6 +200,11 @@ test "after the last flight, the return check leaves alone an engine that will p
   expect fly_lease(deal).log() == []
 }
 
+test "a return check on the day of the return rebuilds an engine that would miss" {
+  deal = weekly_deal(disk_flown: 80, shop_days: 0, check_days: 0)
+  expect fly_lease(deal).log() == ["60 A return_check core"]
+}
+
 type Few = Int where 0 <= it <= 10
 
 // A lease with no surprises, whose return conditions the full package can always meet. Its engines
