@@ -245,7 +245,7 @@ fn CloseCall.deal(self) -> Deal {
     target_margin_c: if @is_target_low { 0 } else { 80 },
     target_part_flights: if @is_target_low { 1 } else { 100 },
     taper: @taper,
-    return_check_days: max(visits * @shop_days + @days_to_spare, 1),
+    return_check_days: visits * @shop_days + @days_to_spare,
   }
 
   deal
