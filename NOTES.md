@@ -24,7 +24,7 @@
 - A part from the shelf is free. A spare part that was never fitted isn't thrown away. Wasted life is valued at its share of a new part's price.
 - An engine's pace of wear is drawn evenly from the spread, once for each trial, and a visit doesn't change it.
 - A forecast assumes that the engine makes every remaining flight, even if it's a spare or is about to go to the shop. Once no flight is left, it needs just the return conditions, with no cushion.
-- The return check looks at each engine once, and waits for one that's in the shop. One that isn't fit for its next flight has its usual visit first. If no package meets its target, the engine flies on with no visit.
+- The return check looks at each engine once, and waits for one that's in the shop. One that isn't fit for its next flight has its usual visit first. The check can be as late as the return itself, which the logbook numbers as the day after the lease's last. If no package meets its target, the engine flies on with no visit.
 - Costs aren't discounted or escalated. A visit that runs past the end of the lease is paid in full, but only days within the lease count as grounded.
 - A trial that misses in several ways counts under each, so those columns can add up to more than the misses.
 - "Engine flights per visit" counts an engine's flights only while it's on the wing.

@@ -286,6 +286,7 @@ fn Model.pass_day(edit self, day: Int) {
 pub fn fly_lease(deal: Deal, policy: Policy, seed: Int, number: Int) -> Model {
   var model = Model.new(deal, policy, seed, number)
   for day in 0..model.days { model.pass_day(day) }
+  model.check(model.days)
   model
 }
 
@@ -355,6 +356,7 @@ pub data Choices {
   target_life: Positive,
   taper: Bool,
   check_days: Small?,
+  is_core_instant: Bool,
 }
 
 fn degrees(whole: Int) -> Celsius { Celsius.units(whole * 1_000_000_000) }
@@ -381,6 +383,7 @@ pub fn Choices.deal(self) -> Deal {
 
   deal.wear.c_per_1000_hours = F64(@hourly_wear) / 2.0
   deal.wear.spread_percent = @spread
+  if @is_core_instant { deal.packages[2].days = 0 }
   deal.spare_parts = @spare_disks.map(flown => SparePart { part: "disk", flown })
   deal.damage = [
     Damage { name: "bird", per_1000_flights: F64(@damage_rate) / 4.0, module: "fan" },

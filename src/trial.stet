@@ -91,6 +91,9 @@ pub fn run(plan: Plan, number: Int) -> Trial {
     if not fleet.fill_wing(plan, day) { grounded_days += 1 }
   }
 
+  // The day of the return has no flights, but it can be the day of an engine's check.
+  fleet.check_for_return(plan, plan.deal.lease_days())
+
   engines = fleet.members.map(member => member.engine)
   Trial { visits: fleet.visits, grounded_days, flights, engines, shelved: fleet.shelf.parts }
 }
