@@ -73,6 +73,13 @@ pub fn visit(
   claim if result is not none { engine.meets(target) and engine.margin >= old engine.margin }
   claim if result is none { engine == old engine and shelf.parts == old shelf.parts }
 
+  // It gets no more margin than the package gives, and is back no sooner, or a miss could be
+  // hidden.
+  claim if result is some(work) {
+    (engine.margin == old engine.margin or work.package.restores_margin_to_c == engine.margin)
+      and engine.ready_day == day + work.package.days
+  }
+
   // The engine leaves with a full set of parts.
   claim engine.parts.size == old engine.parts.size
   claim every at, before in old engine.parts { engine.parts[at].kind == before.kind }
