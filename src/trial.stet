@@ -158,8 +158,9 @@ fn register_parts(edit shelf: Shelf, deal: Deal, delivered: DeliveredEngine) -> 
   fitted
 }
 
-// Sends each engine that isn't fit for this flight to the shop.
-fn Fleet.repair_unfit(edit self, plan: Plan, day: Int, flight: Int) {
+// Sends each engine that isn't fit for this flight to the shop. It's inline because it runs before
+// every flight.
+inline fn Fleet.repair_unfit(edit self, plan: Plan, day: Int, flight: Int) {
   require flight < plan.timetable.flights_before(plan.deal.lease_days())
   claim if succeeds {
     every member in @members { member.engine.has_part_life(1) }
