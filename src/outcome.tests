@@ -40,3 +40,10 @@ test "an engine that's rebuilt too late is a miss, even with no penalty" {
   deal.policies[0].return_check_days = 9
   expect not outcome_of(deal).is_miss()
 }
+
+test "an engine that's only short of the cushion isn't sent to the shop past the return" {
+  var deal = samples.checked_deal(margin: 17, return_margin: 10, check_days: 10)
+  deal.policies[0].cushion_c = 2
+  outcome = outcome_of(deal)
+  expect (outcome.shortfalls, outcome.bill.total()) == ([], 0)
+}

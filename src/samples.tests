@@ -6,7 +6,7 @@ import ./parts { PartKind, Shelf }
 import ./policy { Policy }
 import ./shop { Package }
 import ./timetable { Route, Wear }
-import ./units { Celsius, Flights }
+import ./units { Celsius, Days, Degrees, Flights, Name, Price }
 
 pub const hub = PartKind { name: "hub", module: "fan", flight_limit: 200, price: 2000 }
 pub const disk = PartKind { name: "disk", module: "core", flight_limit: 100, price: 5000 }
@@ -44,5 +44,35 @@ pub fn small_deal() -> Deal {
     packages,
     return_conditions: ReturnConditions { margin_c: 20, part_flights: 30, penalty_per_engine: 7 },
     policies: [Policy { name: "modest", target_margin_c: 60, target_part_flights: 80 }],
+  }
+}
+
+// A package that opens the only module of `checked_deal`.
+pub fn core_package(name: Name, price: Price, days: Days, restores: Degrees = 80) -> Package {
+  Package { name, price, days, restores_margin_to_c: restores, opens: ["core"] }
+}
+
+// Sixty days of one flight a day, at 0.1 degrees a flight, with a return check.
+pub fn checked_deal(margin: Degrees, return_margin: Degrees, check_days: Days) -> Deal {
+  Deal {
+    ..small_deal(),
+    lease_months: 2,
+    modules: ["core"],
+    parts: [PartKind { ..disk, price: 500 }],
+    engines: [DeliveredEngine { name: "A", margin_c: margin, flown: 0 }],
+    packages: [core_package("overhaul", 2000, days: 20)],
+    return_conditions: ReturnConditions {
+      margin_c: return_margin,
+      part_flights: 0,
+      penalty_per_engine: 9000,
+    },
+    policies: [
+      Policy {
+        name: "p",
+        target_margin_c: 50,
+        target_part_flights: 50,
+        return_check_days: check_days,
+      },
+    ],
   }
 }
