@@ -49,6 +49,12 @@ spec fn is_complete(engine: Engine, deal: Deal) -> Bool {
     and every at, kind in deal.parts { engine.parts[at].kind == kind }
 }
 
+spec fn are_checks_in_time(visits: [Visit], deal: Deal) -> Bool {
+  every visit in visits {
+    if visit.cause is :return_check { visit.day + visit.work.package.days <= deal.lease_days() }
+  }
+}
+
 pub fn run(plan: Plan, number: Int) -> Trial {
   // Every engine comes back to be inspected, with a full set of parts.
   claim if succeeds {
@@ -62,6 +68,9 @@ pub fn run(plan: Plan, number: Int) -> Trial {
       == flown_before(plan.deal) + result.flights * plan.deal.engines_on_wing * plan.deal.parts.size
   }
 
+  // A visit that the return check adds ends by the return.
+  claim if succeeds { are_checks_in_time(result.visits, plan.deal) }
+
   // Every visit chooses among all of the deal's packages.
   claim before shop.visit(_, _, packages, _, _) { packages == plan.deal.packages }
 
@@ -72,13 +81,13 @@ pub fn run(plan: Plan, number: Int) -> Trial {
 
   var fleet = Fleet.deliver(plan, number), grounded_days = 0, flights = 0
   for day in 0..plan.deal.lease_days() {
-    invariant fleet.is_complete(plan.deal)
+    invariant fleet.is_complete(plan.deal) and are_checks_in_time(fleet.visits, plan.deal)
     invariant fleet.total_flown()
       == flown_before(plan.deal) + flights * plan.deal.engines_on_wing * plan.deal.parts.size
 
     fleet.check_for_return(plan, day)
     for flight in plan.timetable.flights_before(day)..plan.timetable.flights_before(day + 1) {
-      invariant fleet.is_complete(plan.deal)
+      invariant fleet.is_complete(plan.deal) and are_checks_in_time(fleet.visits, plan.deal)
       invariant fleet.total_flown()
         == flown_before(plan.deal) + flights * plan.deal.engines_on_wing * plan.deal.parts.size
 
@@ -221,6 +230,7 @@ fn Fleet.rebuild_for_return(edit self, plan: Plan, day: Int, flight: Int) {
   claim if (old self).is_complete(plan.deal) { @is_complete(plan.deal) }
   claim @total_flown() == (old self).total_flown()
   claim @has_luck_of(old self)
+  claim if are_checks_in_time(old @visits, plan.deal) { are_checks_in_time(@visits, plan.deal) }
   claim every member in @members { member.had_return_check or member.engine.is_in_shop(day) }
 
   // Each is rebuilt to what the return needs.
