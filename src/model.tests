@@ -136,10 +136,17 @@ fn Model.would_do(self, package: Package, engine: Int, margin: Celsius, life: In
     and max(state.margin, package.restores_margin_to_c else state.margin) >= margin
 }
 
-fn Model.rebuild(edit self, day: Int, engine: Int, cause: Str, margin: Celsius, life: Int) -> Bool {
-  by_price = @deal.packages.sorted_by(package => package.price)
-  package =
-    by_price.first_where(package => @would_do(package, engine, margin, life)) else return false
+fn Model.by_price(self) -> List<Package> { @deal.packages.sorted_by(package => package.price) }
+
+fn Model.rebuild(
+  edit self,
+  day: Int,
+  engine: Int,
+  cause: Str,
+  package: Package,
+  margin: Celsius,
+  life: Int,
+) {
   name = @deal.engines[engine].name
   came_with = @engines[engine].margin
   left_with = max(came_with, package.restores_margin_to_c else came_with)
@@ -164,7 +171,6 @@ fn Model.rebuild(edit self, day: Int, engine: Int, cause: Str, margin: Celsius, 
   state.margin = left_with
   state.broken = []
   state.shop_days_left = package.days
-  true
 }
 
 fn Model.renew(edit self, engine: Int, kind: Int, life: Int) {
@@ -254,7 +260,10 @@ fn Model.mend_before(edit self, day: Int, flight: Int) {
 
   for at in 0..@engines.size {
     if @is_good(at, @policy.remove_below_c, 1) { continue }
-    if not @rebuild(day, at, @complaint(at), margin, life) { fail Stuck { day } }
+    packages = @by_price()
+    package = packages.first_where(package => @would_do(package, at, margin, life))
+      else fail Stuck { day }
+    @rebuild(day, at, @complaint(at), package, margin, life)
   }
 }
 
@@ -264,11 +273,22 @@ fn Model.check(edit self, day: Int) {
 
   next = @flights_by(day)
   if next < @flights_by(@days) { @mend_before(day, next) }
-  (margin, life) = @needs(next)
   for at in 0..@engines.size {
     if @engines[at].is_checked or @engines[at].shop_days_left > 0 { continue }
     @engines[at].is_checked = true
-    if not @is_good(at, margin, life) { _ = @rebuild(day, at, "return check", margin, life) }
+    @check_engine(day, at)
+  }
+}
+
+fn Model.check_engine(edit self, day: Int, engine: Int) {
+  (margin, life) = @needs(@flights_by(day))
+  if @is_good(engine, margin, life) { return }
+
+  in_time = @by_price().filter(package => package.days <= @days - day)
+  for package in in_time {
+    if not @would_do(package, engine, margin, life) { continue }
+    @rebuild(day, engine, "return check", package, margin, life)
+    return
   }
 }
 

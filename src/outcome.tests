@@ -32,10 +32,23 @@ test "a spare engine that never flew can miss the return, and is charged once" {
 
 test "an engine that's rebuilt too late is a miss, even with no penalty" {
   var deal = small_deal()
+  deal.lease_months = 1
+  deal.engines[0].flown = 74
+  deal.return_conditions.penalty_per_engine = 0
+  deal.policies[0].return_check_days = each(none, 4)
+  expect outcome_of(deal).shortfalls == [:in_shop]
+
+  deal.engines[0].flown = 75
+  expect not outcome_of(deal).is_miss()
+}
+
+test "a return check that's too late for the shop leaves the engine to miss, and pays for no visit" {
+  var deal = small_deal()
   deal.policies[0].return_check_days = 8
   deal.return_conditions.part_flights = 35
   deal.return_conditions.penalty_per_engine = 0
-  expect outcome_of(deal).shortfalls == [:in_shop]
+  outcome = outcome_of(deal)
+  expect (outcome.shortfalls, outcome.visit_causes) == ([:low_part_life], [:part_limit])
 
   deal.policies[0].return_check_days = 9
   expect not outcome_of(deal).is_miss()

@@ -4,7 +4,7 @@ import ./engine { Damage, Engine, Standard, flew_once }
 import ./luck { Luck }
 import ./parts { Part, Shelf, total_flown }
 import ./policy { Cause, Policy }
-import ./shop { Work }
+import ./shop { Package, Work }
 import ./timetable { Outlook, Timetable }
 import ./units { Celsius, Name }
 
@@ -17,6 +17,11 @@ pub fn Plan.new(deal: Deal, policy: Policy, seed: Int) -> Plan {
 
 fn Plan.rest_of_lease(self, next_flight: Int) -> Outlook {
   @timetable.outlook(next_flight, @deal.lease_days())
+}
+
+// The packages that would have an engine back by the return. The day of the return is in time.
+fn Plan.timely_packages(self, day: Int) -> List<Package> {
+  @deal.packages.filter(package => day + package.days <= @deal.lease_days())
 }
 
 // What happened in a trial, and how it left the engines and the shelf.
@@ -71,8 +76,10 @@ pub fn run(plan: Plan, number: Int) -> Trial {
   // A visit that the return check adds ends by the return.
   claim if succeeds { are_checks_in_time(result.visits, plan.deal) }
 
-  // Every visit chooses among all of the deal's packages.
-  claim before shop.visit(_, _, packages, _, _) { packages == plan.deal.packages }
+  // Every visit chooses among all of the deal's packages, or else all that end by the return.
+  claim before shop.visit(_, _, packages, _, day) {
+    packages == plan.deal.packages or packages == plan.timely_packages(day)
+  }
 
   // The policy has no say in the luck that's dealt.
   claim before luck.for_engine(seed, trial, _, spread) {
@@ -179,9 +186,10 @@ inline fn Fleet.repair_unfit(edit self, plan: Plan, day: Int, flight: Int) {
   claim @total_flown() == (old self).total_flown()
   claim @has_luck_of(old self)
 
-  // Each is rebuilt to the policy's target.
-  claim before shop.visit(_, _, _, asked, _) {
-    asked == plan.policy.target(plan.deal.return_conditions, plan.rest_of_lease(flight))
+  // Each is rebuilt to the policy's target, however long that takes.
+  claim before shop.visit(_, _, packages, asked, _) {
+    packages == plan.deal.packages
+      and asked == plan.policy.target(plan.deal.return_conditions, plan.rest_of_lease(flight))
   }
 
   for edit member in @members {
@@ -245,9 +253,9 @@ fn Fleet.rebuild_for_return(edit self, plan: Plan, day: Int, flight: Int) {
     target = plan.policy.return_standard(plan.deal.return_conditions, plan.rest_of_lease(flight))
     if member.engine.meets(target) { continue }
 
-    // If no package would get it there, it flies on, and the final inspection judges it.
-    work =
-      shop.visit(edit member.engine, edit @shelf, plan.deal.packages, target, day) else continue
+    // If no package would get it there in time, it flies on, and the final inspection judges it.
+    timely = plan.timely_packages(day)
+    work = shop.visit(edit member.engine, edit @shelf, timely, target, day) else continue
     member.is_on_wing = false
     @visits.push(Visit { day, engine: member.engine.name, cause: :return_check, target, work })
   }
