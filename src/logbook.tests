@@ -1,4 +1,6 @@
+import ./deal { SparePart }
 import ./samples { checked_deal, core_package }
+import ./shop { Package }
 
 fn logbook_of(deal: Deal) -> Text {
   plan = Plan.new(deal, deal.policies[0], 1)
@@ -28,6 +30,104 @@ test "the return check uses the cheapest package that has the engine back by the
     Grounded days: 10
     Part life thrown away: 0 flights
     Total cost: 2,100
+
+    """
+}
+
+test "if nothing meets today's target, a package is judged by the need on the day that it's back" {
+  var deal = checked_deal(margin: 40, return_margin: 77, check_days: 40)
+  deal.packages = [
+    core_package("quick", 1000, days: 5),
+    core_package("overhaul", 2000, days: 20),
+    core_package("slow", 3000, days: 35),
+  ]
+  expect logbook_of(deal) == """
+    Policy p, trial 1, seed 1
+
+    Day 21: engine A goes to the shop (return check)
+      target: 79.00 C, and 20 flights left on every part
+      package: overhaul, for 2,000, in 20 days
+      margin: 38.00 C to 80.00 C
+
+    Return after day 60: conditions met
+      engine A, 78.00 C: passes
+        disk #1 (40 flown, 60 left)
+
+    Flights: 40
+    Grounded days: 20
+    Part life thrown away: 0 flights
+    Total cost: 2,200
+
+    """
+}
+
+test "the need on the day that an engine is back is the target for its parts too" {
+  var deal = checked_deal(margin: 40, return_margin: 10, check_days: 40)
+  deal.engines[0].flown = 20
+  deal.return_conditions.part_flights = 70
+  deal.spare_parts = [SparePart { part: "disk", flown: 11 }, SparePart { part: "disk", flown: 10 }]
+  expect logbook_of(deal) == """
+    Policy p, trial 1, seed 1
+
+    Day 21: engine A goes to the shop (return check)
+      target: 12.00 C, and 90 flights left on every part
+      package: overhaul, for 2,000, in 20 days
+      margin: 38.00 C to 80.00 C
+      disk: out #1 (40 flown, 60 left), in #3 (10 flown, 90 left), from the shelf
+
+    Return after day 60: conditions met
+      engine A, 78.00 C: passes
+        disk #3 (30 flown, 70 left)
+
+    Flights: 40
+    Grounded days: 20
+    Part life thrown away: 60 flights
+    Total cost: 2,200
+
+    """
+}
+
+test "a package that would only park the engine doesn't count, and the logbook says so" {
+  var deal = checked_deal(margin: 17, return_margin: 10, check_days: 10)
+  deal.policies[0].cushion_c = 2
+  deal.packages = [
+    Package { name: "park", price: 100, days: 10, restores_margin_to_c: none },
+    core_package("overhaul", 2000, days: 30),
+  ]
+  expect logbook_of(deal) == """
+    Policy p, trial 1, seed 1
+
+    Day 51: engine A gets no visit (return check): no package would have it ready
+    No shop visits
+
+    Return after day 60: conditions met
+      engine A, 11.00 C: passes
+        disk #1 (60 flown, 40 left)
+
+    Flights: 60
+    Grounded days: 0
+    Part life thrown away: 0 flights
+    Total cost: 0
+
+    """
+}
+
+test "the logbook says when the return check gives up on an engine that then misses" {
+  deal = checked_deal(margin: 40, return_margin: 79, check_days: 40)
+  expect logbook_of(deal) == """
+    Policy p, trial 1, seed 1
+
+    Day 21: engine A gets no visit (return check): no package would have it ready
+    No shop visits
+
+    Return after day 60: MISS
+      engine A, 34.00 C: low margin
+        disk #1 (60 flown, 40 left)
+
+    Flights: 60
+    Grounded days: 0
+    Part life thrown away: 0 flights
+    Total cost: 9,000
 
     """
 }
