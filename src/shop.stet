@@ -16,7 +16,7 @@ fn Package.margin_after(self, margin: Celsius) -> Celsius {
   if @restores_margin_to_c is some(restored) and restored > margin { restored } else { margin }
 }
 
-fn Package.reaches(self, engine: Engine, target: Standard) -> Bool {
+pub fn Package.reaches(self, engine: Engine, target: Standard) -> Bool {
   @margin_after(engine.margin) >= target.margin
     and engine.damaged_modules.all(module => @opens.has(module))
     and engine.parts.all(part => {
@@ -26,7 +26,7 @@ fn Package.reaches(self, engine: Engine, target: Standard) -> Bool {
 }
 
 // What it means for a package to meet a target, said without the code's helpers.
-spec fn is_enough(package: Package, engine: Engine, target: Standard) -> Bool {
+pub spec fn is_enough(package: Package, engine: Engine, target: Standard) -> Bool {
   has_margin = engine.margin >= target.margin
     or (package.restores_margin_to_c is some(restored) and restored >= target.margin)
   mends_damage = every module in engine.damaged_modules { package.opens.has(module) }
@@ -48,8 +48,12 @@ pub data Work {
 
 pub fn Work.new_parts_cost(self) -> i128 { @exchanges.sum(exchange => i128(exchange.cost())) }
 
-// Rebuilds the engine to the target, or returns none if no package can. Of packages with the same
-// price, the quickest is used, and then the first listed.
+// Of packages with the same price, this is the quickest, and then the first listed.
+pub fn cheapest(packages: [Package]) -> Package? {
+  packages.min_by(package => (package.price, package.days))
+}
+
+// Rebuilds the engine to the target, or returns none if no package can.
 pub fn visit(
   edit engine: Engine,
   edit shelf: Shelf,
@@ -69,16 +73,33 @@ pub fn visit(
     }
   }
 
-  // Nobody pays for a visit that leaves the engine short, or with less margin than it came with.
-  claim if result is not none { engine.meets(target) and engine.margin >= old engine.margin }
+  claim if result is not none { engine.meets(target) }
   claim if result is none { engine == old engine and shelf.parts == old shelf.parts }
+
+  // Every package that reaches the target replaces the same parts, so the lowest price is also the
+  // lowest bill.
+  package = try cheapest(packages.filter(package => package.reaches(engine, target)))
+  carry_out(edit engine, edit shelf, package, target, day)
+}
+
+// Rebuilds the engine to the target, with a package that has been chosen for it.
+pub fn carry_out(
+  edit engine: Engine,
+  edit shelf: Shelf,
+  package: Package,
+  target: Standard,
+  day: Int,
+) -> Work {
+  proved require is_enough(package, engine, target)
+  claim result.package == package
+
+  // Nobody pays for a visit that leaves the engine short, or with less margin than it came with.
+  claim engine.meets(target) and engine.margin >= old engine.margin
 
   // It gets no more margin than the package gives, and is back no sooner, or a miss could be
   // hidden.
-  claim if result is some(work) {
-    (engine.margin == old engine.margin or work.package.restores_margin_to_c == engine.margin)
-      and engine.ready_day == day + work.package.days
-  }
+  claim engine.margin == old engine.margin or package.restores_margin_to_c == engine.margin
+  claim engine.ready_day == day + package.days
 
   // The engine leaves with a full set of parts.
   claim engine.parts.size == old engine.parts.size
@@ -93,12 +114,6 @@ pub fn visit(
 
   claim total_flown(engine.parts) + total_flown(shelf.parts)
     == total_flown(old engine.parts) + total_flown(old shelf.parts)
-
-  // Every package that reaches the target replaces the same parts, so the lowest price is also the
-  // lowest bill.
-  package = try packages
-    .filter(package => package.reaches(engine, target))
-    .min_by(package => (package.price, package.days))
 
   margin_before = engine.margin
   engine.margin = package.margin_after(margin_before)

@@ -4,7 +4,8 @@ import ./engine { Damage, Engine, Standard, flew_once }
 import ./luck { Luck }
 import ./parts { Part, Shelf, total_flown }
 import ./policy { Cause, Policy }
-import ./shop { Package, Work }
+import ./return_check
+import ./shop { Work }
 import ./timetable { Outlook, Timetable }
 import ./units { Celsius, Name }
 
@@ -19,9 +20,9 @@ fn Plan.rest_of_lease(self, next_flight: Int) -> Outlook {
   @timetable.outlook(next_flight, @deal.lease_days())
 }
 
-// The packages that would have an engine back by the return. The day of the return is in time.
-fn Plan.timely_packages(self, day: Int) -> List<Package> {
-  @deal.packages.filter(package => day + package.days <= @deal.lease_days())
+// What an engine needs as this day begins, to make every flight that's left and then be returned.
+pub fn Plan.need_on(self, day: Int) -> Standard {
+  @policy.return_standard(@deal.return_conditions, @rest_of_lease(@timetable.flights_before(day)))
 }
 
 // What happened in a trial, and how it left the engines and the shelf.
@@ -76,10 +77,8 @@ pub fn run(plan: Plan, number: Int) -> Trial {
   // A visit that the return check adds ends by the return.
   claim if succeeds { are_checks_in_time(result.visits, plan.deal) }
 
-  // Every visit chooses among all of the deal's packages, or else all that end by the return.
-  claim before shop.visit(_, _, packages, _, day) {
-    packages == plan.deal.packages or packages == plan.timely_packages(day)
-  }
+  // Every usual visit chooses among all of the deal's packages.
+  claim before shop.visit(_, _, packages, _, _) { packages == plan.deal.packages }
 
   // The policy has no say in the luck that's dealt.
   claim before luck.for_engine(seed, trial, _, spread) {
@@ -185,11 +184,11 @@ inline fn Fleet.repair_unfit(edit self, plan: Plan, day: Int, flight: Int) {
   claim if (old self).is_complete(plan.deal) { @is_complete(plan.deal) }
   claim @total_flown() == (old self).total_flown()
   claim @has_luck_of(old self)
+  claim if are_checks_in_time(old @visits, plan.deal) { are_checks_in_time(@visits, plan.deal) }
 
-  // Each is rebuilt to the policy's target, however long that takes.
-  claim before shop.visit(_, _, packages, asked, _) {
-    packages == plan.deal.packages
-      and asked == plan.policy.target(plan.deal.return_conditions, plan.rest_of_lease(flight))
+  // Each is rebuilt to the policy's target.
+  claim before shop.visit(_, _, _, asked, _) {
+    asked == plan.policy.target(plan.deal.return_conditions, plan.rest_of_lease(flight))
   }
 
   for edit member in @members {
@@ -215,6 +214,7 @@ fn Fleet.check_for_return(edit self, plan: Plan, day: Int) {
   claim if (old self).is_complete(plan.deal) { @is_complete(plan.deal) }
   claim @total_flown() == (old self).total_flown()
   claim @has_luck_of(old self)
+  claim if are_checks_in_time(old @visits, plan.deal) { are_checks_in_time(@visits, plan.deal) }
 
   // Once the check's day has come, only being in the shop can put off an engine's check.
   claim if plan.policy.return_check_days is some(days) and day + days >= plan.deal.lease_days() {
@@ -230,34 +230,36 @@ fn Fleet.check_for_return(edit self, plan: Plan, day: Int) {
   // if the flight is days away, since the policy has only allowed time for the shop.
   flight = plan.timetable.flights_before(day)
   if plan.rest_of_lease(flight).flights > 0 { @repair_unfit(plan, day, flight) }
-  @rebuild_for_return(plan, day, flight)
+  @rebuild_for_return(plan, day)
 }
 
 // Rebuilds each engine that's still to be checked, if it's forecast to miss the return conditions.
-fn Fleet.rebuild_for_return(edit self, plan: Plan, day: Int, flight: Int) {
+fn Fleet.rebuild_for_return(edit self, plan: Plan, day: Int) {
   claim if (old self).is_complete(plan.deal) { @is_complete(plan.deal) }
   claim @total_flown() == (old self).total_flown()
   claim @has_luck_of(old self)
   claim if are_checks_in_time(old @visits, plan.deal) { are_checks_in_time(@visits, plan.deal) }
   claim every member in @members { member.had_return_check or member.engine.is_in_shop(day) }
 
-  // Each is rebuilt to what the return needs.
-  claim before shop.visit(_, _, _, asked, _) {
-    asked == plan.policy.return_standard(plan.deal.return_conditions, plan.rest_of_lease(flight))
+  // Each is rebuilt as was decided for it.
+  claim before shop.carry_out(engine, _, package, target, start) {
+    start == day and return_check.decide(plan, engine, day) == :rebuild(package, target)
   }
 
   for edit member in @members {
     if member.had_return_check or member.engine.is_in_shop(day) { continue }
 
     member.had_return_check = true
-    target = plan.policy.return_standard(plan.deal.return_conditions, plan.rest_of_lease(flight))
-    if member.engine.meets(target) { continue }
-
-    // If no package would get it there in time, it flies on, and the final inspection judges it.
-    timely = plan.timely_packages(day)
-    work = shop.visit(edit member.engine, edit @shelf, timely, target, day) else continue
-    member.is_on_wing = false
-    @visits.push(Visit { day, engine: member.engine.name, cause: :return_check, target, work })
+    match return_check.decide(plan, member.engine, day) {
+      :no_need => {}
+      :rebuild(package, target) => {
+        work = shop.carry_out(edit member.engine, edit @shelf, package, target, day)
+        member.is_on_wing = false
+        @visits.push(Visit { day, engine: member.engine.name, cause: :return_check, target, work })
+      }
+      // It flies on, and the final inspection judges it.
+      :no_package => {}
+    }
   }
 }
 
