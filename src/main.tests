@@ -66,6 +66,21 @@ test "compare agrees with the plain model on any deal" (
   expect plain_lines(compare(deal, Compare { trials, seed })) == expected
 }
 
+test "the logbook agrees with the plain model on any deal" (
+  choices: Choices,
+  seed: Int,
+  number: TrialCount,
+) {
+  deal = choices.deal()
+  options = Logbook { policy: deal.policies[0].name, trial: number, seed }
+  expected = model_report.logbook(deal, deal.policies[0], seed, number) catch _ {
+    expect show_logbook(deal, options) fails Failure { exit_code: 1, .. }
+    return
+  }
+
+  expect plain_lines(show_logbook(deal, options)) == expected
+}
+
 test "the logbook follows a part from one engine to another" with scenarios {
   with_tool(() => {
     expect run_command("logbook small.json --policy tapered")

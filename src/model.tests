@@ -11,7 +11,7 @@ import ./shop { Package }
 import ./summary { TrialCount }
 import ./timetable { Route }
 import ./trial { Plan }
-import ./units { Celsius }
+import ./units { Celsius, Name }
 
 pub data Line { serial: Int, kind: Int, left: Int, engine: Int?, was_removed: Bool = false }
 
@@ -40,6 +40,9 @@ pub data Entry {
 // A part that gave way to another, in the visit at this position of the log.
 pub data Swap { visit: Int, removed: Line, fitted: Line, is_bought: Bool }
 
+// An engine that the return check gave up on, when the log had this many visits.
+pub data GivenUp { visits: Int, day: Int, engine: Text }
+
 pub data Model {
   deal: Deal,
   policy: Policy,
@@ -50,6 +53,7 @@ pub data Model {
   wing: List<Int> = [],
   log: List<Entry> = [],
   swaps: List<Swap> = [],
+  given_up: List<GivenUp> = [],
   package_cost: Int = 0,
   part_cost: Int = 0,
   flights: Int = 0,
@@ -136,7 +140,9 @@ fn Model.would_do(self, package: Package, engine: Int, margin: Celsius, life: In
     and max(state.margin, package.restores_margin_to_c else state.margin) >= margin
 }
 
-fn Model.by_price(self) -> List<Package> { @deal.packages.sorted_by(package => package.price) }
+fn Model.by_price(self) -> List<Package> {
+  @deal.packages.sorted_by(package => (package.price, package.days))
+}
 
 fn Model.rebuild(
   edit self,
@@ -290,6 +296,24 @@ fn Model.check_engine(edit self, day: Int, engine: Int) {
     @rebuild(day, engine, "return check", package, margin, life)
     return
   }
+
+  for package in in_time {
+    (own_margin, own_life) = @needs(@flights_by(day + package.days))
+    if not @would_do(package, engine, own_margin, own_life) { continue }
+
+    // A visit is tried on a copy, to see whether it changes anything.
+    var tried = copy self
+    tried.rebuild(day, engine, "return check", package, own_margin, own_life)
+    (before, after) = (@engines[engine], tried.engines[engine])
+    if (after.margin, after.broken, tried.ledger) == (before.margin, before.broken, @ledger) {
+      continue
+    }
+
+    @rebuild(day, engine, "return check", package, own_margin, own_life)
+    return
+  }
+
+  @given_up.push(GivenUp { visits: @log.size, day, engine: @deal.engines[engine].name })
 }
 
 fn Model.pass_day(edit self, day: Int) {
@@ -377,6 +401,15 @@ pub data Choices {
   taper: Bool,
   check_days: Small?,
   is_core_instant: Bool,
+  other_packages: [OtherPackage?; 3],
+}
+
+pub data OtherPackage {
+  price: Small,
+  days: Small,
+  restores: Small?,
+  opens_fan: Bool,
+  opens_core: Bool,
 }
 
 fn degrees(whole: Int) -> Celsius { Celsius.units(whole * 1_000_000_000) }
@@ -404,6 +437,22 @@ pub fn Choices.deal(self) -> Deal {
   deal.wear.c_per_1000_hours = F64(@hourly_wear) / 2.0
   deal.wear.spread_percent = @spread
   if @is_core_instant { deal.packages[2].days = 0 }
+  for at, choice in @other_packages {
+    other = choice else continue
+    var opens = List<Name>()
+    if other.opens_fan { opens.push("fan") }
+    if other.opens_core { opens.push("core") }
+
+    // These prices often tie.
+    deal.packages.push(Package {
+      name: "P{at}",
+      price: 100 + other.price % 4 * 400,
+      days: other.days,
+      restores_margin_to_c: other.restores.map(whole => degrees(whole)),
+      opens,
+    })
+  }
+
   deal.spare_parts = @spare_disks.map(flown => SparePart { part: "disk", flown })
   deal.damage = [
     Damage { name: "bird", per_1000_flights: F64(@damage_rate) / 4.0, module: "fan" },

@@ -131,8 +131,8 @@ fn Runs.waste(self) -> List<Text> {
 pub fn logbook(deal: Deal, policy: Policy, seed: Int, number: Int) -> List<Text> {
   flown = model.fly_lease(deal, policy, seed, number)
   var lines: List<Text> = ["Policy {policy.name} trial {number} seed {seed}", ""]
-  if flown.log.is_empty() { lines.push("No shop visits") }
   for visit, entry in flown.log {
+    lines += given_up_lines(flown, visit)
     package =
       deal.packages.first_where(package => package.name == entry.package) else panic("it's listed")
     flights = entry.life.with_noun("flight", "flights")
@@ -150,6 +150,9 @@ pub fn logbook(deal: Deal, policy: Policy, seed: Int, number: Int) -> List<Text>
       )
     }
   }
+
+  lines += given_up_lines(flown, flown.log.size)
+  if flown.log.is_empty() { lines.push("No shop visits") }
 
   verdict = if flown.missed_engines() == 0 { "conditions met" } else { "MISS" }
   lines += ["", "Return after day {flown.days}: {verdict}"]
@@ -169,6 +172,13 @@ pub fn logbook(deal: Deal, policy: Policy, seed: Int, number: Int) -> List<Text>
     "Part life thrown away: {flown.wasted_flights()} flights",
     "Total cost: {flown.cost()}",
   ]
+}
+
+fn given_up_lines(flown: Model, visits: Int) -> List<Text> {
+  flown.given_up.filter(note => note.visits == visits).map(note => {
+    "Day {note.day + 1}: engine {note.engine} gets no visit (return check): "
+      + "no package would have it ready"
+  })
 }
 
 fn life(deal: Deal, line: Line) -> Text {

@@ -1,6 +1,6 @@
 // Decides what the return check does with one engine.
 import ./engine { Engine, Standard }
-import ./shop { Package, is_enough }
+import ./shop { Package, does_work, is_enough }
 import ./trial { Plan }
 
 pub type Decision = no_need | rebuild(package: Package, target: Standard) | no_package
@@ -14,21 +14,45 @@ spec fn suits_today(package: Package, plan: Plan, engine: Engine, day: Int) -> B
   is_timely(package, plan, day) and is_enough(package, engine, plan.need_on(day))
 }
 
+spec fn suits_its_own_need(package: Package, plan: Plan, engine: Engine, day: Int) -> Bool {
+  is_timely(package, plan, day)
+    and is_enough(package, engine, plan.need_on(day + package.days))
+    and does_work(package, engine, plan.need_on(day + package.days))
+}
+
 pub fn decide(plan: Plan, engine: Engine, day: Int) -> Decision {
+  spec packages = plan.deal.packages
+  spec is_today_in_reach = any package in packages { suits_today(package, plan, engine, day) }
+
   claim (result is :no_need) == engine.meets(plan.need_on(day))
 
-  // A visit uses the cheapest package that meets today's target and ends by the return.
-  claim if result is :rebuild(package, target) {
-    plan.deal.packages.has(package)
-      and target == plan.need_on(day)
+  // The check never gives up on an engine while a listed package qualifies.
+  claim if result is :no_package {
+    not is_today_in_reach
+      and not any package in packages { suits_its_own_need(package, plan, engine, day) }
+  }
+
+  // If today's target can be met in time, the cheapest package that does so is used.
+  claim if result is :rebuild(package, target) and is_today_in_reach {
+    target == plan.need_on(day)
       and suits_today(package, plan, engine, day)
-      and every other in plan.deal.packages {
+      and every other in packages {
         if suits_today(other, plan, engine, day) { package.price <= other.price }
       }
   }
 
-  claim if result is :no_package {
-    not any package in plan.deal.packages { suits_today(package, plan, engine, day) }
+  // Otherwise it's the cheapest that meets the engine's need on the day that it's back.
+  claim if result is :rebuild(package, target) and not is_today_in_reach {
+    target == plan.need_on(day + package.days)
+      and suits_its_own_need(package, plan, engine, day)
+      and every other in packages {
+        if suits_its_own_need(other, plan, engine, day) { package.price <= other.price }
+      }
+  }
+
+  // Nobody pays for a visit that ends after the return, or that leaves the engine as it was.
+  claim if result is :rebuild(package, target) {
+    packages.has(package) and is_timely(package, plan, day) and does_work(package, engine, target)
   }
 
   today = plan.need_on(day)

@@ -39,6 +39,13 @@ pub spec fn is_enough(package: Package, engine: Engine, target: Standard) -> Boo
   has_margin and mends_damage and renews_parts
 }
 
+// A visit to this target would raise the margin, mend damage or replace a part.
+pub spec fn does_work(package: Package, engine: Engine, target: Standard) -> Bool {
+  (package.restores_margin_to_c is some(restored) and restored > engine.margin)
+    or engine.damaged_modules.size > 0
+    or any part in engine.parts { part.flown + target.part_flights > part.kind.flight_limit }
+}
+
 pub data Work {
   package: Package,
   margin_before: Celsius,
@@ -95,6 +102,12 @@ pub fn carry_out(
 
   // Nobody pays for a visit that leaves the engine short, or with less margin than it came with.
   claim engine.meets(target) and engine.margin >= old engine.margin
+
+  // The return check relies on this, to rule out a visit that changes nothing.
+  claim does_work(package, old engine, target)
+    == (engine.margin != old engine.margin
+      or engine.parts != old engine.parts
+      or engine.damaged_modules != old engine.damaged_modules)
 
   // It gets no more margin than the package gives, and is back no sooner, or a miss could be
   // hidden.
