@@ -3,7 +3,6 @@
 ## Open questions
 - **What if no listed package meets a policy's target?** The run stops and says what was needed. A lesser package would break rule 3, and leaving the trial out would skew the figures. So one rare damage, in one trial of one policy, can stop a long comparison that a short one got through.
 - **Can a policy's target vary?** Only if the policy asks, by `taper` or `return_check_days`. A return check's target is what the return needs, whether that's above or below the usual one.
-- **Should a forecast leave out the flights that an engine won't make?** It counts them, even those during its own visit, and a return check that finds no package gives up without a word. With the example's return margin at 90, "heavy" misses every trial, though an overhaul would pass. At 89 it misses 0.4%. An idle spare may also be rebuilt for wear that it never gets. The alternative is a target that depends on the package's days, which changes rule 3.
 - **Is an engine that's still in the shop when the lease ends a miss?** It is taken to be one, as is an engine with unrepaired damage.
 - **Does a lease cover one aircraft?** It is taken to, with any number of engines and spares. The spares have to meet the return conditions too.
 - **When is part life "thrown away"?** When a part is taken out with flights left and isn't in an engine at the end of the lease. It earns no resale credit.
@@ -11,10 +10,11 @@
 ## Rules that must always hold
 1. No part ever flies beyond its flight limit.
 2. A part's count follows it between engines: each flight adds one, and nothing else changes it.
-3. Each visit uses the cheapest listed package that meets the policy's target. At the return check, only those that have the engine back by the return count.
+3. Each visit uses the cheapest listed package that meets the policy's target. At the return check, only the packages that qualify count, as README.md sets out.
 4. A trial that misses the return conditions is always reported as a miss.
 5. The same deal and seed give the same report, and every policy faces the same luck.
-6. A visit that the return check adds always ends by the return.
+6. A visit that the return check adds always ends by the return, and always changes the engine.
+7. The check never gives up on an engine while a listed package qualifies, and never uses a dearer one than its rules allow.
 
 ## Other rules
 - A year is 365.25 days. A week's flights are spread evenly over its days, and flights lost to grounding aren't made up.
@@ -25,8 +25,8 @@
 - Of packages with the same price, the quickest is used, and then the first listed. No package lowers a margin.
 - A part from the shelf is free. A spare part that was never fitted isn't thrown away. Wasted life is valued at its share of a new part's price.
 - An engine's pace of wear is drawn evenly from the spread, once for each trial, and a visit doesn't change it.
-- A forecast assumes that the engine makes every remaining flight, even if it's a spare or is about to go to the shop. Once no flight is left, an engine needs just the return conditions, with no cushion.
-- The return check looks at each engine once, and waits for one that's in the shop. One that isn't fit for its next flight has its usual visit first. The check can be as late as the return itself, which the logbook numbers as the day after the lease's last. If no package meets its target in time, the engine flies on with no visit.
+- A tapered target counts every remaining flight, even those during the visit. Once no flight is left, an engine needs just the return conditions, with no cushion.
+- The return check looks at each engine once, and waits for one that's in the shop. One that isn't fit for its next flight has its usual visit first. The check can be as late as the return itself, which the logbook numbers as the day after the lease's last. One that gets no visit from the check still has its usual visit if it becomes unfit.
 - Costs aren't discounted or escalated. An unfit engine's visit that runs past the end of the lease is paid in full, but only days within the lease count as grounded.
 - A trial that misses in several ways counts under each, so those columns can add up to more than the misses.
 - "Engine flights per visit" counts an engine's flights only while it's on the wing.

@@ -43,10 +43,19 @@ A deal is one JSON file. Start from [the example](examples/narrowbody.json). A f
 | `remove_below_c` (0) | An engine comes off under this margin. It also comes off for damage, or when a part has no flights left |
 | `target_margin_c`, `target_part_flights` | The least margin, and flights left on every part, with which it leaves the shop |
 | `taper` (false) | Lowers that target to what the engine needs to finish the lease and be returned |
-| `return_check_days` (none) | This long before the return, an engine that's forecast to miss is rebuilt to what the return needs. Allow for the package's days, or twice that if the usual target is too low for the return. If no package reaches what it needs, it flies on |
+| `return_check_days` (none) | This long before the return, an engine that's forecast to miss is rebuilt to what the return needs. Allow for the package's days, or twice that if the usual target is too low for the return |
 | `cushion_c` (0) | Extra margin in those two forecasts, which assume the usual wear and no damage |
 
 A package meets a target if it leaves enough margin, and opens every module that's damaged or holds a part with too little life. Such a part goes on the shelf with its count. It gives way to the shelved part that has the least life to spare, or else to a new one.
+
+### The return check
+An engine needs a visit if it's short of today's target, which is the return conditions plus the forecast for every flight that's left. Only packages that have it back by the day of the return count.
+
+1. If any of them meets today's target, the cheapest that does is used.
+2. Otherwise each is judged by what the engine would need on the day that it's back, and one that would change nothing is left out. The cheapest that meets its own need is used, and that need is the visit's target.
+3. If there's still none, the engine gets no visit and isn't checked again. The logbook says so.
+
+A forecast still counts the flights that an engine will lose as a spare or to grounding. So such an engine can be rebuilt for wear that it never gets, or be given up on though a package would have got it through.
 
 ## What's proved, and what's tested
 These are proved for every deal and seed, in a run that gets as far as its answer. That a run does finish, and without a panic, is only tested.

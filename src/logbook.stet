@@ -12,8 +12,14 @@ import ./units { Celsius }
 pub fn write(plan: Plan, number: Int, trial: Trial) -> Text {
   outcome = Outcome.new(plan.deal, trial)
   var lines: List<Text> = ["Policy {plan.policy.name}, trial {number}, seed {plan.seed}", ""]
-  for visit in trial.visits { lines += visit_lines(visit) }
-  if trial.visits.is_empty() { lines.push("No shop visits") }
+  for event in trial.events {
+    match event {
+      :visit(visit) => lines += visit_lines(visit)
+      :no_visit(day, engine) => lines.push(no_visit_line(day, engine))
+    }
+  }
+
+  if trial.visits().is_empty() { lines.push("No shop visits") }
 
   lines += ["", "Return after day {plan.deal.lease_days()}: {verdict(plan.deal, trial)}"]
   for engine in trial.engines { lines += return_lines(plan.deal, engine) }
@@ -46,6 +52,10 @@ fn visit_lines(visit: Visit) -> List<Text> {
     "  margin: {degrees(work.margin_before)} to {degrees(work.margin_after)}",
   ]
   lines + work.exchanges.map(exchange_line)
+}
+
+fn no_visit_line(day: Int, engine: Str) -> Text {
+  "Day {day + 1}: engine {engine} gets no visit (return check): no package would have it ready"
 }
 
 fn exchange_line(exchange: Exchange) -> Text {

@@ -491,7 +491,7 @@ test "a trial agrees with the plain model" (choices: Choices, seed: Int, number:
   }
 
   flown = trial.run(plan, number)
-  log = flown.visits.map(visit => {
+  log = flown.visits().map(visit => {
     Entry {
       day: visit.day,
       engine: visit.engine,

@@ -3,7 +3,7 @@ import ./deal { Deal }
 import ./handback { Shortfall, falls_short, is_returnable }
 import ./parts { Part }
 import ./policy { Cause }
-import ./trial { Trial }
+import ./trial { Trial, Visit }
 
 pub data Outcome {
   bill: Bill,
@@ -47,11 +47,12 @@ pub fn Outcome.new(deal: Deal, trial: Trial) -> Outcome {
   findings =
     trial.engines.map(engine => handback.inspect(engine, deal.return_conditions, deal.lease_days()))
   missed_engines = findings.count(shortfalls => not shortfalls.is_empty())
-  wasted = thrown_away(trial)
+  visits = trial.visits()
+  wasted = thrown_away(visits, trial.shelved)
   Outcome {
     bill: Bill {
-      packages: trial.visits.sum(visit => i128(visit.work.package.price)),
-      new_parts: trial.visits.sum(visit => visit.work.new_parts_cost()),
+      packages: visits.sum(visit => i128(visit.work.package.price)),
+      new_parts: visits.sum(visit => visit.work.new_parts_cost()),
       grounding: i128(deal.grounded_day_cost) * trial.grounded_days,
       penalties: i128(deal.return_conditions.penalty_per_engine) * missed_engines,
     },
@@ -59,20 +60,20 @@ pub fn Outcome.new(deal: Deal, trial: Trial) -> Outcome {
     grounded_days: trial.grounded_days,
     wasted_flights: wasted.sum(part => part.flights_left()),
     wasted_value: wasted.sum(part => part.value_left()),
-    visit_causes: trial.visits.map(visit => visit.cause),
+    visit_causes: visits.map(visit => visit.cause),
     package_uses: deal.packages.map(
-      package => trial.visits.count(visit => visit.work.package == package)
+      package => visits.count(visit => visit.work.package == package)
     ),
     shortfalls: findings.flat_map(shortfalls => shortfalls),
   }
 }
 
 // The parts that came out of an engine and stayed out. A spare that was never fitted isn't one.
-fn thrown_away(trial: Trial) -> List<Part> {
+fn thrown_away(visits: [Visit], shelved: [Part]) -> List<Part> {
   var removed = Set<Int>()
-  for visit in trial.visits {
+  for visit in visits {
     for exchange in visit.work.exchanges { removed.add(exchange.removed.serial) }
   }
 
-  trial.shelved.filter(part => removed.has(part.serial))
+  shelved.filter(part => removed.has(part.serial))
 }

@@ -44,8 +44,9 @@ test "an engine that's rebuilt too late is a miss, even with no penalty" {
 
 test "a return check that's too late for the shop leaves the engine to miss, and pays for no visit" {
   var deal = small_deal()
+  deal.packages[2].days = 9
   deal.policies[0].return_check_days = 8
-  deal.return_conditions.part_flights = 35
+  deal.return_conditions.part_flights = 39
   deal.return_conditions.penalty_per_engine = 0
   outcome = outcome_of(deal)
   expect (outcome.shortfalls, outcome.visit_causes) == ([:low_part_life], [:part_limit])

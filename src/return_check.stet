@@ -59,7 +59,16 @@ pub fn decide(plan: Plan, engine: Engine, day: Int) -> Decision {
   if engine.meets(today) { return :no_need }
 
   timely = plan.deal.packages.filter(package => day + package.days <= plan.deal.lease_days())
-  package =
-    shop.cheapest(timely.filter(package => package.reaches(engine, today))) else return :no_package
-  :rebuild(package, today)
+  if shop.cheapest(timely.filter(package => package.reaches(engine, today))) is some(package) {
+    return :rebuild(package, today)
+  }
+
+  // An engine makes no flights in the shop, so it needs less by the time that it's back.
+  qualified = timely.filter(package => {
+    need = plan.need_on(day + package.days)
+    package.reaches(engine, need) and package.changes(engine, need)
+  })
+
+  package = shop.cheapest(qualified) else return :no_package
+  :rebuild(package, plan.need_on(day + package.days))
 }

@@ -25,6 +25,11 @@ pub fn Package.reaches(self, engine: Engine, target: Standard) -> Bool {
     })
 }
 
+// Whether a package that reaches the target would do more than keep the engine in the shop.
+pub fn Package.changes(self, engine: Engine, target: Standard) -> Bool {
+  not engine.meets(target) or @margin_after(engine.margin) > engine.margin
+}
+
 // What it means for a package to meet a target, said without the code's helpers.
 pub spec fn is_enough(package: Package, engine: Engine, target: Standard) -> Bool {
   has_margin = engine.margin >= target.margin

@@ -27,12 +27,19 @@ pub fn Plan.need_on(self, day: Int) -> Standard {
 
 // What happened in a trial, and how it left the engines and the shelf.
 pub data Trial {
-  visits: List<Visit>,
+  events: List<Event>,
   grounded_days: Int,
   flights: Int,
   engines: List<Engine>,
   shelved: List<Part>,
 }
+
+pub fn Trial.visits(self) -> List<Visit> {
+  @events.filter_map(event => if event is :visit(visit) { visit } else { none })
+}
+
+// An engine gets no visit if the return check finds that it needs one, but no package qualifies.
+pub type Event = visit(Visit) | no_visit(day: Int, engine: Name)
 
 pub data Visit { day: Int, engine: Name, cause: Cause, target: Standard, work: Work }
 
@@ -55,9 +62,11 @@ spec fn is_complete(engine: Engine, deal: Deal) -> Bool {
     and every at, kind in deal.parts { engine.parts[at].kind == kind }
 }
 
-spec fn are_checks_in_time(visits: [Visit], deal: Deal) -> Bool {
-  every visit in visits {
-    if visit.cause is :return_check { visit.day + visit.work.package.days <= deal.lease_days() }
+spec fn are_checks_in_time(events: [Event], deal: Deal) -> Bool {
+  every event in events {
+    if event is :visit(visit) and visit.cause is :return_check {
+      visit.day + visit.work.package.days <= deal.lease_days()
+    }
   }
 }
 
@@ -75,7 +84,7 @@ pub fn run(plan: Plan, number: Int) -> Trial {
   }
 
   // A visit that the return check adds ends by the return.
-  claim if succeeds { are_checks_in_time(result.visits, plan.deal) }
+  claim if succeeds { are_checks_in_time(result.events, plan.deal) }
 
   // Every usual visit chooses among all of the deal's packages.
   claim before shop.visit(_, _, packages, _, _) { packages == plan.deal.packages }
@@ -87,13 +96,13 @@ pub fn run(plan: Plan, number: Int) -> Trial {
 
   var fleet = Fleet.deliver(plan, number), grounded_days = 0, flights = 0
   for day in 0..plan.deal.lease_days() {
-    invariant fleet.is_complete(plan.deal) and are_checks_in_time(fleet.visits, plan.deal)
+    invariant fleet.is_complete(plan.deal) and are_checks_in_time(fleet.events, plan.deal)
     invariant fleet.total_flown()
       == flown_before(plan.deal) + flights * plan.deal.engines_on_wing * plan.deal.parts.size
 
     fleet.check_for_return(plan, day)
     for flight in plan.timetable.flights_before(day)..plan.timetable.flights_before(day + 1) {
-      invariant fleet.is_complete(plan.deal) and are_checks_in_time(fleet.visits, plan.deal)
+      invariant fleet.is_complete(plan.deal) and are_checks_in_time(fleet.events, plan.deal)
       invariant fleet.total_flown()
         == flown_before(plan.deal) + flights * plan.deal.engines_on_wing * plan.deal.parts.size
 
@@ -110,10 +119,10 @@ pub fn run(plan: Plan, number: Int) -> Trial {
   fleet.check_for_return(plan, plan.deal.lease_days())
 
   engines = fleet.members.map(member => member.engine)
-  Trial { visits: fleet.visits, grounded_days, flights, engines, shelved: fleet.shelf.parts }
+  Trial { events: fleet.events, grounded_days, flights, engines, shelved: fleet.shelf.parts }
 }
 
-type Fleet { trial: Int, members: List<Member>, shelf: Shelf, visits: List<Visit> = [] }
+type Fleet { trial: Int, members: List<Member>, shelf: Shelf, events: List<Event> = [] }
 type Member { engine: Engine, luck: Luck, is_on_wing: Bool = false, had_return_check: Bool = false }
 
 spec fn Fleet.total_flown(self) -> Int {
@@ -184,7 +193,7 @@ inline fn Fleet.repair_unfit(edit self, plan: Plan, day: Int, flight: Int) {
   claim if (old self).is_complete(plan.deal) { @is_complete(plan.deal) }
   claim @total_flown() == (old self).total_flown()
   claim @has_luck_of(old self)
-  claim if are_checks_in_time(old @visits, plan.deal) { are_checks_in_time(@visits, plan.deal) }
+  claim if are_checks_in_time(old @events, plan.deal) { are_checks_in_time(@events, plan.deal) }
 
   // Each is rebuilt to the policy's target.
   claim before shop.visit(_, _, _, asked, _) {
@@ -204,7 +213,7 @@ inline fn Fleet.repair_unfit(edit self, plan: Plan, day: Int, flight: Int) {
       }
 
     member.is_on_wing = false
-    @visits.push(Visit { day, engine: member.engine.name, cause, target, work })
+    @events.push(:visit(Visit { day, engine: member.engine.name, cause, target, work }))
   }
 }
 
@@ -214,7 +223,7 @@ fn Fleet.check_for_return(edit self, plan: Plan, day: Int) {
   claim if (old self).is_complete(plan.deal) { @is_complete(plan.deal) }
   claim @total_flown() == (old self).total_flown()
   claim @has_luck_of(old self)
-  claim if are_checks_in_time(old @visits, plan.deal) { are_checks_in_time(@visits, plan.deal) }
+  claim if are_checks_in_time(old @events, plan.deal) { are_checks_in_time(@events, plan.deal) }
 
   // Once the check's day has come, only being in the shop can put off an engine's check.
   claim if plan.policy.return_check_days is some(days) and day + days >= plan.deal.lease_days() {
@@ -238,12 +247,24 @@ fn Fleet.rebuild_for_return(edit self, plan: Plan, day: Int) {
   claim if (old self).is_complete(plan.deal) { @is_complete(plan.deal) }
   claim @total_flown() == (old self).total_flown()
   claim @has_luck_of(old self)
-  claim if are_checks_in_time(old @visits, plan.deal) { are_checks_in_time(@visits, plan.deal) }
+  claim if are_checks_in_time(old @events, plan.deal) { are_checks_in_time(@events, plan.deal) }
   claim every member in @members { member.had_return_check or member.engine.is_in_shop(day) }
 
   // Each is rebuilt as was decided for it.
   claim before shop.carry_out(engine, _, package, target, start) {
     start == day and return_check.decide(plan, engine, day) == :rebuild(package, target)
+  }
+
+  // No decision is ignored, and no other engine is touched.
+  claim @members.size == old @members.size
+  claim every at, before in old @members {
+    if not before.had_return_check
+        and not before.engine.is_in_shop(day)
+        and return_check.decide(plan, before.engine, day) is :rebuild(package, target) {
+      @members[at].engine.meets(target) and @members[at].engine.ready_day == day + package.days
+    } else {
+      @members[at].engine == before.engine
+    }
   }
 
   for edit member in @members {
@@ -255,10 +276,16 @@ fn Fleet.rebuild_for_return(edit self, plan: Plan, day: Int) {
       :rebuild(package, target) => {
         work = shop.carry_out(edit member.engine, edit @shelf, package, target, day)
         member.is_on_wing = false
-        @visits.push(Visit { day, engine: member.engine.name, cause: :return_check, target, work })
+        @events.push(:visit(Visit {
+          day,
+          engine: member.engine.name,
+          cause: :return_check,
+          target,
+          work,
+        }))
       }
       // It flies on, and the final inspection judges it.
-      :no_package => {}
+      :no_package => @events.push(:no_visit(day, member.engine.name))
     }
   }
 }

@@ -9,7 +9,7 @@ import ./units { Days, Flights }
 fn fly_lease(deal: Deal) -> Trial { run(Plan.new(deal, deal.policies[0], 1), 1) }
 
 fn Trial.log(self) -> List<Text> {
-  @visits.map(visit => "{visit.day} {visit.engine} {visit.cause.name} {visit.work.package.name}")
+  @visits().map(visit => "{visit.day} {visit.engine} {visit.cause.name} {visit.work.package.name}")
 }
 
 fn Trial.counts(self, engine: Int) -> List<Int> {
@@ -78,7 +78,7 @@ test "two modules that are damaged on one flight both have to be opened" {
 // on each day that it isn't in the shop.
 fn Trial.flights_at_damage(self) -> List<Int> {
   var flights = List<Int>(), shop_days = 0
-  for visit in @visits {
+  for visit in @visits() {
     if visit.cause is :damage { flights.push(visit.day - shop_days) }
     shop_days += visit.work.package.days
   }
@@ -150,6 +150,25 @@ test "the return check waits for an engine that's in the shop" {
   deal.return_conditions.part_flights = 0
   deal.return_conditions.margin_c = 70
   expect fly_lease(deal).log() == ["50 A part_limit core", "55 A return_check full"]
+}
+
+// The "fan" package is cheaper and would save enough flights too, but it would change nothing.
+test "a package can get an engine through by the flights that it saves, if it does some work" {
+  var deal = small_deal()
+  deal.policies[0].return_check_days = 8
+  deal.return_conditions.part_flights = 35
+  trial = fly_lease(deal)
+  expect trial.log() == ["50 A part_limit core", "113 A return_check core"]
+  expect handback.inspect(trial.engines[0], deal.return_conditions, deal.lease_days()) == []
+}
+
+test "of packages with the same price that meet their own need, the quickest and then the first is used" {
+  var deal = samples.checked_deal(margin: 40, return_margin: 77, check_days: 40)
+  deal.packages = [("slow", 30), ("first", 20), ("second", 20), ("too quick", 5)].map(
+    ((name, days)) => { samples.core_package(name, 1000, days) }
+  )
+
+  expect fly_lease(deal).log() == ["20 A return_check first"]
 }
 
 test "the return check pays for no visit that would fall short" {

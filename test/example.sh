@@ -17,3 +17,8 @@ grep -q '^Return.*: conditions met$' met
 # README.md quotes the first table, at 1,000 trials and seed 1, which are the defaults.
 sed -n '/^    Total cost$/,/^$/s/^    //p' "$(dirname "$0")/../README.md" > quoted
 sed -n '3,8p' first | diff quoted -
+
+# At a return margin of 90, only an overhaul's days in the shop bring the need within its reach.
+sed 's/"margin_c": 15,/"margin_c": 90,/' "$deal" > strict.json
+"$PROGRAM" compare strict.json > strict
+grep -Eq '^heavy +4 +0.4% ' strict

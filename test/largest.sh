@@ -30,7 +30,8 @@ END
   "$PROGRAM" compare deal.json --trials 2 --seed "$price" > report
   grep -Eq "^most +$3 " report
   "$PROGRAM" logbook deal.json --policy most --trial 1000000 > logbook
-  [ "$(grep -c '^Day ' logbook)" = "$2" ]
+  [ "$(grep -c '^Day .* goes to the shop ' logbook)" = "$2" ]
+  [ "$(grep -c '^Day .* gets no visit ' logbook)" = 1 ]
 }
 
 check '"flights_per_week": 1680, "hours": 0.1' 36525 1,010,650,990,938,362,059,052,025
