@@ -12,11 +12,20 @@ const small_logbook: Str = embed "../test/small.logbook.txt"
 // In this one the trials differ widely. It has a spare engine, mixed routes and frequent damage.
 const eventful: Str = embed "../test/eventful.json"
 
+// Of this one's three policies, only the second has a target that a package meets.
+const stopped: Str = embed "../test/stopped.json"
+const stopped_report: Str = embed "../test/stopped.compare.txt"
+const stopped_messages = """
+  shopvisits: policy "much too high", trial 1, day 31, engine "A": no listed package restores 90 C of margin and opens "core"
+  shopvisits: policy "too long", trial 1, day 31, engine "A": no listed package restores 50 C of margin and gives "disk" 101 flights (its limit is 100)
+
+  """
+
 fn with_tool(scene: fn()) {
   scenarios.run(
     main,
     autostart: false,
-    files: [("small.json", small), ("eventful.json", eventful)],
+    files: [("small.json", small), ("eventful.json", eventful), ("stopped.json", stopped)],
     scene,
   )
 }
@@ -167,6 +176,30 @@ test "a target that no package meets is explained" with scenarios {
     write_file("deal.json", small.replace(": 90}", ": 101}"))
     expect run_command("compare deal.json")
       == refusal(1, start + ` 61 C of margin and gives "disk" 101 flights (its limit is 100)`)
+  })
+}
+
+test "a policy that stops leaves the others their report" with scenarios {
+  with_tool(() => {
+    expect run_command("compare stopped.json --trials 2")
+      == CommandResult { exit_code: 1, stdout: stopped_report, stderr: stopped_messages }
+  })
+}
+
+test "if every policy stops, each is explained and there's no report" with scenarios {
+  with_tool(() => {
+    write_file("deal.json", stopped.lines().filter(line => not line.contains("fine")).join("\n"))
+    expect run_command("compare deal.json --trials 2")
+      == CommandResult { exit_code: 1, stderr: stopped_messages }
+  })
+}
+
+test "a lost report ends with 3 even if a policy stopped, and both are explained" with scenarios {
+  with_tool(() => {
+    process = start_command("compare stopped.json --trials 2", has_piped_output: true)
+    process.close_output()
+    expect process.wait_for_exit(10s) == 3
+    expect process.stderr().starts_with(stopped_messages + "shopvisits: output was lost: ")
   })
 }
 
