@@ -1,7 +1,10 @@
 // These run the real main on a simulated machine.
+import json
 import server/scenarios { CommandResult, run_command, start_command, write_file }
-import ./model { Choices }
+import ./engine { Damage }
+import ./model { Choices, Small }
 import ./model_report { plain_lines }
+import ./policy { Policy }
 import ./samples
 
 // This deal leaves nothing to chance, so its reports can be checked by hand.
@@ -67,12 +70,63 @@ test "compare agrees with the plain model on any deal" (
   trials: FewTrials,
 ) {
   deal = choices.deal()
-  expected = model_report.comparison(deal, seed, trials) catch _ {
+  expected = model_report.comparison(deal, seed, trials)
+  if expected.is_empty() {
     expect compare(deal, Compare { trials, seed }) fails Failure { exit_code: 1, .. }
     return
   }
 
   expect plain_lines(compare(deal, Compare { trials, seed })) == expected
+}
+
+// A deal with three policies. Some ask too much, and a rare leak can stop any of them.
+data Rivals { choices: Choices, policies: [(Choices, Bool); 3], leak_rate: Small }
+
+fn Rivals.deal(self) -> Deal {
+  var deal = @choices.deal()
+  deal.modules.push("sump")
+  deal.damage.push(Damage {
+    name: "leak",
+    per_1000_flights: F64(@leak_rate) / 100.0,
+    module: "sump",
+  })
+
+  deal.policies = List.filled_by(3, at => {
+    (choices, asks_too_much) = @policies[at]
+    var policy = Policy { ..choices.deal().policies[0], name: "p{at}" }
+    if asks_too_much { policy.target_margin_c = 100 }
+    policy
+  })
+
+  deal
+}
+
+test "every policy that finishes gets its own figures, whichever others stop" (
+  rivals: Rivals,
+  seed: Int,
+  trials: FewTrials,
+) with scenarios {
+  deal = rivals.deal()
+  command = "compare deal.json --trials {trials} --seed={seed}"
+  with_tool(() => {
+    write_file("deal.json", json.encode(deal))
+    together = run_command(command)
+    lines = plain_lines(together.stdout)
+    expect lines == model_report.comparison(deal, seed, trials)
+
+    var messages = ""
+    for policy in deal.policies {
+      write_file("deal.json", json.encode(Deal { ..deal, policies: [policy] }))
+      alone = run_command(command)
+      messages += alone.stderr
+      row = "{policy.name} "
+      expect lines.filter(line => line.starts_with(row))
+        == plain_lines(alone.stdout).filter(line => line.starts_with(row))
+    }
+
+    expect together.stderr == messages
+    expect together.exit_code == if messages.is_empty() { 0 } else { 1 }
+  })
 }
 
 test "the logbook agrees with the plain model on any deal" (

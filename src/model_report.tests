@@ -11,13 +11,31 @@ pub fn plain_lines(text: Str) -> List<Text> {
 
 data Runs { policy: Text, trials: List<Model> }
 
+// Flies the trials in order, as far as the first that gets stuck.
 fn Runs.new(deal: Deal, policy: Policy, seed: Int, trials: Size) -> Runs {
-  flown = List.filled_by(trials, at => model.fly_lease(deal, policy, seed, at + 1))
+  var flown = List<Model>()
+  for number in 1..=trials {
+    flown.push(model.fly_lease(deal, policy, seed, number) catch _ { break })
+  }
+
   Runs { policy: policy.name, trials: flown }
 }
 
 pub fn comparison(deal: Deal, seed: Int, trials: Size) -> List<Text> {
   all = deal.policies.map(policy => Runs.new(deal, policy, seed, trials))
+  finished = all.filter(runs => runs.trials.size == trials)
+  if finished.is_empty() { return [] }
+
+  var lines = tables(deal, finished, seed, trials)
+  if finished.size < all.size { lines += ["", "Policies with no figures"] }
+  for runs in all.filter(runs => runs.trials.size < trials) {
+    lines.push("{runs.policy}: no package meets its target in trial {runs.trials.size + 1}")
+  }
+
+  lines
+}
+
+fn tables(deal: Deal, all: [Runs], seed: Int, trials: Size) -> List<Text> {
   engines = deal.engines_on_wing.with_noun("engine", "engines")
   spares = (deal.engines.size - deal.engines_on_wing).with_noun("spare", "spares")
   count = trials.with_noun("trial", "trials")
