@@ -1,7 +1,6 @@
 # Notes
 
 ## Open questions
-- **What if no listed package meets a policy's target?** The run stops and says what was needed. A lesser package would break rule 3, and leaving the trial out would skew the figures. So one rare damage, in one trial of one policy, can stop a long comparison that a short one got through.
 - **Can a policy's target vary?** Only if the policy asks, by `taper` or `return_check_days`. A return check's target is what the return needs, whether that's above or below the usual one.
 - **Is an engine that's still in the shop when the lease ends a miss?** It is taken to be one, as is an engine with unrepaired damage.
 - **Does a lease cover one aircraft?** It is taken to, with any number of engines and spares. The spares have to meet the return conditions too.
@@ -15,6 +14,7 @@
 5. The same deal and seed give the same report, and every policy faces the same luck.
 6. A visit that the return check adds always ends by the return, and always changes the engine.
 7. The check never gives up on an engine while a listed package qualifies, and never uses a dearer one than its rules allow.
+8. A policy's figures always cover all of its trials, and don't depend on which other policies are listed.
 
 ## Other rules
 - A year is 365.25 days. A week's flights are spread evenly over its days, and flights lost to grounding aren't made up.
@@ -28,6 +28,7 @@
 - A tapered target counts every remaining flight, even those during the visit. Once no flight is left, an engine needs just the return conditions, with no cushion.
 - The return check looks at each engine once, and waits for one that's in the shop. One that isn't fit for its next flight has its usual visit first. The check can be as late as the return itself, which the logbook numbers as the day after the lease's last. One that gets no visit from the check still has its usual visit if it becomes unfit.
 - Costs aren't discounted or escalated. An unfit engine's visit that runs past the end of the lease is paid in full, but only days within the lease count as grounded.
+- If output is lost, the stopped policies' messages still go to standard error, before the one that says so.
 - A trial that misses in several ways counts under each, so those columns can add up to more than the misses.
 - "Engine flights per visit" counts an engine's flights only while it's on the wing.
 - The share of misses is rounded up, and the logbook's margins down, so that neither hides a miss.

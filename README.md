@@ -17,7 +17,9 @@ Ages an aircraft's engines flight by flight through a proposed lease, many times
 
 P90 is the cost that 90% of the trials didn't exceed. `logbook` replays any one of those trials, with each visit, each part that moved, and the inspection at return.
 
-The exit code is 0 for a report, even one with misses, 1 if no package meets a policy's target, 2 for bad input, and 3 if output was lost.
+If an engine can't fly on and no package meets its policy's target, even in one trial, that policy stops. `compare` then reports the others, and ends with the list "Policies with no figures", which gives each one's first such trial. Standard error says what was needed. If every policy stops, or the trial that `logbook` replays does, nothing else is printed.
+
+The exit code is 0 for a report, even one with misses, 1 if a policy stopped, 2 for bad input, and 3 if output was lost.
 
 ## The deal
 A deal is one JSON file. Start from [the example](examples/narrowbody.json). A field with a default in brackets may be left out. Fields that end in `_c` are degrees Celsius of temperature margin, and prices are whole units of any one currency.

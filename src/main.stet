@@ -5,7 +5,7 @@ import system
 import ./deal { Deal }
 import ./logbook
 import ./report
-import ./summary { TrialCount }
+import ./summary { Summary, TrialCount }
 import ./trial { NoPackage, Plan }
 
 // Ages aircraft engines through a proposed lease, to compare repair policies.
@@ -28,8 +28,10 @@ Command is cli.Cli
 Compare is cli.Cli
 Logbook is cli.Cli { policy as "--policy NAME" }
 
-// Why a run stopped without a report.
+// Why a report is missing, in whole or in part.
 data Failure { exit_code: u8, message: Text }
+
+data Printout { output: Text, failures: List<Failure> = [] }
 
 fn bad_input(message: Str) -> Failure { Failure { exit_code: 2, message } }
 
@@ -59,19 +61,32 @@ fn unmet_target(e: NoPackage) -> Failure {
   Failure { exit_code: 1, message: "{place}: no listed package {needs.join(" and ")}" }
 }
 
-fn compare(deal: Deal, options: Compare) -> Text uses nothing {
+fn compare(deal: Deal, options: Compare) -> Printout uses nothing {
   // Every policy flies the same deal from the same seed.
   claim before summary.run_trials(plan, trials) {
     identical(plan.deal, deal) and plan.seed == options.seed and trials == options.trials
   }
 
-  summaries = deal.policies.map(policy => {
-    summary.run_trials(Plan.new(deal, policy, options.seed), options.trials)
-  }) catch e {
-    fail unmet_target(e)
+  // Each policy is reported, with figures for all of its trials or else as stopped.
+  claim before report.compare(_, finished, others, _, _) {
+    finished.size + others.size == deal.policies.size
+      and every figures in finished { figures.trials == options.trials }
   }
 
-  report.compare(deal, summaries, options.trials, options.seed)
+  var summaries = List<Summary>(), stopped = List<NoPackage>()
+  for policy in deal.policies {
+    figures = summary.run_trials(Plan.new(deal, policy, options.seed), options.trials) catch e {
+      stopped.push(e)
+      continue
+    }
+
+    summaries.push(figures)
+  }
+
+  Printout {
+    output: report.compare(deal, summaries, stopped, options.trials, options.seed),
+    failures: stopped.map(unmet_target),
+  }
 }
 
 fn show_logbook(deal: Deal, options: Logbook) -> Text uses nothing {
@@ -93,22 +108,29 @@ fn show_logbook(deal: Deal, options: Logbook) -> Text uses nothing {
   logbook.write(plan, options.trial, flown)
 }
 
-fn run(command: Command) {
-  output = match command {
+// Prints the command's output, and returns all that went wrong, with the gravest last.
+fn run(command: Command) -> List<Failure> {
+  var printout = match command {
     :compare(file, options) => compare(read_deal(file), options)
-    :logbook(file, options) => show_logbook(read_deal(file), options)
+    :logbook(file, options) => Printout { output: show_logbook(read_deal(file), options) }
   }
 
-  io.write_stdout(output) catch e {
-    fail Failure { exit_code: 3, message: "output was lost: {e}" }
+  if printout.output.is_empty() { return printout.failures }
+
+  _ = io.write_stdout(printout.output) catch e {
+    printout.failures.push(Failure { exit_code: 3, message: "output was lost: {e}" })
   }
+
+  printout.failures
 }
 
 fn main() -> u8 {
   command = cli.read<Command>("shopvisits") catch e { return cli.report(e) }
-  run(command) catch e {
-    return io.report(e.exit_code, "shopvisits: {system.unquoted_line(e.message)}")
+  failures: List<Failure> = run(command) catch e { [e] }
+  var exit_code: u8 = 0
+  for failure in failures {
+    exit_code = io.report(failure.exit_code, "shopvisits: {system.unquoted_line(failure.message)}")
   }
 
-  0
+  exit_code
 }

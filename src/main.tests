@@ -71,12 +71,10 @@ test "compare agrees with the plain model on any deal" (
 ) {
   deal = choices.deal()
   expected = model_report.comparison(deal, seed, trials)
-  if expected.is_empty() {
-    expect compare(deal, Compare { trials, seed }) fails Failure { exit_code: 1, .. }
-    return
-  }
-
-  expect plain_lines(compare(deal, Compare { trials, seed })) == expected
+  printout = compare(deal, Compare { trials, seed })
+  expect plain_lines(printout.output) == expected
+  expect printout.failures.size == if expected.is_empty() { 1 } else { 0 }
+  expect printout.failures.all(failure => failure.exit_code == 1)
 }
 
 // A deal with three policies. Some ask too much, and a rare leak can stop any of them.
@@ -186,7 +184,8 @@ test "a lease with no shop visits has a logbook and a report" {
   deal.engines[0].flown = 0
   expect plain_lines(show_logbook(deal, Logbook { policy: "modest" }))
     == model_report.logbook(deal, deal.policies[0], 1, 1)
-  expect plain_lines(compare(deal, Compare { trials: 2 })) == model_report.comparison(deal, 1, 2)
+  expect plain_lines(compare(deal, Compare { trials: 2 }).output)
+    == model_report.comparison(deal, 1, 2)
 }
 
 test "a name can't put a verdict of its own in the logbook" {
@@ -210,26 +209,32 @@ test "two policies that differ only in name get the same figures" {
   var deal = Deal.parse(eventful)
   deal.policies[0] = deal.policies[1]
   deal.policies[0].name = "twin"
-  lines = plain_lines(compare(deal, Compare { trials: 20 }))
+  lines = plain_lines(compare(deal, Compare { trials: 20 }).output)
   twin = lines.filter_map(line => line.strip_prefix("twin "))
   expect twin.size == 7 and twin == lines.filter_map(line => line.strip_prefix("planned "))
 }
 
 fn rows_of_medium(deal: Deal, seed: Int) -> List<Text> {
-  text = compare(deal, Compare { trials: 3, seed })
+  text = compare(deal, Compare { trials: 3, seed }).output
   text.lines().filter(line => line.starts_with("medium")).map(line => line.words().list().join(" "))
 }
 
 test "a target that no package meets is explained" with scenarios {
   with_tool(() => {
+    write_file("deal.json", small.lines().filter(line => not line.contains("fixed")).join("\n"))
+    stdout = run_command("compare deal.json").stdout
+      + "\nPolicies with no figures\nfixed: no package meets its target in trial 1\n"
+
     start = `policy "fixed", trial 1, day 11, engine "A": no listed package restores`
     write_file("deal.json", small.replace(": 61,", ": 81,"))
     expect run_command("compare deal.json")
-      == refusal(1, start + ` 81 C of margin and opens "core"`)
+      == CommandResult { ..refusal(1, start + ` 81 C of margin and opens "core"`), stdout }
 
     write_file("deal.json", small.replace(": 90}", ": 101}"))
-    expect run_command("compare deal.json")
-      == refusal(1, start + ` 61 C of margin and gives "disk" 101 flights (its limit is 100)`)
+    expect run_command("compare deal.json") == CommandResult {
+      ..refusal(1, start + ` 61 C of margin and gives "disk" 101 flights (its limit is 100)`),
+      stdout,
+    }
   })
 }
 
@@ -246,6 +251,23 @@ test "if every policy stops, each is explained and there's no report" with scena
     expect run_command("compare deal.json --trials 2")
       == CommandResult { exit_code: 1, stderr: stopped_messages }
   })
+}
+
+test "a policy that stops in a later trial has no figures, and its first such trial is named" {
+  var deal = Deal.parse(stopped)
+  deal.engines[0].flown = 0
+  deal.damage = [Damage { name: "bird", per_1000_flights: 1.0, module: "core" }]
+  lines = plain_lines(compare(deal, Compare { trials: 200 }).output)
+  expect lines == model_report.comparison(deal, 1, 200)
+  expect lines.count(line => line.starts_with("too long")) == 1
+    and not lines.any(line => line.ends_with("in trial 1"))
+}
+
+test "a stopped policy's name can't add a line to the report" {
+  var deal = Deal.parse(stopped)
+  deal.policies[0].name = "high\nfine 0"
+  output = compare(deal, Compare { trials: 1 }).output
+  expect output.lines().count(line => line.starts_with("fine")) == 7
 }
 
 test "a lost report ends with 3 even if a policy stopped, and both are explained" with scenarios {
@@ -303,5 +325,5 @@ test "a damaged deal is refused or flown, and never panics" (
   if inserts { source.insert(at, byte) } else { source[at] = byte }
 
   deal = Deal.parse(source) catch _ { return }
-  _ = compare(deal, Compare { trials: 1 }) catch e { expect e.exit_code == 1 }
+  expect compare(deal, Compare { trials: 1 }).failures.all(failure => failure.exit_code == 1)
 }

@@ -1,12 +1,23 @@
 // The report that compares the policies.
+import printf
 import unicode { Align }
 import ./deal { Deal }
 import ./handback { Shortfall }
 import ./policy { Cause }
 import ./summary { Spread, Summary }
+import ./trial { NoPackage }
 
-pub fn compare(deal: Deal, summaries: [Summary], trials: Int, seed: Int) -> Text {
-  sections = [
+// There's no report if every policy stopped.
+pub fn compare(
+  deal: Deal,
+  summaries: [Summary],
+  stopped: [NoPackage],
+  trials: Int,
+  seed: Int,
+) -> Text {
+  if summaries.is_empty() { return "" }
+
+  var sections: List<Text> = [
     heading(deal, trials, seed),
     spread_table("Total cost", summaries, summary => summary.cost),
     miss_table(summaries),
@@ -16,6 +27,7 @@ pub fn compare(deal: Deal, summaries: [Summary], trials: Int, seed: Int) -> Text
     spread_table("Grounded days", summaries, summary => summary.grounded_days),
     waste_table(summaries),
   ]
+  if not stopped.is_empty() { sections.push(stopped_list(stopped)) }
   sections.join("\n")
 }
 
@@ -89,6 +101,16 @@ fn miss_table(summaries: [Summary]) -> Text {
       + summary.misses_by_shortfall.map(count => amount(count))
       + [first]
   })
+}
+
+fn stopped_list(stopped: [NoPackage]) -> Text {
+  var text = "Policies with no figures\n"
+  for stop in stopped {
+    name = printf.replace_control_chars(stop.policy)
+    text.add("{name}: no package meets its target in trial {stop.trial}\n")
+  }
+
+  text
 }
 
 fn policy_table(

@@ -69,7 +69,11 @@ spec fn is_missed(plan: Plan, number: Int) -> Bool {
 }
 
 pub fn run_trials(plan: Plan, trials: TrialCount) -> Summary {
+  // There are figures only if every trial finishes.
   claim if succeeds { result.trials == trials }
+  claim every number in 1..=trials {
+    if succeeds { trial.run(plan, number) returns _ }
+  }
 
   // The first miss is that of the same trials flown one by one, as the logbook flies them.
   claim if succeeds { (result.misses > 0) == (result.first_miss is not none) }
