@@ -131,3 +131,30 @@ test "the logbook says when the return check gives up on an engine that then mis
 
     """
 }
+
+test "a target's margin is rounded up" {
+  var deal = checked_deal(margin: 40, return_margin: 50, check_days: 40)
+  deal.policies[0].cushion_c = 0.001
+  deal.packages = [
+    core_package("restoration", 1000, days: 20, restores: 53),
+    core_package("overhaul", 2000, days: 20),
+  ]
+  expect logbook_of(deal) == """
+    Policy p, trial 1, seed 1
+
+    Day 21: engine A goes to the shop (return check)
+      target: 54.01 C, and 40 flights left on every part
+      package: overhaul, for 2,000, in 20 days
+      margin: 38.00 C to 80.00 C
+
+    Return after day 60: conditions met
+      engine A, 78.00 C: passes
+        disk #1 (40 flown, 60 left)
+
+    Flights: 40
+    Grounded days: 20
+    Part life thrown away: 0 flights
+    Total cost: 2,200
+
+    """
+}
