@@ -158,3 +158,17 @@ test "a target's margin is rounded up" {
 
     """
 }
+
+type FineTarget = Int where 0 <= it <= 80_000_000_000
+
+test "a target is printed as the least margin, in hundredths, that would meet it" (
+  units: FineTarget,
+) {
+  var deal = checked_deal(margin: 40, return_margin: 0, check_days: 0)
+  deal.engines[0].flown = 100
+  deal.policies[0].target_margin_c = Celsius.units(units)
+  words = logbook_of(deal).words().list()
+  at = words.find("target:") else panic("the engine is delivered with a spent disk")
+  hundredths = words[at + 1].replace(".", "").to_int() else panic("a margin is a number")
+  expect (hundredths - 1) * 10_000_000 < units <= hundredths * 10_000_000
+}

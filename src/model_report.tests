@@ -156,7 +156,7 @@ pub fn logbook(deal: Deal, policy: Policy, seed: Int, number: Int) -> List<Text>
     flights = entry.life.with_noun("flight", "flights")
     lines += [
       "Day {entry.day + 1}: engine {entry.engine} goes to the shop ({entry.cause})",
-      "target: {degrees(entry.margin)} and {flights} left on every part",
+      "target: {target_degrees(entry.margin)} and {flights} left on every part",
       "package: {package.name} for {package.price} in {package.days.with_noun("day", "days")}",
       "margin: {degrees(entry.came_with)} to {degrees(entry.left_with)}",
     ]
@@ -209,3 +209,6 @@ fn degrees(margin: Celsius) -> Text {
   sign = if hundredths < 0 { "-" } else { "" }
   "{sign}{hundredths.abs() / 100}.{(hundredths.abs() % 100).zero_pad(2)} C"
 }
+
+// Rounded up to hundredths.
+fn target_degrees(margin: Celsius) -> Text { degrees(margin + 0.009999999) }
