@@ -31,5 +31,5 @@
 - If output is lost, the stopped policies' messages still go to standard error, before the one that says so.
 - A trial that misses in several ways counts under each, so those columns can add up to more than the misses.
 - "Engine flights per visit" counts an engine's flights only while it's on the wing.
-- The share of misses is rounded up, and the logbook's margins down, so that neither hides a miss.
+- The share of misses is rounded up, and an engine's margin in the logbook down, so that neither hides a miss. A target's margin is rounded up.
 - To keep the arithmetic exact and the memory bounded, a lease is at most 100 years, a flight 0.1 to 24 hours, a severity at most 100, a margin or a wear rate at most 1,000, a count at most a billion flights, a wait at most a million days, and a run at most a million trials. Margins have at most nine decimal places, and the routes have to fit in a week's 168 hours.

@@ -47,7 +47,7 @@ fn visit_lines(visit: Visit) -> List<Text> {
   days = work.package.days.with_noun("day", "days")
   lines: List<Text> = [
     "Day {visit.day + 1}: engine {visit.engine} goes to the shop ({visit.cause.label})",
-    "  target: {degrees(target.margin)}, and {flights} left on every part",
+    "  target: {target_degrees(target.margin)}, and {flights} left on every part",
     "  package: {work.package.name}, for {amount(work.package.price)}, in {days}",
     "  margin: {degrees(work.margin_before)} to {degrees(work.margin_after)}",
   ]
@@ -90,5 +90,12 @@ type Hundredths = Decimal(2)
 // This rounds toward less margin, so that a narrow miss doesn't look like a pass.
 fn degrees(margin: Celsius) -> Text { "{Hundredths.units(margin.units.floor_div(10_000_000))} C" }
 
+// This rounds toward more, so that a package that was passed over doesn't look like enough.
+fn target_degrees(margin: Celsius) -> Text {
+  "{Hundredths.units(margin.units.ceil_div(10_000_000))} C"
+}
+
 expect degrees(19.999) == "19.99 C"
 expect degrees(-0.001) == "-0.01 C"
+expect target_degrees(75) == "75.00 C"
+expect target_degrees(75.000000001) == "75.01 C"
