@@ -1,15 +1,12 @@
 # Notes
 
 ## Open questions
-- **Can a policy's target vary?** Only if the policy asks, by `taper` or `return_check_days`. A return check's target is what the return needs, whether that's above or below the usual one.
-- **Is an engine that's still in the shop when the lease ends a miss?** It is taken to be one, as is an engine with unrepaired damage.
-- **Does a lease cover one aircraft?** It is taken to, with any number of engines and spares. The spares have to meet the return conditions too.
-- **When is part life "thrown away"?** When a part is taken out with flights left and isn't in an engine at the end of the lease. It earns no resale credit.
+- **Should a slight change be enough for a package to count at the return check?** It is. So a package that adds under a degree can get an engine through by keeping it from flying, and it's chosen by its listed price, whatever the grounded days cost.
 
 ## Rules that must always hold
 1. No part ever flies beyond its flight limit.
 2. A part's count follows it between engines: each flight adds one, and nothing else changes it.
-3. Each visit uses the cheapest listed package that meets the policy's target. At the return check, only the packages that qualify count, as README.md sets out.
+3. Each visit uses the cheapest listed package that meets the policy's target. At the return check, only the packages that qualify count, as README.md sets out. So a cheaper one can be passed over there for being too slow, for changing nothing, or for being back so soon that it has a higher need to meet.
 4. A trial that misses the return conditions is always reported as a miss.
 5. The same deal and seed give the same report, and every policy faces the same luck.
 6. A visit that the return check adds always ends by the return, and always changes the engine.
@@ -17,6 +14,9 @@
 8. A policy's figures always cover all of its trials, and don't depend on which other policies are listed.
 
 ## Other rules
+- A lease covers one aircraft, with any number of engines and spares. The spares have to meet the return conditions too.
+- A policy's target varies only if it asks, by `taper` or `return_check_days`. A return check's target is what the return needs, whether that's above or below the usual one.
+- Part life is thrown away when a part is taken out with flights left and isn't in an engine at the end of the lease. It earns no resale credit.
 - A year is 365.25 days. A week's flights are spread evenly over its days, and flights lost to grounding aren't made up.
 - An engine goes to the shop just before the first flight that it isn't fit for. So one that's damaged on the lease's last flight misses, unless its return check is still to come. From the day of the return check on, it goes without waiting for the day of that flight.
 - Margin can go under `remove_below_c`, and under zero, on the last flight before a visit.
