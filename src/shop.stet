@@ -85,8 +85,20 @@ pub fn visit(
     }
   }
 
-  claim if result is not none { engine.meets(target) }
+  claim if result is not none { engine.meets(target) and engine.margin >= old engine.margin }
   claim if result is none { engine == old engine and shelf.parts == old shelf.parts }
+
+  // It does no more than carry out that package, starting on this day.
+  claim if result is some(work) {
+    (engine.margin == old engine.margin or work.package.restores_margin_to_c == engine.margin)
+      and engine.ready_day == day + work.package.days
+  }
+
+  claim are_kept(
+    old engine.parts + old shelf.parts,
+    engine.parts + shelf.parts,
+    old shelf.last_serial,
+  )
 
   // Every package that reaches the target replaces the same parts, so the lowest price is also the
   // lowest bill.

@@ -84,7 +84,9 @@ pub fn run_trials(plan: Plan, trials: TrialCount) -> Summary {
 
   outcomes = parallel.filled_by(trials, at => run_trial(plan, at + 1))
   prove every at in 0..trials { run_trial(plan, at + 1) returns _ }
-  prove every at in 0..trials { (outcomes[at].shortfalls.size > 0) == is_missed(plan, at + 1) }
+  prove every at in 0..trials {
+    (outcomes[at].shortfalls.size > 0) == is_missed(plan, at + 1)
+  }
 
   Summary.new(plan, outcomes)
 }
