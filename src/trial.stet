@@ -258,12 +258,10 @@ fn Fleet.rebuild_for_return(edit self, plan: Plan, day: Int) {
   // No decision is ignored, and no other engine is touched.
   claim @members.size == old @members.size
   claim every at, before in old @members {
-    if not before.had_return_check
-        and not before.engine.is_in_shop(day)
-        and return_check.decide(plan, before.engine, day) is :rebuild(package, target) {
-      @members[at].engine.meets(target) and @members[at].engine.ready_day == day + package.days
-    } else {
+    if before.had_return_check or before.engine.is_in_shop(day) {
       @members[at].engine == before.engine
+    } else {
+      follows_decision(before.engine, @members[at].engine, plan, day)
     }
   }
 
@@ -271,22 +269,28 @@ fn Fleet.rebuild_for_return(edit self, plan: Plan, day: Int) {
     if member.had_return_check or member.engine.is_in_shop(day) { continue }
 
     member.had_return_check = true
+    spec before = member.engine
     match return_check.decide(plan, member.engine, day) {
       :no_need => {}
       :rebuild(package, target) => {
         work = shop.carry_out(edit member.engine, edit @shelf, package, target, day)
         member.is_on_wing = false
-        @events.push(:visit(Visit {
-          day,
-          engine: member.engine.name,
-          cause: :return_check,
-          target,
-          work,
-        }))
+        visit = Visit { day, engine: member.engine.name, cause: :return_check, target, work }
+        @events.push(:visit(visit))
       }
       // It flies on, and the final inspection judges it.
       :no_package => @events.push(:no_visit(day, member.engine.name))
     }
+
+    // This keeps the proof of the last claim quick.
+    prove follows_decision(before, member.engine, plan, day)
+  }
+}
+
+spec fn follows_decision(before: Engine, after: Engine, plan: Plan, day: Int) -> Bool {
+  match return_check.decide(plan, before, day) {
+    :rebuild(package, target) => after.meets(target) and after.ready_day == day + package.days
+    :no_need | :no_package => after == before
   }
 }
 
