@@ -1,7 +1,7 @@
 # Notes
 
 ## Open questions
-- **Should a slight change be enough for a package to count at the return check?** It is. So a package that adds under a degree can get an engine through by keeping it from flying, and it's chosen by its listed price, whatever the grounded days cost.
+- **What should `reserves` quote when the least rate is more than a deal can hold?** It quotes `none`, since a quoted rate has to work when it's put in the deal. A price is at most 9,223,372,036,854,775,807, so no real lease comes near this.
 
 ## Rules that must always hold
 1. No part ever flies beyond its flight limit.
@@ -12,6 +12,9 @@
 6. A visit that the return check adds always ends by the return, and always changes the engine.
 7. The check never gives up on an engine while a listed package qualifies, and never uses a dearer one than its rules allow.
 8. A policy's figures always cover all of its trials, and don't depend on which other policies are listed.
+9. A quoted reserve rate, put in the deal with the same trials and seed, covers the share asked for, and any lower rate doesn't.
+10. No fund goes below zero, and no money is made or lost: opening plus paid in equals paid out plus left, and every bill for packages and new parts is paid, short or not claimed.
+11. Reserves never change how a lease is flown.
 
 ## Other rules
 - A lease covers one aircraft, with any number of engines and spares. The spares have to meet the return conditions too.
@@ -27,9 +30,15 @@
 - An engine's pace of wear is drawn evenly from the spread, once for each trial, and a visit doesn't change it.
 - A tapered target counts every remaining flight, even those during the visit. Once no flight is left, an engine needs just the return conditions, with no cushion.
 - The return check looks at each engine once, and waits for one that's in the shop. One that isn't fit for its next flight has its usual visit first. The check can be as late as the return itself, which the logbook numbers as the day after the lease's last. One that gets no visit from the check still has its usual visit if it becomes unfit.
+- At the return check, any change, however slight, lets a package count. So one that adds under a degree can get an engine through by keeping it from flying, and it's chosen by its listed price, whatever the grounded days cost.
 - Costs aren't discounted or escalated. An unfit engine's visit that runs past the end of the lease is paid in full, but only days within the lease count as grounded.
 - If output is lost, the stopped policies' messages still go to standard error, before the one that says so.
 - A trial that misses in several ways counts under each, so those columns can add up to more than the misses.
 - "Engine flights per visit" counts an engine's flights only while it's on the wing.
 - The share of misses is rounded up, and an engine's margin in the logbook down, so that neither hides a miss. A target's margin is rounded up.
+- For reserves, a flight takes its route's `hours` to the nearest minute, halves up. A restoration fund's earnings since delivery are rounded down to a whole unit, so fractions carry over.
+- A visit's claim can draw on every flight before it, including those earlier on the same day.
+- Only the cause that the logbook gives decides whether a visit is claimed. So one for damage claims nothing even if a part was due too, and one by the return check is claimed even if it mends damage.
+- Lease year N ends after day 365.25 × N, rounded down, as the logbook numbers days. The last year may be short, and includes the day of the return. A visit belongs to the year in which it starts.
+- Each mean in the reserves report is rounded by itself, so the printed figures may not add up exactly.
 - To keep the arithmetic exact and the memory bounded, a lease is at most 100 years, a flight 0.1 to 24 hours, a severity at most 100, a margin or a wear rate at most 1,000, a count at most a billion flights, a wait at most a million days, and a run at most a million trials. Margins have at most nine decimal places, and the routes have to fit in a week's 168 hours.
