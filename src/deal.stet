@@ -43,6 +43,9 @@ pub fn DeliveredEngine.flown_by(self, part: Str) -> Flights { @flown_by_part.get
 // A year is 365.25 days, and the total is rounded down.
 pub fn Deal.lease_days(self) -> Int { @lease_months * 1461 / 48 }
 
+// The days from delivery to the end of this many whole lease years.
+pub fn days_in_years(years: Int) -> Int { years * 1461 / 4 }
+
 pub fn Deal.parse(source: [u8]) -> Deal {
   deal = json.decode_strict<Deal>(source) catch e { fail InvalidDeal { message: "{e}" } }
   deal.check_sizes()

@@ -16,6 +16,7 @@ pub fn write(plan: Plan, number: Int, trial: Trial) -> Text {
     match event {
       :visit(visit) => lines += visit_lines(visit)
       :no_visit(day, engine) => lines.push(no_visit_line(day, engine))
+      :year_end(_) => {}
     }
   }
 

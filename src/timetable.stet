@@ -36,25 +36,38 @@ fn Wear.per_flight(self, route: Route) -> Celsius {
   Celsius.from_float(degrees, :half_even) else panic("the rates' bounds keep this in range")
 }
 
-// The wear of each flight of a week, in order. Flights and days are counted from 0.
-pub type Timetable { week: List<Celsius> }
+// This has room for every digit that `hours` prints as.
+type WrittenHours = Decimal(17)
+
+// To the nearest minute, with a half going up. In floats, 1.025 hours would fall just short of
+// 61.5.
+fn Route.minutes(self) -> Size {
+  hours = WrittenHours.from_float(@hours, :half_up) else panic("a flight is at most 24 hours")
+  hours.units.mul_div(60, Int(10).pow(17), :half_up) else panic("a flight is at most 24 hours")
+}
+
+pub data Flight { wear: Celsius, minutes: Size }
+
+// The flights of a week, in order. Flights and days are counted from 0.
+pub type Timetable { week: List<Flight> }
 
 pub fn Timetable.new(routes: Routes, wear: Wear) -> Timetable {
   // Each route's flights are spaced evenly through the week.
-  var departures = List<(F64, Celsius)>()
+  var departures = List<(F64, Flight)>()
   for route in routes {
-    for flight in 0..route.flights_per_week {
-      departures.push(((F64(flight) + 0.5) / F64(route.flights_per_week), wear.per_flight(route)))
+    flight = Flight { wear: wear.per_flight(route), minutes: route.minutes() }
+    for at in 0..route.flights_per_week {
+      departures.push(((F64(at) + 0.5) / F64(route.flights_per_week), flight))
     }
   }
 
   departures.sort_by(((time, _)) => time)
-  Timetable { week: departures.map(((_, degrees)) => degrees) }
+  Timetable { week: departures.map(((_, flight)) => flight) }
 }
 
 pub fn Timetable.flights_before(self, day: Int) -> Int { day * @week.size / 7 }
 
-pub fn Timetable.wear_of(self, flight: Int) -> Celsius { @week[flight % @week.size] }
+pub fn Timetable.flight(self, number: Int) -> Flight { @week[number % @week.size] }
 
 // What an engine can expect if it makes every flight of a period, at the usual rate of wear.
 pub data Outlook { flights: Int, wear: Celsius }
@@ -65,5 +78,7 @@ pub fn Timetable.outlook(self, next_flight: Int, end_day: Int) -> Outlook {
 }
 
 fn Timetable.wear_before(self, flight: Int) -> Celsius {
-  @week.sum() * (flight / @week.size) + @week[..flight % @week.size].sum()
+  total_wear(@week) * (flight / @week.size) + total_wear(@week[..flight % @week.size])
 }
+
+fn total_wear(flights: [Flight]) -> Celsius { flights.sum(flight => flight.wear) }

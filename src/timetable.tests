@@ -10,8 +10,21 @@ fn mixed_week() -> Timetable {
 
 test "routes take turns, and each wears by its length and severity" {
   timetable = mixed_week()
-  expect List.filled_by(5, flight => timetable.wear_of(flight))
+  expect List.filled_by(5, flight => timetable.flight(flight).wear)
     == [0.004, 0.012, 0.004, 0.004, 0.012]
+}
+
+fn minutes_in(hours: FlightHours) -> Int {
+  Route { name: "r", flights_per_week: 1, hours }.minutes()
+}
+
+expect minutes_in(0.125) == 8 and minutes_in(2.51) == 151
+expect minutes_in(1.025) == 62 and minutes_in(1.0249999999999) == 61
+
+test "every flight time in thousandths of an hour goes to the nearest minute, halves up" {
+  for thousandths in 100..=24_000 {
+    expect minutes_in(F64(thousandths) / 1000.0) == (thousandths * 60 + 500) / 1000
+  }
 }
 
 test "a week's flights are spread over its days" {
@@ -25,7 +38,7 @@ test "the outlook adds up the flights one by one" (start: u8, days: u8) {
   var expected = Outlook { flights: 0, wear: 0 }
   for flight in timetable.flights_before(start)..timetable.flights_before(end) {
     expected.flights += 1
-    expected.wear += timetable.wear_of(flight)
+    expected.wear += timetable.flight(flight).wear
   }
 
   expect timetable.outlook(timetable.flights_before(start), end) == expected

@@ -1,13 +1,13 @@
 // Flies one lease from delivery to return, flight by flight, under one policy.
-import ./deal { Deal, DeliveredEngine }
+import ./deal { Deal, DeliveredEngine, days_in_years }
 import ./engine { Damage, Engine, Standard, flew_once }
 import ./luck { Luck }
 import ./parts { Part, Shelf, total_flown }
 import ./policy { Cause, Policy }
 import ./return_check
 import ./shop { Work }
-import ./timetable { Outlook, Timetable }
-import ./units { Celsius, Name }
+import ./timetable { Flight, Outlook, Timetable }
+import ./units { Name }
 
 // What all of a policy's trials share.
 pub data Plan { deal: Deal, policy: Policy, timetable: Timetable, seed: Int }
@@ -38,10 +38,25 @@ pub fn Trial.visits(self) -> List<Visit> {
   @events.filter_map(event => if event is :visit(visit) { visit } else { none })
 }
 
-// An engine gets no visit if the return check finds that it needs one, but no package qualifies.
-pub type Event = visit(Visit) | no_visit(day: Int, engine: Name)
+pub type Event =
+  | visit(Visit)
+  // The return check found that the engine needs a visit, but no package qualifies.
+  | no_visit(day: Int, engine: Name)
+  // This has each engine's usage, in the deal's order. The last year ends with the return.
+  | year_end(List<Usage>)
 
-pub data Visit { day: Int, engine: Name, cause: Cause, target: Standard, work: Work }
+pub data Visit {
+  day: Int,
+  engine: Name,
+  place: Size,   // the engine's place in the deal's list
+  usage: Usage,  // as the visit starts
+  cause: Cause,
+  target: Standard,
+  work: Work,
+}
+
+// How much one engine has flown since delivery.
+pub data Usage { flights: Size = 0, minutes: Size = 0 }
 
 // An engine couldn't fly on, and no listed package would have brought it to the policy's target.
 pub data NoPackage { policy: Name, trial: Int, day: Int, engine: Engine, target: Standard }
@@ -94,11 +109,16 @@ pub fn run(plan: Plan, number: Int) -> Trial {
     seed == plan.seed and trial == number and spread == plan.deal.wear.spread_percent
   }
 
-  var fleet = Fleet.deliver(plan, number), grounded_days = 0, flights = 0
+  var fleet = Fleet.deliver(plan, number), grounded_days = 0, flights = 0, year = 1
   for day in 0..plan.deal.lease_days() {
     invariant fleet.is_complete(plan.deal) and are_checks_in_time(fleet.events, plan.deal)
     invariant fleet.total_flown()
       == flown_before(plan.deal) + flights * plan.deal.engines_on_wing * plan.deal.parts.size
+
+    if day == days_in_years(year) {
+      fleet.end_year()
+      year += 1
+    }
 
     fleet.check_for_return(plan, day)
     for flight in plan.timetable.flights_before(day)..plan.timetable.flights_before(day + 1) {
@@ -117,13 +137,21 @@ pub fn run(plan: Plan, number: Int) -> Trial {
 
   // The day of the return has no flights, but it can be the day of an engine's check.
   fleet.check_for_return(plan, plan.deal.lease_days())
+  fleet.end_year()
 
   engines = fleet.members.map(member => member.engine)
   Trial { events: fleet.events, grounded_days, flights, engines, shelved: fleet.shelf.parts }
 }
 
 type Fleet { trial: Int, members: List<Member>, shelf: Shelf, events: List<Event> = [] }
-type Member { engine: Engine, luck: Luck, is_on_wing: Bool = false, had_return_check: Bool = false }
+
+type Member {
+  engine: Engine,
+  luck: Luck,
+  usage: Usage = Usage {},
+  is_on_wing: Bool = false,
+  had_return_check: Bool = false,
+}
 
 spec fn Fleet.total_flown(self) -> Int {
   @members.sum(member => total_flown(member.engine.parts)) + total_flown(@shelf.parts)
@@ -200,7 +228,7 @@ inline fn Fleet.repair_unfit(edit self, plan: Plan, day: Int, flight: Int) {
     asked == plan.policy.target(plan.deal.return_conditions, plan.rest_of_lease(flight))
   }
 
-  for edit member in @members {
+  for place, edit member in @members {
     cause = plan.policy.removal_cause(member.engine) else continue
     target = plan.policy.target(plan.deal.return_conditions, plan.rest_of_lease(flight))
     work = shop.visit(edit member.engine, edit @shelf, plan.deal.packages, target, day)
@@ -213,7 +241,15 @@ inline fn Fleet.repair_unfit(edit self, plan: Plan, day: Int, flight: Int) {
       }
 
     member.is_on_wing = false
-    @events.push(:visit(Visit { day, engine: member.engine.name, cause, target, work }))
+    @events.push(:visit(Visit {
+      day,
+      engine: member.engine.name,
+      place,
+      usage: member.usage,
+      cause,
+      target,
+      work,
+    }))
   }
 }
 
@@ -265,7 +301,7 @@ fn Fleet.rebuild_for_return(edit self, plan: Plan, day: Int) {
     }
   }
 
-  for edit member in @members {
+  for place, edit member in @members {
     if member.had_return_check or member.engine.is_in_shop(day) { continue }
 
     member.had_return_check = true
@@ -275,7 +311,16 @@ fn Fleet.rebuild_for_return(edit self, plan: Plan, day: Int) {
       :rebuild(package, target) => {
         work = shop.carry_out(edit member.engine, edit @shelf, package, target, day)
         member.is_on_wing = false
-        visit = Visit { day, engine: member.engine.name, cause: :return_check, target, work }
+        visit = Visit {
+          day,
+          engine: member.engine.name,
+          place,
+          usage: member.usage,
+          cause: :return_check,
+          target,
+          work,
+        }
+
         @events.push(:visit(visit))
       }
       // It flies on, and the final inspection judges it.
@@ -292,6 +337,10 @@ spec fn follows_decision(before: Engine, after: Engine, plan: Plan, day: Int) ->
     :rebuild(package, target) => after.meets(target) and after.ready_day == day + package.days
     :no_need | :no_package => after == before
   }
+}
+
+fn Fleet.end_year(edit self) {
+  @events.push(:year_end(@members.map(member => member.usage)))
 }
 
 // Puts waiting engines in any empty places on the wing, and returns whether the aircraft can fly.
@@ -331,22 +380,24 @@ fn Fleet.fly(edit self, plan: Plan, flight: Int) {
     == (old self).total_flown()
       + (old @members).count(member => member.is_on_wing) * plan.deal.parts.size
 
-  usual_wear = plan.timetable.wear_of(flight)
+  scheduled = plan.timetable.flight(flight)
   for at, edit member in @members {
     invariant @members.sum(other => total_flown(other.engine.parts))
       == (old @members).sum(other => total_flown(other.engine.parts))
         + (old @members)[..at].count(other => other.is_on_wing) * plan.deal.parts.size
 
-    if member.is_on_wing { member.fly(usual_wear, plan.deal.damage) }
+    if member.is_on_wing { member.fly(scheduled, plan.deal.damage) }
   }
 }
 
-fn Member.fly(edit self, usual_wear: Celsius, hazards: [Damage]) {
+fn Member.fly(edit self, flight: Flight, hazards: [Damage]) {
   proved require @engine.has_part_life(1)
   claim flew_once(old @engine.parts, @engine.parts) and @is_on_wing == old @is_on_wing
   claim total_flown(@engine.parts) == total_flown(old @engine.parts) + @engine.parts.size
 
-  @engine.fly(@luck.wear(usual_wear))
+  @engine.fly(@luck.wear(flight.wear))
+  @usage.flights += 1
+  @usage.minutes += flight.minutes
   for damage in hazards {
     if @luck.brings(damage) { @engine.suffer(damage) }
   }

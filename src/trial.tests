@@ -4,7 +4,7 @@ import ./handback
 import ./samples { small_deal }
 import ./summary { TrialCount }
 import ./timetable { Route }
-import ./units { Days, Flights }
+import ./units { Celsius, Days, Flights }
 
 fn fly_lease(deal: Deal) -> Trial { run(Plan.new(deal, deal.policies[0], 1), 1) }
 
@@ -48,6 +48,36 @@ test "a spare takes over at once, and stays on the wing" {
   trial = fly_lease(deal)
   expect (trial.grounded_days, trial.flights) == (0, 121)
   expect trial.counts(0) == [100, 0] and trial.counts(1) == [71, 71]
+}
+
+fn Trial.year_ends(self) -> List<List<Usage>> {
+  @events.filter_map(event => if event is :year_end(usages) { usages } else { none })
+}
+
+test "an engine's usage counts only the flights that it makes, each by its own route" {
+  var deal = small_deal()
+  deal.engines.push(DeliveredEngine { name: "B", margin_c: 70, flown: 0 })
+  deal.routes = [
+    Route { name: "short", flights_per_week: 6, hours: 1.0 },
+    Route { name: "long", flights_per_week: 1, hours: 2.5 },
+  ]
+
+  // The long flight is the fourth of each week, so A makes 7 of them and B makes 10.
+  trial = fly_lease(deal)
+  first = Usage { flights: 50, minutes: 3630 }
+  expect trial.visits().map(visit => (visit.place, visit.usage)) == [(0, first)]
+  expect trial.year_ends() == [[first, Usage { flights: 71, minutes: 5160 }]]
+}
+
+test "a year ends after day 365.25 times its number, and the last with the return" {
+  var deal = small_deal()
+  for edit package in deal.packages { package.days = 0 }
+  deal.lease_months = 12
+  expect fly_lease(deal).year_ends().map(usages => Int(usages[0].flights)) == [365]
+
+  deal.lease_months = 49
+  expect fly_lease(deal).year_ends().map(usages => Int(usages[0].flights))
+    == [365, 730, 1095, 1461, 1491]
 }
 
 test "an engine that's delivered with a spent part goes straight to the shop" {
