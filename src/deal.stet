@@ -21,6 +21,7 @@ pub data Deal is Json {
   spare_parts: List<SparePart> = [],
   packages: List<Package>,
   return_conditions: ReturnConditions,
+  reserves: Reserves? = none,
   policies: List<Policy>,
 }
 
@@ -32,7 +33,12 @@ pub data DeliveredEngine is Json {
   margin_c: Degrees,
   flown: Flights,  // the count of every part that isn't in flown_by_part
   flown_by_part: Map<Text, Flights> = Map(),
+  restoration_fund: Price = 0,  // the opening balances of its reserves
+  parts_fund: Price = 0,
 }
+
+// What the lessee pays into an engine's restoration fund and its parts fund.
+pub data Reserves is Json { per_hour: Price = 0, per_flight: Price = 0 }
 
 pub data SparePart is Json { part: Name, flown: Flights }
 

@@ -3,6 +3,7 @@ import printf
 import ./deal { Deal }
 import ./engine { Engine }
 import ./handback
+import ./ledger { Kind, Ledger, is_claimed }
 import ./outcome { Outcome, misses_return }
 import ./parts { Exchange, Part }
 import ./report { amount }
@@ -11,10 +12,15 @@ import ./units { Celsius }
 
 pub fn write(plan: Plan, number: Int, trial: Trial) -> Text {
   outcome = Outcome.new(plan.deal, trial)
+  has_reserves = plan.deal.reserves is not none
+  ledgers = Kind.all.map(kind => Ledger.new(kind, plan.deal, trial.events))
   var lines: List<Text> = ["Policy {plan.policy.name}, trial {number}, seed {plan.seed}", ""]
-  for event in trial.events {
+  for at, event in trial.events {
     match event {
-      :visit(visit) => lines += visit_lines(visit)
+      :visit(visit) => {
+        lines += visit_lines(visit)
+        if has_reserves { lines.push(claim_line(ledgers, at, visit)) }
+      }
       :no_visit(day, engine) => lines.push(no_visit_line(day, engine))
       :year_end(_) => {}
     }
@@ -23,7 +29,10 @@ pub fn write(plan: Plan, number: Int, trial: Trial) -> Text {
   if trial.visits().is_empty() { lines.push("No shop visits") }
 
   lines += ["", "Return after day {plan.deal.lease_days()}: {verdict(plan.deal, trial)}"]
-  for engine in trial.engines { lines += return_lines(plan.deal, engine) }
+  for place, engine in trial.engines {
+    lines += return_lines(plan.deal, engine)
+    if has_reserves { lines.push(reserves_left_line(ledgers, place)) }
+  }
 
   lines += [
     "",
@@ -53,6 +62,22 @@ fn visit_lines(visit: Visit) -> List<Text> {
     "  margin: {degrees(work.margin_before)} to {degrees(work.margin_after)}",
   ]
   lines + work.exchanges.map(exchange_line)
+}
+
+fn claim_line(ledgers: [Ledger], event: Int, visit: Visit) -> Text {
+  if not is_claimed(visit) { return "  reserves: not claimed" }
+
+  payments = ledgers.map(ledger => {
+    kind = ledger.kind
+    "{kind.name} fund pays {amount(ledger.payments[event])} of {amount(kind.bill(visit))}"
+  })
+
+  "  reserves: {payments.join(", ")}"
+}
+
+fn reserves_left_line(ledgers: [Ledger], place: Int) -> Text {
+  balances = ledgers.map(ledger => "{ledger.kind.name} fund {amount(ledger.funds[place].left)}")
+  "    reserves left: {balances.join(", ")}"
 }
 
 fn no_visit_line(day: Int, engine: Str) -> Text {

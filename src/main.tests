@@ -151,6 +151,46 @@ test "the logbook follows a part from one engine to another" with scenarios {
   })
 }
 
+const spare: Str = embed "../test/reserves/spare.json"
+const spare_logbook: Str = embed "../test/reserves/spare.logbook.txt"
+const birds: Str = embed "../test/reserves/birds.json"
+const birds_logbook: Str = embed "../test/reserves/birds.logbook.txt"
+
+test "the logbook shows what each engine's own funds pay, and what's left" with scenarios {
+  with_tool(() => {
+    write_file("deal.json", spare)
+    expect run_command("logbook deal.json --policy checked")
+      == CommandResult { stdout: spare_logbook }
+  })
+}
+
+test "a visit for damage claims nothing, but a return check that mends damage does" with scenarios {
+  with_tool(() => {
+    write_file("deal.json", birds)
+    expect run_command("logbook deal.json --policy plain")
+      == CommandResult { stdout: birds_logbook }
+  })
+}
+
+test "the logbook shows the funds only if the deal has reserves, even empty ones" {
+  rates = `"reserves": {"per_hour": 13, "per_flight": 11},`
+  options = Logbook { policy: "checked" }
+  expect show_logbook(Deal.parse(spare.replace(rates, "")), options).lines()
+    == spare_logbook.lines().filter(line => not line.contains("reserves"))
+  expect show_logbook(Deal.parse(spare.replace(rates, `"reserves": {},`)), options)
+    .contains("  reserves: restoration fund pays 1,000 of 1,500, parts fund pays 0 of 0\n")
+}
+
+test "a negative rate or opening balance is refused" {
+  field = each("per_hour", "per_flight", "restoration_fund", "parts_fund")
+  _ = Deal.parse(spare.replace("\"{field}\": ", "\"{field}\": -")) catch e {
+    expect e.message.ends_with(".{field}\": must be at least 0")
+    return
+  }
+
+  panic("the deal was accepted")
+}
+
 test "the logbook replays the trial and the seed that it's given" with scenarios {
   deal = Deal.parse(eventful)
   (policy, seed, number) = each((0, 3, 1), (1, -7, 23), (1, 3, 1_000_000))

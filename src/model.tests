@@ -1,7 +1,7 @@
 // Compares whole trials with a plain model that calls none of the program's functions. Its engines
 // hold no parts. Instead it keeps a ledger, with one line for each part that says where it is.
 import random
-import ./deal { Deal, DeliveredEngine, SparePart }
+import ./deal { Deal, DeliveredEngine, Reserves, SparePart }
 import ./engine { Damage }
 import ./handback { ReturnConditions }
 import ./outcome { Outcome }
@@ -23,6 +23,19 @@ pub data State {
   shop_days_left: Int = 0,
   is_checked: Bool = false,
   flights: Int = 0,
+  minutes: Int = 0,
+  funds: [Int; 2],  // for restoration, and for parts
+}
+
+// Money that moved, or didn't, for one engine's restoration fund (0) or parts fund (1).
+pub data Posting {
+  day: Int,
+  fund: Int,
+  visit: Int? = none,  // its position in the log
+  paid_in: Int = 0,
+  paid_out: Int = 0,
+  shortfall: Int = 0,
+  not_claimed: Int = 0,
 }
 
 // One shop visit. Its target is `margin` and `life`.
@@ -48,12 +61,14 @@ pub data Model {
   policy: Policy,
   days: Int,
   wear_to_go: List<Celsius>,  // for each flight, the usual wear of it and all that follow it
+  minutes: List<Int>,         // of each flight of a week
   ledger: List<Line> = [],
   engines: List<State> = [],
   wing: List<Int> = [],
   log: List<Entry> = [],
   swaps: List<Swap> = [],
   given_up: List<GivenUp> = [],
+  postings: List<Posting> = [],
   package_cost: Int = 0,
   part_cost: Int = 0,
   flights: Int = 0,
@@ -86,6 +101,12 @@ fn usual_wear(deal: Deal, route: Route) -> Celsius {
   Celsius.units((per_1000 * route.severity * 1e6).round().to_int() else panic("it's small"))
 }
 
+// The routes in these tests are given in thousandths of an hour at the finest.
+fn minutes_of(route: Route) -> Int {
+  thousandths = (route.hours * 1000.0).round().to_int() else panic("it's small")
+  (thousandths * 60 + 500) / 1000
+}
+
 fn Model.new(deal: Deal, policy: Policy, seed: Int, number: Int) -> Model {
   days = deal.lease_months * 36_525 / 1200
   week = week_of(deal.routes).map(route => usual_wear(deal, route))
@@ -94,12 +115,14 @@ fn Model.new(deal: Deal, policy: Policy, seed: Int, number: Int) -> Model {
     wear_to_go.push(wear_to_go[wear_to_go.size - 1] + week[flight % week.size])
   }
 
-  var model = Model { deal, policy, days, wear_to_go: wear_to_go.reversed() }
+  minutes = week_of(deal.routes).map(minutes_of)
+  var model = Model { deal, policy, days, wear_to_go: wear_to_go.reversed(), minutes }
   for at, engine in deal.engines {
     var first = random.stream(seed, number), rng = random.stream(first.next(), at)
     reach = 100 * deal.wear.spread_percent
     pace = rng.between(10_000 - reach, 10_000 + reach)
-    model.engines.push(State { margin: engine.margin_c, pace, rng })
+    funds: [Int; 2] = [engine.restoration_fund, engine.parts_fund]
+    model.engines.push(State { margin: engine.margin_c, pace, rng, funds })
     for kind, part in deal.parts {
       flown = engine.flown_by_part.get(part.name) else engine.flown
       model.add_line(kind, part.flight_limit - flown, at)
@@ -169,14 +192,44 @@ fn Model.rebuild(
 
   @package_cost += package.price
   @wing.retain(other => other != engine)
+  part_cost_before = @part_cost
   for short in @short_lines(engine, life).sorted_by(line => line.kind) {
     @renew(engine, short.kind, life)
   }
+
+  @charge(day, engine, cause, 0, package.price)
+  @charge(day, engine, cause, 1, @part_cost - part_cost_before)
 
   edit state = @engines[engine]
   state.margin = left_with
   state.broken = []
   state.shop_days_left = package.days
+}
+
+fn Model.charge(edit self, day: Int, engine: Int, cause: Str, fund: Int, bill: Int) {
+  var posting = Posting { day, fund, visit: @log.size - 1 }
+  if cause == "damage" {
+    posting.not_claimed = bill
+  } else {
+    posting.paid_out = min(bill, @engines[engine].funds[fund])
+    posting.shortfall = bill - posting.paid_out
+  }
+
+  @engines[engine].funds[fund] -= posting.paid_out
+  @postings.push(posting)
+}
+
+// Pays an engine's funds for one flight.
+fn Model.earn(edit self, day: Int, engine: Int, minutes: Int) {
+  rates = @deal.reserves else Reserves {}
+  edit state = @engines[engine]
+  before = state.minutes * rates.per_hour / 60
+  state.minutes += minutes
+  earned: [Int; 2] = [state.minutes * rates.per_hour / 60 - before, rates.per_flight]
+  for fund, paid_in in earned {
+    state.funds[fund] += paid_in
+    @postings.push(Posting { day, fund, paid_in })
+  }
 }
 
 fn Model.renew(edit self, engine: Int, kind: Int, life: Int) {
@@ -216,14 +269,15 @@ fn Model.can_fly(edit self) -> Bool {
   @wing.size == @deal.engines_on_wing
 }
 
-fn Model.fly(edit self, flight: Int) {
+fn Model.fly(edit self, day: Int, flight: Int) {
   wear = @wear_to_go[flight] - @wear_to_go[flight + 1]
   @flights += 1
   for edit line in @ledger {
     if line.engine is some(at) and @wing.has(at) { line.left -= 1 }
   }
 
-  for at in @wing {
+  for at in copy @wing {
+    @earn(day, at, @minutes[flight % @minutes.size])
     edit state = @engines[at]
     state.flights += 1
     state.margin -= (wear * state.pace).div(10_000, :down)
@@ -320,7 +374,7 @@ fn Model.pass_day(edit self, day: Int) {
   @check(day)
   for flight in @flights_by(day)..@flights_by(day + 1) {
     @mend_before(day, flight)
-    if @can_fly() { @fly(flight) }
+    if @can_fly() { @fly(day, flight) }
   }
 
   if not @can_fly() { @grounded_days += 1 }
@@ -402,6 +456,8 @@ pub data Choices {
   check_days: Small?,
   is_core_instant: Bool,
   other_packages: [OtherPackage?; 3],
+  rates: (Small, Small)?,
+  openings: [(Small, Small); 3],
 }
 
 pub data OtherPackage {
@@ -417,9 +473,16 @@ fn degrees(whole: Int) -> Celsius { Celsius.units(whole * 1_000_000_000) }
 pub fn Choices.deal(self) -> Deal {
   var deal = samples.small_deal()
   deal.engines = List.filled_by(3, at => {
-    DeliveredEngine { name: "E{at}", margin_c: degrees(@engines[at].0), flown: @engines[at].1 }
+    DeliveredEngine {
+      name: "E{at}",
+      margin_c: degrees(@engines[at].0),
+      flown: @engines[at].1,
+      restoration_fund: 10 * @openings[at].0,
+      parts_fund: 70 * @openings[at].1,
+    }
   })
 
+  deal.reserves = @rates.map(((per_hour, per_flight)) => Reserves { per_hour, per_flight })
   if @hub_flown is some(flown) { deal.engines[1].flown_by_part["hub"] = 2 * flown }
   deal.lease_months += @extra_months % 3
   deal.engines_on_wing = 1 + @on_wing % 3

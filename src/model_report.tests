@@ -167,6 +167,8 @@ pub fn logbook(deal: Deal, policy: Policy, seed: Int, number: Int) -> List<Text>
         "{part.name}: out {life(deal, swap.removed)} in {life(deal, swap.fitted)} {source}"
       )
     }
+
+    if deal.reserves is not none { lines.push(claim_line(flown, visit)) }
   }
 
   lines += given_up_lines(flown, flown.log.size)
@@ -181,6 +183,10 @@ pub fn logbook(deal: Deal, policy: Policy, seed: Int, number: Int) -> List<Text>
     for line in flown.ledger.filter(line => line.engine == at).sorted_by(line => line.kind) {
       lines.push("{deal.parts[line.kind].name} {life(deal, line)}")
     }
+
+    if deal.reserves is not none {
+      lines.push("reserves left: restoration fund {state.funds[0]} parts fund {state.funds[1]}")
+    }
   }
 
   lines + [
@@ -190,6 +196,16 @@ pub fn logbook(deal: Deal, policy: Policy, seed: Int, number: Int) -> List<Text>
     "Part life thrown away: {flown.wasted_flights()} flights",
     "Total cost: {flown.cost()}",
   ]
+}
+
+fn claim_line(flown: Model, visit: Int) -> Text {
+  if flown.log[visit].cause == "damage" { return "reserves: not claimed" }
+
+  claims = flown.postings.filter(posting => posting.visit == visit).map(posting => {
+    "pays {posting.paid_out} of {posting.paid_out + posting.shortfall}"
+  })
+
+  "reserves: restoration fund {claims[0]} parts fund {claims[1]}"
 }
 
 fn given_up_lines(flown: Model, visits: Int) -> List<Text> {

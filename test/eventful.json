@@ -16,9 +16,9 @@
     {"name": "dust", "per_1000_flights": 40, "margin_loss_c": 4}
   ],
   "engines": [
-    {"name": "A", "margin_c": 25, "flown": 20},
+    {"name": "A", "margin_c": 25, "flown": 20, "restoration_fund": 410, "parts_fund": 3100},
     {"name": "B", "margin_c": 70, "flown": 5, "flown_by_part": {"hub": 120}},
-    {"name": "C", "margin_c": 40, "flown": 45}
+    {"name": "C", "margin_c": 40, "flown": 45, "restoration_fund": 95, "parts_fund": 4200}
   ],
   "spare_parts": [{"part": "disk", "flown": 35}],
   "packages": [
@@ -27,6 +27,7 @@
     {"name": "core", "price": 509, "days": 5, "restores_margin_to_c": 60, "opens": ["core"]}
   ],
   "return_conditions": {"margin_c": 32, "part_flights": 12, "penalty_per_engine": 700},
+  "reserves": {"per_hour": 7, "per_flight": 83},
   "policies": [
     {"name": "lean", "target_margin_c": 10, "target_part_flights": 25},
     {"name": "planned", "remove_below_c": 3, "target_margin_c": 50, "target_part_flights": 60,
