@@ -51,7 +51,28 @@ pub data Ledger {
   kind: Kind,
   funds: List<Fund>,  // in the order of the deal's engines
   not_claimed: i128 = 0,
-  payments: List<i128> = [],  // what was paid out at each of the trial's events
+  payments: List<i128> = [],    // what was paid out at each of the trial's events
+  closings: List<Totals> = [],  // as each lease year ends
+  steps: Int = 0,               // the usage of all the engines, by the end of the latest year
+}
+
+// Several funds added up. The amounts are those since delivery, apart from what's left.
+pub data Totals { paid_in: i128 = 0, paid_out: i128 = 0, shortfall: i128 = 0, left: i128 = 0 }
+
+pub fn Totals.add(edit self, other: Totals) {
+  @paid_in += other.paid_in
+  @paid_out += other.paid_out
+  @shortfall += other.shortfall
+  @left += other.left
+}
+
+pub fn Ledger.totals(self) -> Totals {
+  Totals {
+    paid_in: @funds.sum(fund => fund.paid_in),
+    paid_out: @funds.sum(fund => fund.paid_out),
+    shortfall: @funds.sum(fund => fund.shortfall),
+    left: @funds.sum(fund => fund.left),
+  }
 }
 
 pub fn Ledger.new(kind: Kind, deal: Deal, events: [Event]) -> Ledger {
@@ -83,4 +104,6 @@ fn Ledger.settle(edit self, rate: Price, visit: Visit) -> i128 {
 
 fn Ledger.end_year(edit self, rate: Price, usages: [Usage]) {
   for place, edit fund in @funds { fund.earn(@kind.earnings(rate, usages[place])) }
+  @closings.push(@totals())
+  @steps = usages.sum(usage => @kind.steps(usage))
 }

@@ -4,14 +4,18 @@ import io
 import system
 import ./deal { Deal }
 import ./logbook
+import ./pricing { Pricing }
+import ./rate { Cover }
 import ./report
+import ./reserves_report
 import ./summary { Summary, TrialCount }
 import ./trial { NoPackage, Plan }
 
 // Ages aircraft engines through a proposed lease, to compare repair policies.
 type Command =
-  | compare(deal: cli.File, Compare)  // compare the deal's policies over many trials
-  | logbook(deal: cli.File, Logbook)  // show one trial, visit by visit
+  | compare(deal: cli.File, Compare)    // compare the deal's policies over many trials
+  | logbook(deal: cli.File, Logbook)    // show one trial, visit by visit
+  | reserves(deal: cli.File, Reserves)  // price the maintenance reserves over many trials
 
 data Compare {
   trials: TrialCount = 1000,  // how many trials to run for each policy
@@ -24,9 +28,16 @@ data Logbook {
   seed: Int = 1,          // the seed that compare was given
 }
 
+data Reserves {
+  trials: TrialCount = 1000,  // how many trials to run for each policy
+  seed: Int = 1,              // the same seed gives the same trials
+  cover: Cover = 90,          // the share of trials that a quoted rate has to cover
+}
+
 Command is cli.Cli
 Compare is cli.Cli
 Logbook is cli.Cli { policy as "--policy NAME" }
+Reserves is cli.Cli { cover as "--cover PERCENT" }
 
 // Why a report is missing, in whole or in part.
 data Failure { exit_code: u8, message: Text }
@@ -89,6 +100,24 @@ fn compare(deal: Deal, options: Compare) -> Printout uses nothing {
   }
 }
 
+fn price_reserves(deal: Deal, options: Reserves) -> Printout uses nothing {
+  Reserves { trials, seed, cover } = options
+  var pricings = List<Pricing>(), stopped = List<NoPackage>()
+  for policy in deal.policies {
+    figures = pricing.run_trials(Plan.new(deal, policy, seed), trials, cover) catch e {
+      stopped.push(e)
+      continue
+    }
+
+    pricings.push(figures)
+  }
+
+  Printout {
+    output: reserves_report.write(deal, pricings, stopped, trials, seed, cover),
+    failures: stopped.map(unmet_target),
+  }
+}
+
 fn show_logbook(deal: Deal, options: Logbook) -> Text uses nothing {
   // It flies the trial that was asked for, as compare would.
   claim before trial.run(plan, number) {
@@ -113,6 +142,7 @@ fn run(command: Command) -> List<Failure> {
   var printout = match command {
     :compare(file, options) => compare(read_deal(file), options)
     :logbook(file, options) => Printout { output: show_logbook(read_deal(file), options) }
+    :reserves(file, options) => price_reserves(read_deal(file), options)
   }
 
   if printout.output.is_empty() { return printout.failures }

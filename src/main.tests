@@ -181,6 +181,58 @@ test "the logbook shows the funds only if the deal has reserves, even empty ones
     .contains("  reserves: restoration fund pays 1,000 of 1,500, parts fund pays 0 of 0\n")
 }
 
+const plain: Str = embed "../test/reserves/plain.json"
+const plain_report: Str = embed "../test/reserves/plain.reserves.txt"
+const spare_report: Str = embed "../test/reserves/spare.reserves.txt"
+const grounded: Str = embed "../test/reserves/grounded.json"
+const grounded_report: Str = embed "../test/reserves/grounded.reserves.txt"
+const varied: Str = embed "../test/reserves/varied.json"
+const varied_report: Str = embed "../test/reserves/varied.reserves.txt"
+
+fn run_reserves(deal: Str, options: Str) -> CommandResult {
+  write_file("deal.json", deal)
+  run_command("reserves deal.json {options}")
+}
+
+test "reserves prints the whole report" with scenarios {
+  with_tool(() => {
+    expect run_reserves(plain, "--trials 2") == CommandResult { stdout: plain_report }
+    expect run_reserves(varied, "--trials 10 --seed 3 --cover 75")
+      == CommandResult { stdout: varied_report }
+  })
+}
+
+test "if nothing flies, there's no average, and no rate makes up a shortfall" with scenarios {
+  with_tool(() => {
+    expect run_reserves(grounded, "") == CommandResult { stdout: grounded_report }
+  })
+}
+
+test "reserves deals with stopped policies as compare does" with scenarios {
+  with_tool(() => {
+    printed = run_reserves(spare, "--trials 3 --seed 7 --cover 100")
+    stderr = run_command("compare deal.json --trials 3 --seed 7").stderr
+    expect printed == CommandResult { exit_code: 1, stdout: spare_report, stderr }
+    expect stderr.contains("impossible")
+
+    hopeless = stopped.lines().filter(line => not line.contains("fine")).join("\n")
+    expect run_reserves(hopeless, "--trials 2")
+      == CommandResult { exit_code: 1, stderr: stopped_messages }
+  })
+}
+
+test "reserves ends with 2 for a bad cover or rate" with scenarios {
+  with_tool(() => {
+    for cover in ["0", "101", "90.5"] {
+      printed = run_reserves(plain, "--cover {cover}")
+      expect printed.exit_code == 2 and printed.stdout == "" and printed.stderr.contains("--cover")
+    }
+
+    expect run_reserves(plain.replace(`"per_hour": 40`, `"per_hour": -1`), "")
+      == refusal(2, `the deal is invalid: "reserves.per_hour": must be at least 0`)
+  })
+}
+
 test "a negative rate or opening balance is refused" {
   field = each("per_hour", "per_flight", "restoration_fund", "parts_fund")
   _ = Deal.parse(spare.replace("\"{field}\": ", "\"{field}\": -")) catch e {

@@ -17,8 +17,7 @@ pub fn compare(
 ) -> Text {
   if summaries.is_empty() { return "" }
 
-  var sections: List<Text> = [
-    heading(deal, trials, seed),
+  tables: List<Text> = [
     spread_table("Total cost", summaries, summary => summary.cost),
     miss_table(summaries),
     bill_table(summaries),
@@ -27,6 +26,11 @@ pub fn compare(
     spread_table("Grounded days", summaries, summary => summary.grounded_days),
     waste_table(summaries),
   ]
+  assemble(deal, tables, stopped, trials, seed)
+}
+
+pub fn assemble(deal: Deal, tables: [Text], stopped: [NoPackage], trials: Int, seed: Int) -> Text {
+  var sections: List<Text> = [heading(deal, trials, seed)] + tables
   if not stopped.is_empty() { sections.push(stopped_list(stopped)) }
   sections.join("\n")
 }
@@ -96,10 +100,9 @@ fn waste_table(summaries: [Summary]) -> Text {
 fn miss_table(summaries: [Summary]) -> Text {
   columns = ["misses", "share"] + Shortfall.all.map(shortfall => shortfall.label) + ["first trial"]
   policy_table("Trials that miss the return conditions", columns, summaries, summary => {
-    first = if summary.first_miss is some(number) { "{number}" } else { "-" }
     [amount(summary.misses), miss_share(summary.misses, summary.trials)]
       + summary.misses_by_shortfall.map(count => amount(count))
-      + [first]
+      + [trial_number(summary.first_miss)]
   })
 }
 
@@ -119,14 +122,23 @@ fn policy_table(
   summaries: [Summary],
   cells: fn(Summary) -> List<Text>,
 ) -> Text {
-  var rows: List<List<Text>> = [(["policy"] + columns).map(column => "{column}")]
-  for summary in summaries { rows.push(["{summary.policy}"] + cells(summary)) }
-  "{title}\n" + unicode.format_table(rows, [Align.left] + List.filled(columns.size, Align.right))
+  titled_table(title, columns, summaries.map(summary => ["{summary.policy}"] + cells(summary)))
+}
+
+// Each row has a policy's name, and then a cell for each of the columns.
+pub fn titled_table(title: Str, columns: [Str], rows: [List<Text>]) -> Text {
+  top = (["policy"] + columns).map(column => "{column}")
+  alignments = [Align.left] + List.filled(columns.size, Align.right)
+  "{title}\n" + unicode.format_table([top] + rows, alignments)
+}
+
+pub fn trial_number(trial: Int?) -> Text {
+  if trial is some(number) { "{number}" } else { "-" }
 }
 
 pub fn amount(value: i128) -> Text { value.text().with_commas() }
 
-fn mean(total: i128, count: Int) -> Text { amount((total + count / 2) / count) }
+pub fn mean(total: i128, count: Int) -> Text { amount((total + count / 2) / count) }
 
 fn fine_mean(total: Int, count: Int) -> Text {
   rounded = (F64(total) / F64(count)).to_fixed(2)

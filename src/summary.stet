@@ -28,7 +28,7 @@ pub data Summary {
 
 pub data Spread { total: i128, least: i128, p10: i128, median: i128, p90: i128, most: i128 }
 
-fn Spread.new(take values: List<i128>) -> Spread {
+pub fn Spread.new(take values: List<i128>) -> Spread {
   require not values.is_empty()
   claim result.total == (old values).sum()
   claim (old values).has(result.least) and (old values).has(result.most)
