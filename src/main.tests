@@ -233,6 +233,50 @@ test "reserves ends with 2 for a bad cover or rate" with scenarios {
   })
 }
 
+test "every figure that reserves prints is the plain model's" {
+  (months, trials, cover) = each((4, 60, 90), (24, 7, 50), (49, 3, 100))
+  deal = Deal { ..Deal.parse(eventful), lease_months: months }
+  expect plain_lines(price_reserves(deal, Reserves { trials, seed: 3, cover }).output)
+    == model_report.reserves(deal, 3, trials, cover)
+}
+
+test "reserves agrees with the plain model on any deal, whichever policies stop" (
+  rivals: Rivals,
+  seed: Int,
+  trials: FewTrials,
+  cover: Cover,
+) {
+  deal = rivals.deal()
+  printout = price_reserves(deal, Reserves { trials, seed, cover })
+  expect plain_lines(printout.output) == model_report.reserves(deal, seed, trials, cover)
+  expect printout.failures == compare(deal, Compare { trials, seed }).failures
+}
+
+test "a visit is in the year that it starts in, and one on the day of the return is in the last" {
+  var deal = samples.checked_deal(margin: 90, return_margin: 80, check_days: 0)
+  deal.lease_months = 24
+  deal.packages[0].days = 0
+  deal.parts[0].flight_limit = 1000
+  deal.engines[0].parts_fund = 500
+  (flown, first_year, second_year) =
+    each((636, "500 2000 0", "0 2000 0"), (635, "0 0 500", "500 4000 0"))
+  deal.engines[0].flown = flown
+  expect plain_lines(price_reserves(deal, Reserves { trials: 1 }).output).last_items(2)
+    == ["p 1 0 {first_year}", "p 2 0 {second_year}"]
+}
+
+test "reserves never change how a lease is flown" (choices: Choices, seed: Int) {
+  deal = choices.deal()
+  var bare = Deal { ..deal, reserves: none }
+  for edit engine in bare.engines {
+    engine.restoration_fund = 0
+    engine.parts_fund = 0
+  }
+
+  options = Compare { trials: 2, seed }
+  expect compare(deal, options) == compare(bare, options)
+}
+
 test "a negative rate or opening balance is refused" {
   field = each("per_hour", "per_flight", "restoration_fund", "parts_fund")
   _ = Deal.parse(spare.replace("\"{field}\": ", "\"{field}\": -")) catch e {

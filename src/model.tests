@@ -30,8 +30,10 @@ pub data State {
 // Money that moved, or didn't, for one engine's restoration fund (0) or parts fund (1).
 pub data Posting {
   day: Int,
+  engine: Int,
   fund: Int,
   visit: Int? = none,  // its position in the log
+  minutes: Int = 0,    // those of the flight that it's for
   paid_in: Int = 0,
   paid_out: Int = 0,
   shortfall: Int = 0,
@@ -207,7 +209,7 @@ fn Model.rebuild(
 }
 
 fn Model.charge(edit self, day: Int, engine: Int, cause: Str, fund: Int, bill: Int) {
-  var posting = Posting { day, fund, visit: @log.size - 1 }
+  var posting = Posting { day, engine, fund, visit: @log.size - 1 }
   if cause == "damage" {
     posting.not_claimed = bill
   } else {
@@ -228,7 +230,7 @@ fn Model.earn(edit self, day: Int, engine: Int, minutes: Int) {
   earned: [Int; 2] = [state.minutes * rates.per_hour / 60 - before, rates.per_flight]
   for fund, paid_in in earned {
     state.funds[fund] += paid_in
-    @postings.push(Posting { day, fund, paid_in })
+    @postings.push(Posting { day, engine, fund, minutes, paid_in })
   }
 }
 

@@ -1,7 +1,7 @@
 // What the commands should print, worked out from the plain model's trials. The lines here have
 // single spaces and no commas, so the layout is left to the reports that were checked by hand.
-import ./deal { Deal }
-import ./model { Line, Model }
+import ./deal { Deal, Reserves }
+import ./model { Line, Model, Posting }
 import ./policy { Policy }
 import ./units { Celsius }
 
@@ -22,11 +22,15 @@ fn Runs.new(deal: Deal, policy: Policy, seed: Int, trials: Size) -> Runs {
 }
 
 pub fn comparison(deal: Deal, seed: Int, trials: Size) -> List<Text> {
+  whole_report(deal, seed, trials, finished => tables(deal, finished))
+}
+
+fn whole_report(deal: Deal, seed: Int, trials: Size, body: fn([Runs]) -> List<Text>) -> List<Text> {
   all = deal.policies.map(policy => Runs.new(deal, policy, seed, trials))
   finished = all.filter(runs => runs.trials.size == trials)
   if finished.is_empty() { return [] }
 
-  var lines = tables(deal, finished, seed, trials)
+  var lines = [heading(deal, seed, trials)] + body(finished)
   if finished.size < all.size { lines += ["", "Policies with no figures"] }
   for runs in all.filter(runs => runs.trials.size < trials) {
     lines.push("{runs.policy}: no package meets its target in trial {runs.trials.size + 1}")
@@ -35,15 +39,17 @@ pub fn comparison(deal: Deal, seed: Int, trials: Size) -> List<Text> {
   lines
 }
 
-fn tables(deal: Deal, all: [Runs], seed: Int, trials: Size) -> List<Text> {
+fn heading(deal: Deal, seed: Int, trials: Size) -> Text {
   engines = deal.engines_on_wing.with_noun("engine", "engines")
   spares = (deal.engines.size - deal.engines_on_wing).with_noun("spare", "spares")
   count = trials.with_noun("trial", "trials")
-  heading = "{deal.lease_months}-month lease {engines} on the wing and {spares}. "
+  "{deal.lease_months}-month lease {engines} on the wing and {spares}. "
     + "{count} of each policy seed {seed}."
+}
+
+fn tables(deal: Deal, all: [Runs]) -> List<Text> {
   spread = "mean least P10 median P90 most"
-  [heading]
-    + section("Total cost", spread, all, runs => runs.spread(flown => flown.cost()))
+  section("Total cost", spread, all, runs => runs.spread(flown => flown.cost()))
     + section(
       "Trials that miss the return conditions",
       "misses share low margin low part life damaged in the shop first trial",
@@ -144,6 +150,108 @@ fn Runs.waste(self) -> List<Text> {
     @percentile(90, flown => flown.wasted_flights()),
     @mean(flown => flown.wasted_value()),
   ]
+}
+
+pub fn reserves(deal: Deal, seed: Int, trials: Size, cover: Int) -> List<Text> {
+  rates = deal.reserves else Reserves {}
+  money = "paid in paid out left not claimed shortfall P90 shortfall trials short first trial"
+  whole_report(deal, seed, trials, all => {
+    section(
+      "Rates that cover {cover}% of trials",
+      "per hour per flight average per hour average per flight return misses",
+      all,
+      runs => runs.rates(cover),
+    )
+      + section("Restoration funds at {rates.per_hour} per hour", money, all, runs => runs.fund(0))
+      + section("Parts funds at {rates.per_flight} per flight", money, all, runs => runs.fund(1))
+      + ["", "All funds by lease year", "policy year paid in paid out shortfall balance"]
+      + all.flat_map(runs => runs.years(deal))
+  })
+}
+
+fn Runs.rates(self, cover: Int) -> List<Text> {
+  misses = @trials.count(flown => flown.missed_engines() > 0)
+  [@quote(0, cover), @quote(1, cover), @average(0), @average(1), "{misses}"]
+}
+
+// Searches for the rate by trying it. None of the tests' deals needs as much as a billion.
+fn Runs.quote(self, fund: Int, cover: Int) -> Text {
+  var too_low = -1, enough = 1_000_000_000
+  if not @is_covered(fund, enough, cover) { return "none" }
+  while too_low + 1 < enough {
+    middle = (too_low + enough) / 2
+    if @is_covered(fund, middle, cover) { enough = middle } else { too_low = middle }
+  }
+
+  "{enough}"
+}
+
+fn Runs.is_covered(self, fund: Int, rate: Int, cover: Int) -> Bool {
+  100 * @trials.count(flown => not runs_dry(flown, fund, rate)) >= cover * @trials.size
+}
+
+// Replays the flights and the claims at another rate, in sixtieths of a unit of money.
+fn runs_dry(flown: Model, fund: Int, rate: Int) -> Bool {
+  var held =
+    flown.deal.engines.map(engine => 60 * [engine.restoration_fund, engine.parts_fund][fund])
+  for posting in flown.postings {
+    if posting.fund != fund { continue }
+    if posting.visit is none { held[posting.engine] += rate * [posting.minutes, 60][fund] }
+    held[posting.engine] -= 60 * (posting.paid_out + posting.shortfall)
+    if held[posting.engine] < 0 { return true }
+  }
+
+  false
+}
+
+fn Runs.average(self, fund: Int) -> Text {
+  claims =
+    @trials.sum(flown => posted(flown, fund, posting => posting.paid_out + posting.shortfall))
+  sixtieths =
+    @trials.sum(flown => flown.engines.sum(state => [state.minutes, 60 * state.flights][fund]))
+  if sixtieths == 0 { "-" } else { "{(60 * claims + sixtieths - 1) / sixtieths}" }
+}
+
+fn posted(flown: Model, fund: Int, figure: fn(Posting) -> Int) -> Int {
+  flown.postings.filter(posting => posting.fund == fund).sum(figure)
+}
+
+fn Runs.fund(self, fund: Int) -> List<Text> {
+  shortfalls = @trials.map(flown => posted(flown, fund, posting => posting.shortfall))
+  [
+    @mean(flown => posted(flown, fund, posting => posting.paid_in)),
+    @mean(flown => posted(flown, fund, posting => posting.paid_out)),
+    @mean(flown => flown.engines.sum(state => state.funds[fund])),
+    @mean(flown => posted(flown, fund, posting => posting.not_claimed)),
+    nearest(shortfalls.sum(), shortfalls.size),
+    @percentile(90, flown => posted(flown, fund, posting => posting.shortfall)),
+    "{shortfalls.count(shortfall => shortfall > 0)}",
+    shortfalls.find_where(shortfall => shortfall > 0).map(at => "{at + 1}") else "-",
+  ]
+}
+
+// The day of the return is in the same year as the day before it.
+fn year_of(flown: Model, posting: Posting) -> Int {
+  var year = 1
+  while min(posting.day + 1, flown.days) > year * 36_525 / 100 { year += 1 }
+  year
+}
+
+fn Runs.years(self, deal: Deal) -> List<Text> {
+  var lines = List<Text>()
+  var balance =
+    @trials.size * deal.engines.sum(engine => engine.restoration_fund + engine.parts_fund)
+  for year in 1..=deal.lease_months.ceil_div(12) {
+    postings =
+      @trials.flat_map(flown => flown.postings.filter(posting => year_of(flown, posting) == year))
+    paid_in = postings.sum(posting => posting.paid_in)
+    paid_out = postings.sum(posting => posting.paid_out)
+    balance += paid_in - paid_out
+    money = [paid_in, paid_out, postings.sum(posting => posting.shortfall), balance]
+    lines.push("{@policy} {year} {money.map(total => nearest(total, @trials.size)).join(" ")}")
+  }
+
+  lines
 }
 
 pub fn logbook(deal: Deal, policy: Policy, seed: Int, number: Int) -> List<Text> {
