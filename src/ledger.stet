@@ -26,7 +26,7 @@ pub fn Kind.opening(self, engine: DeliveredEngine) -> Price {
   }
 }
 
-pub fn Kind.steps(self, usage: Usage) -> Size {
+pub fn Kind.steps(self, usage: Usage) -> Int {
   match self {
     :restoration => usage.minutes
     :parts => usage.flights

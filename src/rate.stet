@@ -18,7 +18,7 @@ pub fn least_for_trial(kind: Kind, engines: [DeliveredEngine], events: [Event]) 
   least
 }
 
-fn least_to_earn(kind: Kind, amount: i128, steps: Size) -> Price? {
+fn least_to_earn(kind: Kind, amount: i128, steps: Int) -> Price? {
   if amount <= 0 { return 0 }
 
   Price.of(try per_unit(kind, amount, steps))

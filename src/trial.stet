@@ -56,7 +56,7 @@ pub data Visit {
 }
 
 // How much one engine has flown since delivery.
-pub data Usage { flights: Size = 0, minutes: Size = 0 }
+pub data Usage { flights: Int = 0, minutes: Int = 0 }
 
 // An engine couldn't fly on, and no listed package would have brought it to the policy's target.
 pub data NoPackage { policy: Name, trial: Int, day: Int, engine: Engine, target: Standard }
@@ -85,7 +85,8 @@ spec fn are_checks_in_time(events: [Event], deal: Deal) -> Bool {
   }
 }
 
-pub fn run(plan: Plan, number: Int) -> Trial {
+// Marking it `simd` gives it a copy for newer processors, which is about a tenth faster.
+pub simd fn run(plan: Plan, number: Int) -> Trial {
   // Every engine comes back to be inspected, with a full set of parts.
   claim if succeeds {
     result.engines.size == plan.deal.engines.size
@@ -109,15 +110,17 @@ pub fn run(plan: Plan, number: Int) -> Trial {
     seed == plan.seed and trial == number and spread == plan.deal.wear.spread_percent
   }
 
-  var fleet = Fleet.deliver(plan, number), grounded_days = 0, flights = 0, year = 1
+  var fleet = Fleet.deliver(plan, number), grounded_days = 0, flights = 0
+  var year = 1, year_end = days_in_years(1)
   for day in 0..plan.deal.lease_days() {
     invariant fleet.is_complete(plan.deal) and are_checks_in_time(fleet.events, plan.deal)
     invariant fleet.total_flown()
       == flown_before(plan.deal) + flights * plan.deal.engines_on_wing * plan.deal.parts.size
 
-    if day == days_in_years(year) {
+    if day == year_end {
       fleet.end_year()
       year += 1
+      year_end = days_in_years(year)
     }
 
     fleet.check_for_return(plan, day)
