@@ -42,6 +42,8 @@ pub fn Kind.bill(self, visit: Visit) -> i128 {
 
 // It's the total since delivery that's rounded down, so fractions carry over.
 fn Kind.earnings(self, rate: Price, usage: Usage) -> i128 {
+  claim result == earned(self, rate, usage)
+
   i128(rate) * @steps(usage) / @steps_per_unit
 }
 
@@ -67,6 +69,9 @@ pub fn Totals.add(edit self, other: Totals) {
 }
 
 pub fn Ledger.totals(self) -> Totals {
+  claim (result.shortfall > 0) == not @has_no_shortfall()
+  claim @funds.sum(fund => fund.opening) + result.paid_in == result.paid_out + result.left
+
   Totals {
     paid_in: @funds.sum(fund => fund.paid_in),
     paid_out: @funds.sum(fund => fund.paid_out),
@@ -75,10 +80,70 @@ pub fn Ledger.totals(self) -> Totals {
   }
 }
 
+// What the event costs in packages, or in new parts, said without the code's helpers.
+spec fn cost_of(event: Event, kind: Kind) -> Int {
+  :visit(visit) = event else return 0
+  if kind is :restoration { return visit.work.package.price }
+  visit.work.exchanges.sum(exchange => exchange.cost())
+}
+
+spec fn is_for_damage(event: Event) -> Bool { event is :visit(visit) and visit.cause is :damage }
+
+// All that the engine in this place claims.
+pub spec fn claims_of(place: Int, kind: Kind, events: [Event]) -> Int {
+  events.sum(event => {
+    is_its_own = event is :visit(visit) and visit.place == place
+    if is_its_own and not is_for_damage(event) { cost_of(event, kind) } else { 0 }
+  })
+}
+
+pub spec fn earned(kind: Kind, rate: Int, usage: Usage) -> Int {
+  if kind is :restoration { rate * usage.minutes / 60 } else { rate * usage.flights }
+}
+
+// At each visit, all that the engine's fund has had covers all that's been claimed from it.
+pub spec fn is_enough(rate: Int, kind: Kind, engines: [DeliveredEngine], events: [Event]) -> Bool {
+  every at, event in events {
+    if event is :visit(visit) and visit.place < engines.size {
+      claims_of(visit.place, kind, events[..at + 1])
+        <= kind.opening(engines[visit.place]) + earned(kind, rate, visit.usage)
+    }
+  }
+}
+
+spec fn Ledger.has_no_shortfall(self) -> Bool {
+  every fund in @funds { fund.shortfall == 0 }
+}
+
+// Each engine's fund opens with its own balance, and answers for its own claims and no others.
+spec fn Ledger.keeps_funds_apart(self, engines: [DeliveredEngine], events: [Event]) -> Bool {
+  @funds.size == engines.size and every place, fund in @funds {
+    fund.opening == @kind.opening(engines[place])
+      and fund.paid_out + fund.shortfall == claims_of(place, @kind, events)
+  }
+}
+
+// Every bill is paid, short or not claimed, and just those for damage aren't claimed.
+spec fn Ledger.has_every_bill(self, events: [Event]) -> Bool {
+  @funds.sum(fund => fund.paid_out) + @funds.sum(fund => fund.shortfall) + @not_claimed
+      == events.sum(event => cost_of(event, @kind))
+    and @not_claimed
+      == events.sum(event => if is_for_damage(event) { cost_of(event, @kind) } else { 0 })
+}
+
 pub fn Ledger.new(kind: Kind, deal: Deal, events: [Event]) -> Ledger {
+  claim result.kind == kind
+  claim result.keeps_funds_apart(deal.engines, events)
+  claim result.has_every_bill(events)
+  claim result.has_no_shortfall() == is_enough(kind.rate(deal), kind, deal.engines, events)
+
   rate = kind.rate(deal)
   var ledger = Ledger { kind, funds: deal.engines.map(engine => Fund.new(kind.opening(engine))) }
-  for event in events {
+  for at, event in events {
+    invariant ledger.kind == kind and ledger.keeps_funds_apart(deal.engines, events[..at])
+    invariant ledger.has_every_bill(events[..at])
+    invariant ledger.has_no_shortfall() == is_enough(rate, kind, deal.engines, events[..at])
+
     var paid: i128 = 0
     match event {
       :visit(visit) => paid = ledger.settle(rate, visit)

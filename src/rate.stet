@@ -1,14 +1,28 @@
 // Finds the least reserve rate that's enough, for one trial and for a share of many.
 import ./deal { DeliveredEngine }
-import ./ledger { Kind, is_claimed }
+import ./ledger { Kind, claims_of, is_claimed, is_enough }
 import ./trial { Event }
 import ./units { Price }
 
+pub type Cover = Int where 1 <= it <= 100
+
+// The rate is at least `least`, which is none if no rate would do.
+pub spec fn reaches(rate: Int, least: Price?) -> Bool { least is some(price) and rate >= price }
+
 // The least rate at which no engine has a shortfall in this trial, or none if no price is enough.
-// A fund is never short if, at each visit, what it has had covers all that's been claimed so far.
 pub fn least_for_trial(kind: Kind, engines: [DeliveredEngine], events: [Event]) -> Price? {
+  claim every rate: Price {
+    is_enough(rate, kind, engines, events) == reaches(rate, result)
+  }
+
   var least: Price = 0, claimed = List.filled(engines.size, i128(0))
-  for event in events {
+  for at, event in events {
+    invariant claimed.size == engines.size
+    invariant every place, total in claimed { total == claims_of(place, kind, events[..at]) }
+    invariant every rate: Price {
+      is_enough(rate, kind, engines, events[..at]) == (rate >= least)
+    }
+
     :visit(visit) = event else continue
     if is_claimed(visit) { claimed[visit.place] += kind.bill(visit) }
     needed = claimed[visit.place] - kind.opening(engines[visit.place])
@@ -19,6 +33,11 @@ pub fn least_for_trial(kind: Kind, engines: [DeliveredEngine], events: [Event]) 
 }
 
 fn least_to_earn(kind: Kind, amount: i128, steps: Int) -> Price? {
+  require steps >= 0
+  claim every rate: Price {
+    (rate * steps / kind.steps_per_unit >= amount) == reaches(rate, result)
+  }
+
   if amount <= 0 { return 0 }
 
   Price.of(try per_unit(kind, amount, steps))
@@ -32,9 +51,41 @@ pub fn per_unit(kind: Kind, amount: i128, steps: i128) -> i128? {
 // Given each trial's least rate, this is the least that's enough for `cover` percent of them.
 pub fn quote(least_rates: [Price?], cover: Cover) -> Price? {
   require not least_rates.is_empty()
+  claim every rate: Price {
+    (100 * least_rates.count(least => reaches(rate, least)) >= cover * least_rates.size)
+      == reaches(rate, result)
+  }
 
-  possible = least_rates.filter_map(rate => rate).sorted()
-  possible.get((least_rates.size * cover).ceil_div(100) - 1)
+  var possible = List<Price>()
+  for at, trial in least_rates {
+    invariant every rate: Price {
+      possible.count(least => least <= rate)
+        == least_rates[..at].count(least => reaches(rate, least))
+    }
+
+    if trial is some(least) { possible.push(least) }
+  }
+
+  possible.sort()
+  nth_least(possible, (least_rates.size * cover).ceil_div(100))
 }
 
-pub type Cover = Int where 1 <= it <= 100
+// The least rate that n of these are no more than.
+fn nth_least(sorted: [Price], n: Int) -> Price? {
+  proved require sorted.is_sorted() and n >= 1
+  claim every rate: Price {
+    (sorted.count(least => least <= rate) >= n) == reaches(rate, result)
+  }
+
+  if n > sorted.size { return none }
+
+  prove every rate: Price {
+    if rate >= sorted[n - 1] { sorted[..n].count(least => least <= rate) == n }
+  }
+
+  prove every rate: Price {
+    if rate < sorted[n - 1] { sorted[n - 1..].count(least => least <= rate) == 0 }
+  }
+
+  sorted[n - 1]
+}
