@@ -101,6 +101,20 @@ fn compare(deal: Deal, options: Compare) -> Printout uses nothing {
 }
 
 fn price_reserves(deal: Deal, options: Reserves) -> Printout uses nothing {
+  // Every policy flies the same deal from the same seed, as it does for compare.
+  claim before pricing.run_trials(plan, count, share) {
+    identical(plan.deal, deal)
+      and plan.seed == options.seed
+      and count == options.trials
+      and share == options.cover
+  }
+
+  // Each policy is reported, with figures for all of its trials or else as stopped.
+  claim before reserves_report.write(_, finished, others, _, _, _) {
+    finished.size + others.size == deal.policies.size
+      and every figures in finished { figures.trials == options.trials }
+  }
+
   Reserves { trials, seed, cover } = options
   var pricings = List<Pricing>(), stopped = List<NoPackage>()
   for policy in deal.policies {

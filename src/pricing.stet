@@ -1,9 +1,9 @@
 // Runs a policy's trials, and sums up what they mean for the reserves.
 import parallel
 import ./deal { Deal }
-import ./ledger { Kind, Ledger, Totals }
+import ./ledger { Kind, Ledger, Totals, is_enough }
 import ./outcome { Outcome }
-import ./rate { Cover }
+import ./rate { Cover, reaches }
 import ./summary { Spread, TrialCount }
 import ./trial { Event, Plan }
 import ./units { Name, Price }
@@ -39,32 +39,82 @@ pub fn Pricing.of(self, kind: Kind) -> FundSummary {
 data Books { is_miss: Bool, restoration: FundBooks, parts: FundBooks }
 data FundBooks { least_rate: Price?, totals: Totals, not_claimed: i128, steps: Int }
 
+// At this rate, no engine's fund of this kind is short in the trial with this number.
+spec fn covers(rate: Int, kind: Kind, plan: Plan, number: Int) -> Bool {
+  trial.run(plan, number) returns flown and is_enough(rate, kind, plan.deal.engines, flown.events)
+}
+
+// The list says, for each trial in turn, whether this rate covers it.
+spec fn are_verdicts(verdicts: [Bool], rate: Int, kind: Kind, plan: Plan) -> Bool {
+  every at, verdict in verdicts { verdict == covers(rate, kind, plan, at + 1) }
+}
+
+spec fn FundBooks.are_of(self, kind: Kind, plan: Plan, number: Int) -> Bool {
+  (@totals.shortfall > 0) == not covers(kind.rate(plan.deal), kind, plan, number)
+    and every rate: Price {
+      reaches(rate, @least_rate) == covers(rate, kind, plan, number)
+    }
+}
+
+spec fn Books.are_of(self, plan: Plan, number: Int) -> Bool {
+  @restoration.are_of(:restoration, plan, number) and @parts.are_of(:parts, plan, number)
+}
+
+spec fn FundSummary.is_of(self, kind: Kind, plan: Plan, trials: Int, cover: Int) -> Bool {
+  every rate: Price, verdicts: List<Bool> {
+    if verdicts.size == trials and are_verdicts(verdicts, rate, kind, plan) {
+      covered = verdicts.count(verdict => verdict)
+      reaches(rate, @quote) == (100 * covered >= cover * trials)
+        and if rate == kind.rate(plan.deal) { @trials_short == trials - covered }
+    }
+  }
+}
+
 // Trials are run this many at a time, since a million trials' yearly figures would fill gigabytes.
 const batch_size = 4096
 
 pub fn run_trials(plan: Plan, trials: TrialCount, cover: Cover) -> Pricing {
-  var all = List<Books>(), closings = List<Totals>()
-  while all.size < trials {
-    done = all.size
-    batch = parallel.filled_by(min(batch_size, trials - done), at => run_trial(plan, done + at + 1))
-    for (books, years) in batch {
-      all.push(books)
-      add_years(edit closings, years)
-    }
-  }
+  claim if succeeds { result.trials == trials }
 
+  // The quote covers the share asked for, and no lower rate does. It's none if no rate does.
+  claim if succeeds { result.restoration.is_of(:restoration, plan, trials, cover) }
+  claim if succeeds { result.parts.is_of(:parts, plan, trials, cover) }
+
+  (all, closings) = run_in_batches(plan, trials)
   Pricing {
     policy: plan.policy.name,
     trials: all.size,
     misses: all.count(books => books.is_miss),
-    restoration: FundSummary.new(:restoration, all.map(books => books.restoration), cover),
-    parts: FundSummary.new(:parts, all.map(books => books.parts), cover),
+    restoration: FundSummary.new(:restoration, plan, all.map(books => books.restoration), cover),
+    parts: FundSummary.new(:parts, plan, all.map(books => books.parts), cover),
     closings,
   }
 }
 
+fn run_in_batches(plan: Plan, trials: TrialCount) -> (List<Books>, List<Totals>) {
+  claim if succeeds {
+    result.0.size == trials and every at, books in result.0 { books.are_of(plan, at + 1) }
+  }
+
+  var all = List<Books>(), closings = List<Totals>()
+  while all.size < trials {
+    invariant all.size <= trials and every at, books in all { books.are_of(plan, at + 1) }
+
+    done = all.size
+    batch = parallel.filled_by(min(batch_size, trials - done), at => run_trial(plan, done + at + 1))
+    prove every at in 0..batch.size { run_trial(plan, done + at + 1) returns _ }
+    prove every at in 0..batch.size { batch[at].0.are_of(plan, done + at + 1) }
+    all += batch.map(((books, _)) => books)
+    for (_, years) in batch { add_years(edit closings, years) }
+  }
+
+  (all, closings)
+}
+
 // Returns the trial's books, and the totals of all its funds as each year ends.
 fn run_trial(plan: Plan, number: Int) -> (Books, List<Totals>) {
+  claim if succeeds { result.0.are_of(plan, number) }
+
   flown = trial.run(plan, number)
   var closings = List<Totals>()
   books = Books {
@@ -77,6 +127,11 @@ fn run_trial(plan: Plan, number: Int) -> (Books, List<Totals>) {
 }
 
 fn keep_books(kind: Kind, deal: Deal, events: [Event], edit closings: List<Totals>) -> FundBooks {
+  claim (result.totals.shortfall > 0) == not is_enough(kind.rate(deal), kind, deal.engines, events)
+  claim every rate: Price {
+    reaches(rate, result.least_rate) == is_enough(rate, kind, deal.engines, events)
+  }
+
   kept = Ledger.new(kind, deal, events)
   add_years(edit closings, kept.closings)
   FundBooks {
@@ -92,13 +147,23 @@ fn add_years(edit closings: List<Totals>, more: [Totals]) {
   for year, totals in more { closings[year].add(totals) }
 }
 
-fn FundSummary.new(kind: Kind, trials: [FundBooks], cover: Cover) -> FundSummary {
+fn FundSummary.new(kind: Kind, plan: Plan, trials: [FundBooks], cover: Cover) -> FundSummary {
+  proved require every at, books in trials { books.are_of(kind, plan, at + 1) }
+  claim result.is_of(kind, plan, trials.size, cover)
+
+  least_rates = trials.map(books => books.least_rate)
+  prove every rate: Price, verdicts: List<Bool> {
+    if verdicts.size == trials.size and are_verdicts(verdicts, rate, kind, plan) {
+      least_rates.count(least => reaches(rate, least)) == verdicts.count(verdict => verdict)
+    }
+  }
+
   var totals = Totals {}
   for books in trials { totals.add(books.totals) }
 
   steps = trials.sum(books => i128(books.steps))
   FundSummary {
-    quote: rate.quote(trials.map(books => books.least_rate), cover),
+    quote: rate.quote(least_rates, cover),
     average: rate.per_unit(kind, totals.paid_out + totals.shortfall, steps),
     totals,
     not_claimed: trials.sum(books => books.not_claimed),
