@@ -1,5 +1,5 @@
 // Flies one lease from delivery to return, flight by flight, under one policy.
-import ./deal { Deal, DeliveredEngine, days_in_years }
+import ./deal { Deal, DeliveredEngine, Reserves, days_in_years }
 import ./engine { Damage, Engine, Standard, flew_once }
 import ./luck { Luck }
 import ./parts { Part, Shelf, total_flown }
@@ -379,6 +379,15 @@ fn Fleet.fly(edit self, plan: Plan, flight: Int) {
     }
   }
 
+  // An engine on the wing earns reserves for this flight's own minutes.
+  claim every at, before in old @members {
+    if before.is_on_wing {
+      @members[at].usage.flights == before.usage.flights + 1
+        and @members[at].usage.minutes
+          == before.usage.minutes + plan.timetable.flight(flight).minutes
+    }
+  }
+
   claim @total_flown()
     == (old self).total_flown()
       + (old @members).count(member => member.is_on_wing) * plan.deal.parts.size
@@ -404,4 +413,10 @@ fn Member.fly(edit self, flight: Flight, hazards: [Damage]) {
   for damage in hazards {
     if @luck.brings(damage) { @engine.suffer(damage) }
   }
+}
+
+// A trial is flown the same at any reserve rates, or with none.
+pub proof fn rates_change_no_flying(plan: Plan, reserves: Reserves?, number: Int) {
+  spec priced = Plan { ..plan, deal: Deal { ..plan.deal, reserves } }
+  claim if run(plan, number) returns flown { run(priced, number) returns same and same == flown }
 }
