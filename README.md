@@ -1,10 +1,11 @@
 # Leased Engine Shop Visits
 
-Ages an aircraft's engines flight by flight through a proposed lease, many times over, and compares repair policies by cost spread, missed returns, shop visits, grounded days and part life thrown away.
+Ages an aircraft's engines flight by flight through a proposed lease, many times over, and compares repair policies by cost spread, missed returns, shop visits, grounded days and part life thrown away. It also prices the maintenance reserves that pay for those visits.
 
     stet build
     tmp/main compare examples/narrowbody.json --trials 1000 --seed 1
     tmp/main logbook examples/narrowbody.json --policy tapered --trial 204
+    tmp/main reserves examples/narrowbody.json --trials 1000 --seed 1 --cover 90
 
 `compare` prints seven tables, in about a second for this example, whose figures are invented. The first is:
 
@@ -17,7 +18,7 @@ Ages an aircraft's engines flight by flight through a proposed lease, many times
 
 P90 is the cost that 90% of the trials didn't exceed. `logbook` replays any one of those trials, with each visit, each part that moved, and the inspection at return.
 
-If an engine can't fly on and no package meets its policy's target, even in one trial, that policy stops. `compare` then reports the others, and ends with the list "Policies with no figures", which gives each one's first such trial. Standard error says what was needed. If every policy stops, or the trial that `logbook` replays does, nothing else is printed.
+If an engine can't fly on and no package meets its policy's target, even in one trial, that policy stops. `compare` and `reserves` then report the others, and end with the list "Policies with no figures", which gives each one's first such trial. Standard error says what was needed. If every policy stops, or the trial that `logbook` replays does, nothing else is printed.
 
 The exit code is 0 for a report, even one with misses, 1 if a policy stopped, 2 for bad input, and 3 if output was lost.
 
@@ -34,10 +35,11 @@ A deal is one JSON file. Start from [the example](examples/narrowbody.json). A f
 | `modules` | The names of the sections of an engine that a shop can open |
 | `parts` | The life-limited parts that every engine holds: `name`, `module`, `flight_limit` and `price` when new |
 | `damage` (none) | Surprises: `name`, the rate `per_1000_flights` of one engine, `margin_loss_c` (0), and a `module` (none) that has to be opened before the engine flies again |
-| `engines` | As delivered: `name`, `margin_c`, and the flights `flown` by its parts, with exceptions in `flown_by_part` (none). Those beyond `engines_on_wing` are spares |
+| `engines` | As delivered: `name`, `margin_c`, and the flights `flown` by its parts, with exceptions in `flown_by_part` (none). Its funds open with `restoration_fund` (0) and `parts_fund` (0). Those beyond `engines_on_wing` are spares |
 | `spare_parts` (none) | Parts on the shelf at delivery: `part` and `flown` |
 | `packages` | `name`, `price` without new parts, `days` in the shop, `restores_margin_to_c` (no change), and the modules that it `opens` (none) |
 | `return_conditions` | The `margin_c` that every engine needs, the `part_flights` left on every part, and a `penalty_per_engine` (0) that misses |
+| `reserves` (none) | What the lessee pays into an engine's funds: `per_hour` (0) and `per_flight` (0) |
 | `policies` | Each has a `name`, and the fields below |
 
 | Policy field | What it gives |
@@ -54,10 +56,26 @@ A package meets a target if it leaves enough margin, and opens every module that
 An engine needs a visit if it's short of today's target, which is the return conditions plus the forecast for every flight that's left. Only packages that have it back by the day of the return count.
 
 1. If any of them meets today's target, the cheapest that does is used.
-2. Otherwise each is judged by what the engine would need on the day that it's back, and one that would change nothing is left out. The cheapest that meets its own need is used, and that need is the visit's target.
+2. Otherwise each is judged by what the engine would need on the day that it's back, and one that would change nothing is left out. Any change counts, however slight. The cheapest that meets its own need is used, and that need is the visit's target.
 3. If there's still none, the engine gets no visit and isn't checked again. The logbook says so.
 
 A forecast still counts the flights that an engine will lose as a spare or to grounding. So such an engine can be rebuilt for wear that it never gets, or be given up on though a package would have got it through.
+
+## Reserves
+Every engine, spares included, has two funds of its own. The restoration fund earns `per_hour` for the time that the engine flies, and pays for its packages. The parts fund earns `per_flight`, and pays for its new parts. A visit claims from them as it starts, unless its cause is damage. A fund pays as much as it holds, and the rest is a shortfall, which later earnings don't repay. Grounding, penalties and shelved parts never touch a fund.
+
+`reserves` flies the same trials as `compare`, and prints four tables. For the example, the first is:
+
+    Rates that cover 90% of trials
+    policy   per hour  per flight  average per hour  average per flight  return misses
+    light          65          94                57                 103            997
+    medium        105         184                81                 155              7
+    heavy         125         314                61                 157             16
+    tapered       125         314                61                 144             10
+
+A trial is short in a kind of fund if any engine has a shortfall there. Each rate is the least at which `--cover` percent of the trials (1 to 100, default 90) aren't short, or `none` if no rate would do. An average is all the claims, paid or not, for each engine hour or engine flight, rounded up. Neither depends on the deal's own rates, but only the quoted rate allows for the opening balances. Here "light" is cheap because it nearly always misses the return.
+
+The next two tables show each kind of fund at the deal's own rate, and the last shows both together by lease year. Their money is summed over the engines and averaged over the trials. If the deal has `reserves`, the logbook shows what the funds pay at each visit, and what's left at the return.
 
 ## What's proved, and what's tested
 These are proved for every deal and seed, in a run that gets as far as its answer. That a run does finish, and without a panic, is only tested.
@@ -68,9 +86,11 @@ These are proved for every deal and seed, in a run that gets as far as its answe
 - **The return check.** A visit that it adds ends by the return, and changes the engine's margin, parts or damage. It picks the package and the target by the rules above, and gives up only if no listed package qualifies. The proofs take an engine's need on each day as given. Working that out from the forecast, ties on price, checking an engine only once, and the logbook's line for no visit are only tested.
 - **Stopped policies.** A policy has figures only if every one of its trials finishes, and they count as many trials as were asked for. The report is given one entry, with figures or as stopped, for each of the deal's policies. Which entry is whose, which trial is named, and that a policy's figures don't depend on the others are only tested.
 - **Misses.** A trial is a miss exactly when one of its engines ends the lease short of margin or part life, damaged or in the shop. The summary counts every outcome that's a miss, and counts it under each of its shortfalls. Its first miss is the first trial that misses when it's flown alone, and it has no misses only if no trial does. The logbook's verdict is "MISS" exactly for a miss. The proofs stop at those numbers and that word: putting them on the page is only tested, and so is the lease's length in days.
-- **Luck.** Both commands fly the deal with the seed that they're given, and read no clock, file or other randomness as they work. An engine's generator is made from the seed, the trial's number, the engine's place in the list and the spread of wear, whatever the policy. Repairs and waiting as a spare draw nothing from it. That a flight draws the same under every policy, and that the draws have the right rates, are only tested.
+- **Luck.** All three commands fly the deal with the seed that they're given, and read no clock, file or other randomness as they work. An engine's generator is made from the seed, the trial's number, the engine's place in the list and the spread of wear, whatever the policy. Repairs and waiting as a spare draw nothing from it. That a flight draws the same under every policy, and that the draws have the right rates, are only tested.
+- **Reserve rates.** At a quoted rate, at least the share of trials asked for have no shortfall in that kind of fund, and at any lower rate too few do. The quote is `none` only if no rate that a deal can hold would do. The count of short trials is that at the deal's own rate. A trial is flown the same at any rates, or with none. That opening balances don't change it either is only tested.
+- **Funds.** No fund goes below zero, and its opening balance plus what's paid in equals what's paid out plus what's left. In a trial, every bill for a package or new parts is paid or short in its own engine's fund, or else is for damage and isn't claimed. These proofs and those of the rates take a trial's record of its visits as given. That each visit records the right engine, minutes and flights is only tested. So are which field of the deal feeds which fund, the amount paid in, the sums over trials, the averages, the years, this report's count of misses and the printed lines.
 - **Spreads.** The least, P10, median, P90 and most of a list of figures are what their names say. Which figures go in, and which column each lands in, are only tested.
 
-Also only tested are the timetable and each flight's wear, which engines fly and when they come off, and the costs, grounded days and wasted life. Besides hand-worked cases, there's a separate plain model (src/model.tests), which is compared with whole trials on generated deals with mixed routes. Every line of the report and of the logbook is compared with the model's too (src/model_report.tests), on a deal whose trials differ widely and miss in every way, and both are also compared on generated deals, including reports in which some policies stop. The model shares the program's library of random numbers, and its reading of the spec. Apart from the model, generated leases with no surprises have to end without a miss if the return check allows for the shop's days. Scripts run the built program on the example and on the largest numbers.
+Also only tested are the timetable and each flight's wear, which engines fly and when they come off, and the costs, grounded days and wasted life. Besides hand-worked cases, there's a separate plain model (src/model.tests), which is compared with whole trials on generated deals with mixed routes. Every line of the two reports and of the logbook is compared with the model's too (src/model_report.tests), on a deal whose trials differ widely and miss in every way, and all are also compared on generated deals, including reports in which some policies stop. The model pays into the funds flight by flight, and finds a rate by trying it. It shares the program's library of random numbers, and its reading of the spec. Apart from the model, generated leases with no surprises have to end without a miss if the return check allows for the shop's days. Scripts run the built program on the example and on the largest numbers.
 
 Checked at run time: a deal is refused if a number is out of range, a name is unknown, two parts, engines, packages or policies share a name, or a part arrives beyond its limit.

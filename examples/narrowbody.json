@@ -22,8 +22,10 @@
     {"name": "dust storm", "per_1000_flights": 0.1, "margin_loss_c": 3}
   ],
   "engines": [
-    {"name": "801", "margin_c": 55, "flown": 9000},
-    {"name": "802", "margin_c": 75, "flown": 4000, "flown_by_part": {"high turbine disk": 11500}}
+    {"name": "801", "margin_c": 55, "flown": 9000,
+     "restoration_fund": 1400000, "parts_fund": 1600000},
+    {"name": "802", "margin_c": 75, "flown": 4000, "flown_by_part": {"high turbine disk": 11500},
+     "restoration_fund": 600000, "parts_fund": 1100000}
   ],
   "spare_parts": [
     {"part": "high turbine disk", "flown": 7000}
@@ -36,6 +38,7 @@
     {"name": "overhaul", "price": 3300000, "days": 85, "restores_margin_to_c": 95, "opens": ["fan", "core", "low turbine"]}
   ],
   "return_conditions": {"margin_c": 15, "part_flights": 3000, "penalty_per_engine": 3500000},
+  "reserves": {"per_hour": 100, "per_flight": 220},
   "policies": [
     {"name": "light", "remove_below_c": 5, "target_margin_c": 25, "target_part_flights": 4000},
     {"name": "medium", "remove_below_c": 5, "target_margin_c": 60, "target_part_flights": 9000,

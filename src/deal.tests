@@ -33,7 +33,8 @@ test "a misspelled or repeated name is refused" {
   expect complaint("heavy", "light") == `"policies[2].name": "light" is listed twice`
   expect complaint(`"802"`, `"801"`) == `"engines[1].name": "801" is listed twice`
   expect complaint("booster spool", "fan disk") == `"parts[1].name": "fan disk" is listed twice`
-  expect complaint("restoration", "overhaul") == `"packages[4].name": "overhaul" is listed twice`
+  expect complaint(`"restoration"`, `"overhaul"`)
+    == `"packages[4].name": "overhaul" is listed twice`
   expect complaint(`"part": "high turbine disk"`, `"part": "disk"`)
     == `"spare_parts[0]": "disk" isn't listed in parts`
   expect complaint("severity", "severty")

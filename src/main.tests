@@ -275,6 +275,9 @@ test "reserves never change how a lease is flown" (choices: Choices, seed: Int) 
 
   options = Compare { trials: 2, seed }
   expect compare(deal, options) == compare(bare, options)
+
+  flown = trial.run(Plan.new(deal, deal.policies[0], seed), 1) catch _ { return }
+  expect trial.run(Plan.new(bare, bare.policies[0], seed), 1) == flown
 }
 
 test "a negative rate or opening balance is refused" {

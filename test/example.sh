@@ -22,3 +22,21 @@ sed -n '3,8p' first | diff quoted -
 sed 's/"margin_c": 15,/"margin_c": 90,/' "$deal" > strict.json
 "$PROGRAM" compare strict.json > strict
 grep -Eq '^heavy +4 +0.4% ' strict
+
+# README.md quotes the rates too. Each covers 90% of the trials, and one less doesn't.
+"$PROGRAM" reserves "$deal" > priced
+sed -n '/^    Rates that cover/,/^$/s/^    //p' "$(dirname "$0")/../README.md" > quoted
+sed -n '3,8p' priced | diff quoted -
+
+# Prints how many trials of "medium" are short in each kind of fund, at the rates given.
+trials_short() {
+  sed "s/\"reserves\": {.*}/\"reserves\": {\"per_hour\": $1, \"per_flight\": $2}/" "$deal" > rated.json
+  "$PROGRAM" reserves rated.json | awk '$1 == "medium" && NF == 9 { printf "%s ", $8 }'
+}
+
+set -- $(awk '$1 == "medium" { print $2, $3; exit }' priced)
+set -- $(trials_short "$1" "$2") $(trials_short "$(($1 - 1))" "$(($2 - 1))")
+[ "$1" -le 100 ]
+[ "$2" -le 100 ]
+[ "$3" -gt 100 ]
+[ "$4" -gt 100 ]
