@@ -87,8 +87,8 @@ These are proved for every deal and seed, in a run that gets as far as its answe
 - **Stopped policies.** A policy has figures only if every one of its trials finishes, and they count as many trials as were asked for. The report is given one entry, with figures or as stopped, for each of the deal's policies. Which entry is whose, which trial is named, and that a policy's figures don't depend on the others are only tested.
 - **Misses.** A trial is a miss exactly when one of its engines ends the lease short of margin or part life, damaged or in the shop. The summary counts every outcome that's a miss, and counts it under each of its shortfalls. Its first miss is the first trial that misses when it's flown alone, and it has no misses only if no trial does. The logbook's verdict is "MISS" exactly for a miss. The proofs stop at those numbers and that word: putting them on the page is only tested, and so is the lease's length in days.
 - **Luck.** All three commands fly the deal with the seed that they're given, and read no clock, file or other randomness as they work. An engine's generator is made from the seed, the trial's number, the engine's place in the list and the spread of wear, whatever the policy. Repairs and waiting as a spare draw nothing from it. That a flight draws the same under every policy, and that the draws have the right rates, are only tested.
-- **Reserve rates.** At a quoted rate, at least the share of trials asked for have no shortfall in that kind of fund, and at any lower rate too few do. The quote is `none` only if no rate that a deal can hold would do. The count of short trials is that at the deal's own rate. A trial is flown the same at any rates, or with none. That opening balances don't change it either is only tested.
-- **Funds.** No fund goes below zero, and its opening balance plus what's paid in equals what's paid out plus what's left. In a trial, every bill for a package or new parts is paid or short in its own engine's fund, or else is for damage and isn't claimed. These proofs and those of the rates take a trial's record of its visits as given. That each visit records the right engine, minutes and flights is only tested. So are which field of the deal feeds which fund, the amount paid in, the sums over trials, the averages, the years, this report's count of misses and the printed lines.
+- **Reserve rates.** At a quoted rate, at least the share of trials asked for have no shortfall in that kind of fund, and at any lower rate too few do. The quote is `none` only if no rate that a deal can hold would do. The count of short trials is that at the deal's own rate, and the count of return misses is exact. A trial is flown the same at any rates, or with none. That opening balances don't change it either is only tested.
+- **Funds.** No fund goes below zero, and its opening balance plus what's paid in equals what's paid out plus what's left. In a trial, every bill for a package or new parts is paid or short in its own engine's fund, or else is for damage and isn't claimed. These proofs and those of the rates take a trial's record of its visits as given. That each visit records the right engine, minutes and flights is only tested. So are which field of the deal feeds which fund, the amount paid in, the sums over trials, the averages, the years and the printed lines.
 - **Spreads.** The least, P10, median, P90 and most of a list of figures are what their names say. Which figures go in, and which column each lands in, are only tested.
 
 Also only tested are the timetable and each flight's wear, which engines fly and when they come off, and the costs, grounded days and wasted life. Besides hand-worked cases, there's a separate plain model (src/model.tests), which is compared with whole trials on generated deals with mixed routes. Every line of the two reports and of the logbook is compared with the model's too (src/model_report.tests), on a deal whose trials differ widely and miss in every way, and all are also compared on generated deals, including reports in which some policies stop. The model pays into the funds flight by flight, and finds a rate by trying it. It shares the program's library of random numbers, and its reading of the spec. Apart from the model, generated leases with no surprises have to end without a miss if the return check allows for the shop's days. Scripts run the built program on the example and on the largest numbers.

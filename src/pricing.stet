@@ -4,7 +4,7 @@ import ./deal { Deal }
 import ./ledger { Kind, Ledger, Totals, is_enough }
 import ./outcome { Outcome }
 import ./rate { Cover, reaches }
-import ./summary { Spread, TrialCount }
+import ./summary { Spread, TrialCount, is_missed }
 import ./trial { Event, Plan }
 import ./units { Name, Price }
 
@@ -49,6 +49,11 @@ spec fn are_verdicts(verdicts: [Bool], rate: Int, kind: Kind, plan: Plan) -> Boo
   every at, verdict in verdicts { verdict == covers(rate, kind, plan, at + 1) }
 }
 
+// The list says, for each trial in turn, whether it misses the return.
+spec fn are_misses(missed: [Bool], plan: Plan, trials: Int) -> Bool {
+  missed.size == trials and every at, is_miss in missed { is_miss == is_missed(plan, at + 1) }
+}
+
 spec fn FundBooks.are_of(self, kind: Kind, plan: Plan, number: Int) -> Bool {
   (@totals.shortfall > 0) == not covers(kind.rate(plan.deal), kind, plan, number)
     and every rate: Price {
@@ -57,7 +62,10 @@ spec fn FundBooks.are_of(self, kind: Kind, plan: Plan, number: Int) -> Bool {
 }
 
 spec fn Books.are_of(self, plan: Plan, number: Int) -> Bool {
-  @restoration.are_of(:restoration, plan, number) and @parts.are_of(:parts, plan, number)
+  trial.run(plan, number) returns _
+    and @is_miss == is_missed(plan, number)
+    and @restoration.are_of(:restoration, plan, number)
+    and @parts.are_of(:parts, plan, number)
 }
 
 spec fn FundSummary.is_of(self, kind: Kind, plan: Plan, trials: Int, cover: Int) -> Bool {
@@ -74,7 +82,18 @@ spec fn FundSummary.is_of(self, kind: Kind, plan: Plan, trials: Int, cover: Int)
 const batch_size = 4096
 
 pub fn run_trials(plan: Plan, trials: TrialCount, cover: Cover) -> Pricing {
+  // There are figures only if every trial finishes.
   claim if succeeds { result.trials == trials }
+  claim every number in 1..=trials {
+    if succeeds { trial.run(plan, number) returns _ }
+  }
+
+  // A low rate can't hide a miss.
+  claim every missed: List<Bool> {
+    if succeeds and are_misses(missed, plan, trials) {
+      result.misses == missed.count(is_miss => is_miss)
+    }
+  }
 
   // The quote covers the share asked for, and no lower rate does. It's none if no rate does.
   claim if succeeds { result.restoration.is_of(:restoration, plan, trials, cover) }

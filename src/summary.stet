@@ -64,7 +64,7 @@ fn percentile(sorted: [i128], percent: Int) -> i128 {
   sorted[at]
 }
 
-spec fn is_missed(plan: Plan, number: Int) -> Bool {
+pub spec fn is_missed(plan: Plan, number: Int) -> Bool {
   trial.run(plan, number) returns flown and misses_return(plan.deal, flown)
 }
 
