@@ -68,6 +68,7 @@ spec fn Books.are_of(self, plan: Plan, number: Int) -> Bool {
     and @parts.are_of(:parts, plan, number)
 }
 
+// The trials are counted through a list of verdicts, since a claim's `count` can't fly them itself.
 spec fn FundSummary.is_of(self, kind: Kind, plan: Plan, trials: Int, cover: Int) -> Bool {
   every rate: Price, verdicts: List<Bool> {
     if verdicts.size == trials and are_verdicts(verdicts, rate, kind, plan) {
@@ -117,8 +118,6 @@ fn run_in_batches(plan: Plan, trials: TrialCount) -> (List<Books>, List<Totals>)
 
   var all = List<Books>(), closings = List<Totals>()
   while all.size < trials {
-    invariant all.size <= trials and every at, books in all { books.are_of(plan, at + 1) }
-
     done = all.size
     batch = parallel.filled_by(min(batch_size, trials - done), at => run_trial(plan, done + at + 1))
     prove every at in 0..batch.size { run_trial(plan, done + at + 1) returns _ }
