@@ -49,6 +49,7 @@ A deal is one JSON file. Start from [the example](examples/narrowbody.json). A f
 | `taper` (false) | Lowers that target to what the engine needs to finish the lease and be returned |
 | `return_check_days` (none) | This long before the return, an engine that's forecast to miss is rebuilt to what the return needs. Allow for the package's days, or twice that if the usual target is too low for the return |
 | `cushion_c` (0) | Extra margin in those two forecasts, which assume the usual wear and no damage |
+| `fly_on_days` (0) | In this many of the lease's last days, an engine that's under `remove_below_c` stays in service. It's a whole number up to 1,000,000 |
 
 A package meets a target if it leaves enough margin, and opens every module that's damaged or holds a part with too little life. Such a part goes on the shelf with its count. It gives way to the shelved part that has the least life to spare, or else to a new one.
 
@@ -60,6 +61,13 @@ An engine needs a visit if it's short of today's target, which is the return con
 3. If there's still none, the engine gets no visit and isn't checked again. The logbook says so.
 
 A forecast still counts the flights that an engine will lose as a spare or to grounding. So such an engine can be rebuilt for wear that it never gets, or be given up on though a package would have got it through.
+
+### Flying on
+With `fly_on_days` at 10 in a 30-day lease, the last days are 21 to 30, as the logbook numbers them. A number beyond the lease's length means the whole lease.
+
+In those days, an engine that's due for its margin stays on the wing, or stays a spare, however low that margin falls. It wears, takes damage and earns reserves as usual, and needs no package. The logbook says so once for each engine, where it would first have gone to the shop.
+
+An engine still has its usual visit if a module is damaged, or if a part has no flights left, since no part may fly beyond its limit. The return check takes an engine that's flying on as it finds it, and can still add a visit. At the return, it's inspected like any other.
 
 ## Reserves
 Every engine, spares included, has two funds of its own. The restoration fund earns `per_hour` for the time that the engine flies, and pays for its packages. The parts fund earns `per_flight`, and pays for its new parts. A visit claims from them as it starts, unless its cause is damage. A fund pays as much as it holds, and the rest is a shortfall, which later earnings don't repay. Grounding, penalties and shelved parts never touch a fund.

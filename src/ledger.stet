@@ -147,7 +147,7 @@ pub fn Ledger.new(kind: Kind, deal: Deal, events: [Event]) -> Ledger {
     var paid: i128 = 0
     match event {
       :visit(visit) => paid = ledger.settle(rate, visit)
-      :no_visit(_, _) => {}
+      :no_visit(_, _) | :flies_on(_, _) => {}
       :year_end(usages) => ledger.end_year(rate, usages)
     }
 

@@ -22,6 +22,7 @@ pub fn write(plan: Plan, number: Int, trial: Trial) -> Text {
         if has_reserves { lines.push(claim_line(ledgers, at, visit)) }
       }
       :no_visit(day, engine) => lines.push(no_visit_line(day, engine))
+      :flies_on(day, engine) => lines.push(flies_on_line(day, engine))
       :year_end(_) => {}
     }
   }
@@ -82,6 +83,10 @@ fn reserves_left_line(ledgers: [Ledger], place: Int) -> Text {
 
 fn no_visit_line(day: Int, engine: Str) -> Text {
   "Day {day + 1}: engine {engine} gets no visit (return check): no package would have it ready"
+}
+
+fn flies_on_line(day: Int, engine: Str) -> Text {
+  "Day {day + 1}: engine {engine} is due for the shop, but flies on"
 }
 
 fn exchange_line(exchange: Exchange) -> Text {

@@ -1,6 +1,7 @@
 // These run the real main on a simulated machine.
 import json
 import server/scenarios { CommandResult, run_command, start_command, write_file }
+import ./deal as deals
 import ./engine { Damage }
 import ./model { Choices, Small }
 import ./model_report { plain_lines }
@@ -278,6 +279,56 @@ test "reserves never change how a lease is flown" (choices: Choices, seed: Int) 
 
   flown = trial.run(Plan.new(deal, deal.policies[0], seed), 1) catch _ { return }
   expect trial.run(Plan.new(bare, bare.policies[0], seed), 1) == flown
+}
+
+test "reserves prices a policy that flies on beside one that doesn't" with scenarios {
+  var deal = samples.fly_on_deal()
+  late = Policy { ..deal.policies[0], name: "late" }
+  deal.policies = [Policy { ..late, name: "usual", fly_on_days: 0 }, late]
+  deal.reserves = deals.Reserves { per_hour: 20, per_flight: 7 }
+  stdout = """
+    1-month lease, 1 engine on the wing and 0 spares. 2 trials of each policy, seed 1.
+
+    Rates that cover 90% of trials
+    policy  per hour  per flight  average per hour  average per flight  return misses
+    usual         25           0                25                   0              2
+    late           0           0                 0                   0              2
+
+    Restoration funds, at 20 per hour
+    policy  paid in  paid out   left  not claimed  shortfall  P90 shortfall  trials short  first trial
+    usual       800       800      0            0        200            200             2            1
+    late      1,200         0  1,200            0          0              0             0            -
+
+    Parts funds, at 7 per flight
+    policy  paid in  paid out  left  not claimed  shortfall  P90 shortfall  trials short  first trial
+    usual       140         0   140            0          0              0             0            -
+    late        210         0   210            0          0              0             0            -
+
+    All funds by lease year
+    policy  year  paid in  paid out  shortfall  balance
+    usual      1      940       800        200      140
+    late       1    1,410         0          0    1,410
+
+    """
+  with_tool(() => {
+    expect run_reserves(json.encode(deal), "--trials 2") == CommandResult { stdout }
+  })
+}
+
+test "fly_on_days is a whole number from 0 to a million" with scenarios {
+  deal = json.encode(samples.fly_on_deal())
+  with_tool(() => {
+    for days in ["0", "1000000", "-1", "1000001", "1.5", `"10"`, "true", "null", "[]"] {
+      write_file("deal.json", deal.replace(`"fly_on_days":10`, "\"fly_on_days\":{days}"))
+      printed = run_command("compare deal.json --trials 1")
+      if days is "0" | "1000000" {
+        expect (printed.exit_code, printed.stderr) == (0, "")
+      } else {
+        expect (printed.exit_code, printed.stdout) == (2, "")
+        expect printed.stderr.contains("fly_on_days")
+      }
+    }
+  })
 }
 
 test "a negative rate or opening balance is refused" {

@@ -14,6 +14,7 @@ pub data Policy is Json {
   // how long before the return to rebuild an engine that would miss it
   return_check_days: Days? = none,
   cushion_c: Degrees = 0,  // extra margin, in case an engine wears faster than forecast
+  fly_on_days: Days = 0,   // the lease's last days, in which low margin doesn't take an engine off
 }
   where target_margin_c >= remove_below_c, "target_margin_c can't be under remove_below_c",
     target_part_flights >= 1, "target_part_flights must be at least 1"
@@ -25,7 +26,7 @@ pub table Cause | label: Str {
   return_check  | "return check"
 }
 
-// Why the engine can't make another flight, or none if it can.
+// Why the engine is due for its usual visit, or none if it isn't.
 pub fn Policy.removal_cause(self, engine: Engine) -> Cause? {
   claim (result is none) == engine.meets(Standard { margin: @remove_below_c, part_flights: 1 })
 
@@ -33,6 +34,12 @@ pub fn Policy.removal_cause(self, engine: Engine) -> Cause? {
   if not engine.has_part_life(1) { return :part_limit }
   if engine.margin < @remove_below_c { return :margin }
   none
+}
+
+// Whether an engine that's due for this cause stays in service instead. `days_left` includes today.
+// One with a spent part never does, since its next flight would be beyond that part's limit.
+pub fn Policy.flies_on(self, cause: Cause, days_left: Int) -> Bool {
+  cause is :margin and days_left <= @fly_on_days
 }
 
 // What an engine needs now, to stay on the wing for the rest of the lease and then be returned.

@@ -76,3 +76,28 @@ pub fn checked_deal(margin: Degrees, return_margin: Degrees, check_days: Days) -
     ],
   }
 }
+
+// Thirty days of one flight a day, at a degree a flight. The engine falls due on the 21st day,
+// which is the first of the policy's last days.
+pub fn fly_on_deal() -> Deal {
+  Deal {
+    ..small_deal(),
+    lease_months: 1,
+    routes: [Route { name: "hop", flights_per_week: 7, hours: 2.0 }],
+    wear: Wear { c_per_1000_flights: 1000.0 },
+    modules: ["core"],
+    parts: [PartKind { ..disk, flight_limit: 1000, price: 600 }],
+    engines: [DeliveredEngine { name: "A", margin_c: 24, flown: 100 }],
+    packages: [core_package("restore", 1000, days: 15, restores: 40)],
+    return_conditions: ReturnConditions { margin_c: 3, part_flights: 50, penalty_per_engine: 500 },
+    policies: [
+      Policy {
+        name: "p",
+        remove_below_c: 5,
+        target_margin_c: 20,
+        target_part_flights: 100,
+        fly_on_days: 10,
+      },
+    ],
+  }
+}

@@ -42,6 +42,8 @@ pub type Event =
   | visit(Visit)
   // The return check found that the engine needs a visit, but no package qualifies.
   | no_visit(day: Int, engine: Name)
+  // The engine was due for its usual visit and stayed in service. Only the first time is recorded.
+  | flies_on(day: Int, engine: Name)
   // This has each engine's usage, in the deal's order. The last year ends with the return.
   | year_end(List<Usage>)
 
@@ -154,6 +156,7 @@ type Member {
   usage: Usage = Usage {},
   is_on_wing: Bool = false,
   had_return_check: Bool = false,
+  has_flown_on: Bool = false,
 }
 
 spec fn Fleet.total_flown(self) -> Int {
@@ -213,8 +216,8 @@ fn register_parts(edit shelf: Shelf, deal: Deal, delivered: DeliveredEngine) -> 
   fitted
 }
 
-// Sends each engine that isn't fit for this flight to the shop. It's inline because it runs before
-// every flight.
+// Sends each engine that isn't fit for this flight to the shop, unless it flies on. It's inline
+// because it runs before every flight.
 inline fn Fleet.repair_unfit(edit self, plan: Plan, day: Int, flight: Int) {
   require flight < plan.timetable.flights_before(plan.deal.lease_days())
   claim if succeeds {
@@ -233,6 +236,12 @@ inline fn Fleet.repair_unfit(edit self, plan: Plan, day: Int, flight: Int) {
 
   for place, edit member in @members {
     cause = plan.policy.removal_cause(member.engine) else continue
+    if plan.policy.flies_on(cause, plan.deal.lease_days() - day) {
+      if not member.has_flown_on { @events.push(:flies_on(day, member.engine.name)) }
+      member.has_flown_on = true
+      continue
+    }
+
     target = plan.policy.target(plan.deal.return_conditions, plan.rest_of_lease(flight))
     work = shop.visit(edit member.engine, edit @shelf, plan.deal.packages, target, day)
       else fail NoPackage {
@@ -274,8 +283,9 @@ fn Fleet.check_for_return(edit self, plan: Plan, day: Int) {
   lead_days = plan.policy.return_check_days else return
   if day < plan.deal.lease_days() - lead_days { return }
 
-  // An engine that isn't fit for the next flight has its usual visit first. That starts today, even
-  // if the flight is days away, since the policy has only allowed time for the shop.
+  // An engine that isn't fit for the next flight has its usual visit first, unless it flies on.
+  // That starts today, even if the flight is days away, since the policy has only allowed time for
+  // the shop.
   flight = plan.timetable.flights_before(day)
   if plan.rest_of_lease(flight).flights > 0 { @repair_unfit(plan, day, flight) }
   @rebuild_for_return(plan, day)

@@ -1,7 +1,7 @@
 import ./deal { DeliveredEngine, SparePart }
 import ./engine { Damage }
 import ./handback
-import ./samples { small_deal }
+import ./samples { fly_on_deal, small_deal }
 import ./summary { TrialCount }
 import ./timetable { Route }
 import ./units { Celsius, Days, Flights }
@@ -252,6 +252,60 @@ test "after the last flight, the return check leaves alone an engine that will p
 test "a return check on the day of the return rebuilds an engine that would miss" {
   deal = weekly_deal(disk_flown: 80, shop_days: 0, check_days: 0)
   expect fly_lease(deal).log() == ["60 A return_check core"]
+}
+
+fn Trial.flown_on(self) -> List<Text> {
+  @events.filter_map(event => if event is :flies_on(day, name) { "{day} {name}" } else { none })
+}
+
+test "a part that runs out in the last days still sends its engine to the shop" {
+  var deal = fly_on_deal()
+  (margin, flown_on) = each((24, "20 A"), (28, "24 A"), (29, ""), (90, ""))
+  deal.engines[0].margin_c = Celsius(margin)
+  deal.engines[0].flown = 975
+  trial = fly_lease(deal)
+  expect trial.flown_on().join(", ") == flown_on and trial.log() == ["25 A part_limit restore"]
+  expect trial.shelved.map(part => part.flown) == [1000]
+
+  deal.packages[0].opens = []
+  expect fly_lease(deal) fails NoPackage { day: 25, .. }
+}
+
+test "a spare that flies on is fitted when it's needed, but not one with a spent part" {
+  var deal = fly_on_deal()
+  deal.policies[0].fly_on_days = 30
+  deal.engines = [
+    DeliveredEngine { name: "A", margin_c: 90, flown: 990 },
+    DeliveredEngine { name: "B", margin_c: 1, flown: 1000 },
+    DeliveredEngine { name: "C", margin_c: 1, flown: 0 },
+  ]
+  trial = fly_lease(deal)
+  expect trial.flown_on() == ["0 C"]
+  expect trial.log() == ["0 B part_limit restore", "10 A part_limit restore"]
+  expect trial.grounded_days == 0 and trial.engines[2].margin == -19
+}
+
+test "an engine that falls due again after a visit flies on without a second record" {
+  var deal = fly_on_deal()
+  deal.policies[0].fly_on_days = 30
+  deal.engines[0] = DeliveredEngine { name: "A", margin_c: 4, flown: 998 }
+  deal.packages = [samples.core_package("quick", 1000, days: 0, restores: 20)]
+  trial = fly_lease(deal)
+  expect trial.flown_on() == ["0 A"] and trial.log() == ["2 A part_limit quick"]
+  expect trial.engines[0].margin == -8
+}
+
+// The engine is due after its flight on day 13, and the next is on day 20. The check is on day 16.
+test "whether an engine flies on goes by the day that the return check would send it" {
+  var deal = fly_on_deal()
+  deal.routes[0].flights_per_week = 1
+  deal.engines[0].margin_c = 6
+  deal.policies[0].return_check_days = 14
+  deal.policies[0].fly_on_days = 13
+  expect fly_lease(deal).flown_on() == [] and fly_lease(deal).log() == ["16 A margin restore"]
+
+  deal.policies[0].fly_on_days = 14
+  expect fly_lease(deal).flown_on() == ["16 A"] and fly_lease(deal).log() == []
 }
 
 type Few = Int where 0 <= it <= 10
