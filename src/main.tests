@@ -368,6 +368,29 @@ test "the logbook judges each kind of miss, alone or with others, as the plain m
   for shortfall in model.shortfalls { expect seen.has([shortfall]) }
 }
 
+test "engines that fly on among other visits are logged and reported as the plain model has it" {
+  var deal = Deal.parse(eventful)
+  for edit policy in deal.policies {
+    policy.target_margin_c = 55
+    policy.remove_below_c = 50
+    policy.fly_on_days = 40
+  }
+
+  for policy in deal.policies {
+    var flown_on = 0
+    for number in 1..=30 {
+      printed = show_logbook(deal, Logbook { policy: policy.name, trial: number, seed: 3 })
+      expect plain_lines(printed) == model_report.logbook(deal, policy, 3, number)
+      flown_on += printed.count("flies on")
+    }
+
+    expect flown_on >= 5
+  }
+
+  expect plain_lines(compare(deal, Compare { trials: 30, seed: 3 }).output)
+    == model_report.comparison(deal, 3, 30)
+}
+
 test "a lease with no shop visits has a logbook and a report" {
   var deal = samples.small_deal()
   deal.lease_months = 1

@@ -22,6 +22,7 @@ pub data State {
   broken: List<Text> = [],
   shop_days_left: Int = 0,
   is_checked: Bool = false,
+  was_excused: Bool = false,
   flights: Int = 0,
   minutes: Int = 0,
   funds: [Int; 2],  // for restoration, and for parts
@@ -55,8 +56,9 @@ pub data Entry {
 // A part that gave way to another, in the visit at this position of the log.
 pub data Swap { visit: Int, removed: Line, fitted: Line, is_bought: Bool }
 
-// An engine that the return check gave up on, when the log had this many visits.
-pub data GivenUp { visits: Int, day: Int, engine: Text }
+// An engine that stayed out of the shop, when the log had this many visits. Either it flew on, or
+// the return check gave up on it.
+pub data Remark { visits: Int, day: Int, engine: Text, flies_on: Bool }
 
 pub data Model {
   deal: Deal,
@@ -69,7 +71,7 @@ pub data Model {
   wing: List<Int> = [],
   log: List<Entry> = [],
   swaps: List<Swap> = [],
-  given_up: List<GivenUp> = [],
+  remarks: List<Remark> = [],
   postings: List<Posting> = [],
   package_cost: Int = 0,
   part_cost: Int = 0,
@@ -312,6 +314,14 @@ fn Model.needs(self, flight: Int) -> (Celsius, Int) {
   (margin + @wear_to_go[flight], conditions.part_flights + to_go)
 }
 
+// As the logbook numbers them, the last 10 days of 30 are 21 to 30.
+fn Model.is_excused(self, day: Int, engine: Int) -> Bool {
+  first = @days - @policy.fly_on_days + 1
+  first <= day + 1 <= @days
+    and @engines[engine].broken.is_empty()
+    and @short_lines(engine, 1).is_empty()
+}
+
 fn Model.mend_before(edit self, day: Int, flight: Int) {
   var margin: Celsius = @policy.target_margin_c, life: Int = @policy.target_part_flights
   if @policy.taper {
@@ -322,6 +332,12 @@ fn Model.mend_before(edit self, day: Int, flight: Int) {
 
   for at in 0..@engines.size {
     if @is_good(at, @policy.remove_below_c, 1) { continue }
+    if @is_excused(day, at) {
+      if not @engines[at].was_excused { @remark(day, at, flies_on: true) }
+      @engines[at].was_excused = true
+      continue
+    }
+
     packages = @by_price()
     package = packages.first_where(package => @would_do(package, at, margin, life))
       else fail Stuck { day }
@@ -369,7 +385,11 @@ fn Model.check_engine(edit self, day: Int, engine: Int) {
     return
   }
 
-  @given_up.push(GivenUp { visits: @log.size, day, engine: @deal.engines[engine].name })
+  @remark(day, engine, flies_on: false)
+}
+
+fn Model.remark(edit self, day: Int, engine: Int, flies_on: Bool) {
+  @remarks.push(Remark { visits: @log.size, day, engine: @deal.engines[engine].name, flies_on })
 }
 
 fn Model.pass_day(edit self, day: Int) {
@@ -456,6 +476,7 @@ pub data Choices {
   target_life: Positive,
   taper: Bool,
   check_days: Small?,
+  fly_on_days: Small?,
   is_core_instant: Bool,
   other_packages: [OtherPackage?; 3],
   rates: (Small, Small)?,
@@ -538,6 +559,7 @@ pub fn Choices.deal(self) -> Deal {
       taper: @taper,
       return_check_days: @check_days,
       cushion_c: 1,
+      fly_on_days: 2 * (@fly_on_days else 0),
     },
   ]
   deal

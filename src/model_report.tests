@@ -258,7 +258,7 @@ pub fn logbook(deal: Deal, policy: Policy, seed: Int, number: Int) -> List<Text>
   flown = model.fly_lease(deal, policy, seed, number)
   var lines: List<Text> = ["Policy {policy.name} trial {number} seed {seed}", ""]
   for visit, entry in flown.log {
-    lines += given_up_lines(flown, visit)
+    lines += remark_lines(flown, visit)
     package =
       deal.packages.first_where(package => package.name == entry.package) else panic("it's listed")
     flights = entry.life.with_noun("flight", "flights")
@@ -279,7 +279,7 @@ pub fn logbook(deal: Deal, policy: Policy, seed: Int, number: Int) -> List<Text>
     if deal.reserves is not none { lines.push(claim_line(flown, visit)) }
   }
 
-  lines += given_up_lines(flown, flown.log.size)
+  lines += remark_lines(flown, flown.log.size)
   if flown.log.is_empty() { lines.push("No shop visits") }
 
   verdict = if flown.missed_engines() == 0 { "conditions met" } else { "MISS" }
@@ -316,10 +316,15 @@ fn claim_line(flown: Model, visit: Int) -> Text {
   "reserves: restoration fund {claims[0]} parts fund {claims[1]}"
 }
 
-fn given_up_lines(flown: Model, visits: Int) -> List<Text> {
-  flown.given_up.filter(note => note.visits == visits).map(note => {
-    "Day {note.day + 1}: engine {note.engine} gets no visit (return check): "
-      + "no package would have it ready"
+fn remark_lines(flown: Model, visits: Int) -> List<Text> {
+  flown.remarks.filter(remark => remark.visits == visits).map(remark => {
+    words = if remark.flies_on {
+      "is due for the shop but flies on"
+    } else {
+      "gets no visit (return check): no package would have it ready"
+    }
+
+    "Day {remark.day + 1}: engine {remark.engine} {words}"
   })
 }
 

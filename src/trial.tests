@@ -1,6 +1,7 @@
 import ./deal { DeliveredEngine, SparePart }
 import ./engine { Damage }
 import ./handback
+import ./model { Choices, Small }
 import ./samples { fly_on_deal, small_deal }
 import ./summary { TrialCount }
 import ./timetable { Route }
@@ -306,6 +307,39 @@ test "whether an engine flies on goes by the day that the return check would sen
 
   deal.policies[0].fly_on_days = 14
   expect fly_lease(deal).flown_on() == ["16 A"] and fly_lease(deal).log() == []
+}
+
+// What happened before this day. A year's end has no day, and these leases are under a year.
+fn Trial.events_before(self, end: Int) -> List<Event> {
+  @events.filter(event => match event {
+    :visit(visit) => visit.day < end
+    :no_visit(day, _) | :flies_on(day, _) => day < end
+    :year_end(_) => false
+  })
+}
+
+test "before the last days, a lease is flown as it would be without flying on" (
+  choices: Choices,
+  days: Small,
+  seed: Int,
+) {
+  var deal = choices.deal()
+  deal.policies[0].fly_on_days = 0
+  usual = Plan.new(deal, deal.policies[0], seed)
+  late = Plan.new(deal, Policy { ..deal.policies[0], fly_on_days: days }, seed)
+  first = deal.lease_days() - days
+  expected = run(usual, 1) catch stop {
+    if stop.day < first { expect run(late, 1) fails NoPackage { day: stop.day, .. } }
+    return
+  }
+
+  flown = run(late, 1) catch stop {
+    expect stop.day >= first
+    return
+  }
+
+  expect flown.events_before(first) == expected.events_before(first)
+  if flown.flown_on().is_empty() { expect flown == expected }
 }
 
 type Few = Int where 0 <= it <= 10
