@@ -1,11 +1,11 @@
 // One engine, and how a flight ages it.
 import json { Json }
 import ./parts { Part, total_flown }
-import ./units { Celsius, Degrees, Name }
+import ./units { Celsius, Degrees, Margin, Name }
 
 pub data Engine {
   name: Name,
-  margin: Celsius,
+  margin: Margin,
   parts: List<Part>,
   damaged_modules: List<Name> = [],
   ready_day: Int = 0,  // the first day after its latest shop visit, counting from 0
@@ -36,10 +36,10 @@ pub fn Engine.meets(self, standard: Standard) -> Bool {
   // Other claims rest on this function, so its meaning is stated without helpers.
   claim result
     == (@damaged_modules.size == 0
-      and @margin >= standard.margin
+      and @margin.units >= standard.margin.units
       and every part in @parts { part.flown + standard.part_flights <= part.kind.flight_limit })
 
-  not @is_damaged() and @margin >= standard.margin and @has_part_life(standard.part_flights)
+  not @is_damaged() and @margin >= Margin(standard.margin) and @has_part_life(standard.part_flights)
 }
 
 pub fn Engine.fly(edit self, wear: Celsius) {
@@ -49,7 +49,7 @@ pub fn Engine.fly(edit self, wear: Celsius) {
   claim flew_once(old @parts, @parts)
   claim total_flown(@parts) == total_flown(old @parts) + @parts.size
 
-  @margin -= wear
+  @margin.lose(wear)
   for edit part in @parts { part.fly() }
 }
 
@@ -62,12 +62,12 @@ pub spec fn flew_once(before: [Part], after: [Part]) -> Bool {
 }
 
 pub fn Engine.suffer(edit self, damage: Damage) {
-  claim @parts == old @parts and @margin == old @margin - damage.margin_loss_c
+  claim @parts == old @parts and @margin.units == old @margin.units - damage.margin_loss_c.units
 
   // New damage never hides old damage from the shop or the inspection.
   claim every module in old @damaged_modules { @damaged_modules.has(module) }
   claim if damage.module is some(module) { @damaged_modules.has(module) }
 
-  @margin -= damage.margin_loss_c
+  @margin.lose(damage.margin_loss_c)
   if damage.module is some(module) { @damaged_modules.push(module) }
 }

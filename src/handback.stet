@@ -1,7 +1,7 @@
 // The inspection of the engines when the lease ends.
 import json { Json }
 import ./engine { Engine }
-import ./units { Degrees, Flights, Price }
+import ./units { Degrees, Flights, Margin, Price }
 
 pub data ReturnConditions is Json {
   margin_c: Degrees,
@@ -17,7 +17,7 @@ pub table Shortfall | label: Str {
 }
 
 pub spec fn is_returnable(engine: Engine, conditions: ReturnConditions, lease_days: Int) -> Bool {
-  engine.margin >= conditions.margin_c
+  engine.margin.units >= conditions.margin_c.units
     and engine.damaged_modules.size == 0
     and engine.ready_day <= lease_days
     and every part in engine.parts {
@@ -32,7 +32,7 @@ pub spec fn falls_short(
   lease_days: Int,
 ) -> Bool {
   match shortfall {
-    :low_margin => engine.margin < conditions.margin_c
+    :low_margin => engine.margin.units < conditions.margin_c.units
     :low_part_life => any part in engine.parts {
       part.kind.flight_limit - part.flown < conditions.part_flights
     }
@@ -50,7 +50,7 @@ pub fn inspect(engine: Engine, conditions: ReturnConditions, lease_days: Int) ->
   }
 
   var shortfalls = List<Shortfall>()
-  if engine.margin < conditions.margin_c { shortfalls.push(:low_margin) }
+  if engine.margin < Margin(conditions.margin_c) { shortfalls.push(:low_margin) }
   if not engine.has_part_life(conditions.part_flights) { shortfalls.push(:low_part_life) }
   if engine.is_damaged() { shortfalls.push(:damaged) }
   if engine.is_in_shop(lease_days) { shortfalls.push(:in_shop) }

@@ -8,7 +8,7 @@ import ./outcome { Outcome, misses_return }
 import ./parts { Exchange, Part }
 import ./report { amount }
 import ./trial { Plan, Trial, Visit }
-import ./units { Celsius }
+import ./units { Celsius, Margin }
 
 pub fn write(plan: Plan, number: Int, trial: Trial) -> Text {
   outcome = Outcome.new(plan.deal, trial)
@@ -116,17 +116,18 @@ fn life(part: Part) -> Text {
   "#{part.serial} ({amount(part.flown)} flown, {amount(part.flights_left())} left)"
 }
 
-type Hundredths = Decimal(2)
-
 // This rounds toward less margin, so that a narrow miss doesn't look like a pass.
-fn degrees(margin: Celsius) -> Text { "{Hundredths.units(margin.units.floor_div(10_000_000))} C" }
+fn degrees(margin: Margin) -> Text { from_hundredths(margin.units.floor_div(10_000_000)) }
 
 // This rounds toward more, so that a package that was passed over doesn't look like enough.
-fn target_degrees(margin: Celsius) -> Text {
-  "{Hundredths.units(margin.units.ceil_div(10_000_000))} C"
+fn target_degrees(margin: Celsius) -> Text { from_hundredths(margin.units.ceil_div(10_000_000)) }
+
+fn from_hundredths(hundredths: i128) -> Text {
+  sign = if hundredths < 0 { "-" } else { "" }
+  "{sign}{hundredths.abs() / 100}.{Int(hundredths.abs() % 100).zero_pad(2)} C"
 }
 
-expect degrees(19.999) == "19.99 C"
-expect degrees(-0.001) == "-0.01 C"
+expect degrees(Margin(19.999)) == "19.99 C"
+expect degrees(Margin(-0.001)) == "-0.01 C"
 expect target_degrees(75) == "75.00 C"
 expect target_degrees(75.000000001) == "75.01 C"

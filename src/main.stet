@@ -10,6 +10,7 @@ import ./report
 import ./reserves_report
 import ./summary { Summary, TrialCount }
 import ./trial { NoPackage, Plan }
+import ./units { Margin }
 
 // Ages aircraft engines through a proposed lease, to compare repair policies.
 type Command =
@@ -53,7 +54,7 @@ fn read_deal(file: cli.File) -> Deal {
 
 fn unmet_target(e: NoPackage) -> Failure {
   var needs: List<Text> = []
-  if e.engine.margin < e.target.margin {
+  if e.engine.margin < Margin(e.target.margin) {
     needs.push("restores {e.target.margin.text().without_trailing_zeros()} C of margin")
   }
 

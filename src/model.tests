@@ -586,8 +586,8 @@ test "a trial agrees with the plain model" (choices: Choices, seed: Int, number:
       margin: visit.target.margin,
       life: visit.target.part_flights,
       package: visit.work.package.name,
-      came_with: visit.work.margin_before,
-      left_with: visit.work.margin_after,
+      came_with: Celsius.units(Int(visit.work.margin_before.units)),
+      left_with: Celsius.units(Int(visit.work.margin_after.units)),
     }
   })
 
@@ -598,7 +598,7 @@ test "a trial agrees with the plain model" (choices: Choices, seed: Int, number:
     lines = model.ledger.filter(line => line.engine == at).sorted_by(line => line.kind)
     expect engine.parts.map(part => (part.serial, part.kind.flight_limit - part.flown))
       == lines.map(line => (line.serial, line.left))
-    expect engine.margin == model.engines[at].margin
+    expect engine.margin.units == model.engines[at].margin.units
   }
 
   outcome = Outcome.new(deal, flown)

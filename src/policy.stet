@@ -3,7 +3,7 @@ import json { Json }
 import ./engine { Engine, Standard }
 import ./handback { ReturnConditions }
 import ./timetable { Outlook }
-import ./units { Days, Degrees, Flights, Name }
+import ./units { Days, Degrees, Flights, Margin, Name }
 
 pub data Policy is Json {
   name: Name,
@@ -32,7 +32,7 @@ pub fn Policy.removal_cause(self, engine: Engine) -> Cause? {
 
   if engine.is_damaged() { return :damage }
   if not engine.has_part_life(1) { return :part_limit }
-  if engine.margin < @remove_below_c { return :margin }
+  if engine.margin < Margin(@remove_below_c) { return :margin }
   none
 }
 

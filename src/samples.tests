@@ -6,7 +6,7 @@ import ./parts { PartKind, Shelf }
 import ./policy { Policy }
 import ./shop { Package }
 import ./timetable { Route, Wear }
-import ./units { Celsius, Days, Degrees, Flights, Name, Price }
+import ./units { Celsius, Days, Degrees, Flights, Margin, Name, Price }
 
 pub const hub = PartKind { name: "hub", module: "fan", flight_limit: 200, price: 2000 }
 pub const disk = PartKind { name: "disk", module: "core", flight_limit: 100, price: 5000 }
@@ -18,7 +18,7 @@ pub fn engine_with(
   disk_flown: Flights,
 ) -> Engine {
   parts = [shelf.register(hub, hub_flown), shelf.register(disk, disk_flown)]
-  Engine { name: "A", margin, parts }
+  Engine { name: "A", margin: Margin(margin), parts }
 }
 
 // These are out of order on purpose.

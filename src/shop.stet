@@ -2,7 +2,7 @@
 import json { Json }
 import ./engine { Engine, Standard }
 import ./parts { Exchange, Part, Shelf, copies, total_flown }
-import ./units { Celsius, Days, Degrees, Name, Price }
+import ./units { Days, Degrees, Margin, Name, Price }
 
 pub data Package is Json {
   name: Name,
@@ -12,12 +12,13 @@ pub data Package is Json {
   opens: List<Name> = [],  // the modules in which it can repair damage and replace parts
 }
 
-fn Package.margin_after(self, margin: Celsius) -> Celsius {
-  if @restores_margin_to_c is some(restored) and restored > margin { restored } else { margin }
+fn Package.margin_after(self, margin: Margin) -> Margin {
+  restored = Margin(@restores_margin_to_c else return margin)
+  if restored > margin { restored } else { margin }
 }
 
 pub fn Package.reaches(self, engine: Engine, target: Standard) -> Bool {
-  @margin_after(engine.margin) >= target.margin
+  @margin_after(engine.margin) >= Margin(target.margin)
     and engine.damaged_modules.all(module => @opens.has(module))
     and engine.parts.all(part => {
       part.flights_left() >= target.part_flights
@@ -32,7 +33,7 @@ pub fn Package.changes(self, engine: Engine, target: Standard) -> Bool {
 
 // What it means for a package to meet a target, said without the code's helpers.
 pub spec fn is_enough(package: Package, engine: Engine, target: Standard) -> Bool {
-  has_margin = engine.margin >= target.margin
+  has_margin = engine.margin.units >= target.margin.units
     or (package.restores_margin_to_c is some(restored) and restored >= target.margin)
   mends_damage = every module in engine.damaged_modules { package.opens.has(module) }
   renews_parts = every part in engine.parts {
@@ -46,15 +47,19 @@ pub spec fn is_enough(package: Package, engine: Engine, target: Standard) -> Boo
 
 // A visit to this target would raise the margin, mend damage or replace a part.
 pub spec fn does_work(package: Package, engine: Engine, target: Standard) -> Bool {
-  (package.restores_margin_to_c is some(restored) and restored > engine.margin)
+  (package.restores_margin_to_c is some(restored) and restored.units > engine.margin.units)
     or engine.damaged_modules.size > 0
     or any part in engine.parts { part.flown + target.part_flights > part.kind.flight_limit }
 }
 
+spec fn restores_to(package: Package, margin: Margin) -> Bool {
+  package.restores_margin_to_c is some(restored) and restored.units == margin.units
+}
+
 pub data Work {
   package: Package,
-  margin_before: Celsius,
-  margin_after: Celsius,
+  margin_before: Margin,
+  margin_after: Margin,
   exchanges: List<Exchange>,
 }
 
@@ -90,7 +95,7 @@ pub fn visit(
 
   // It does no more than carry out that package, starting on this day.
   claim if result is some(work) {
-    (engine.margin == old engine.margin or work.package.restores_margin_to_c == engine.margin)
+    (engine.margin == old engine.margin or restores_to(work.package, engine.margin))
       and engine.ready_day == day + work.package.days
   }
 
@@ -128,7 +133,7 @@ pub fn carry_out(
 
   // It gets no more margin than the package gives, and is back no sooner, or a miss could be
   // hidden.
-  claim engine.margin == old engine.margin or package.restores_margin_to_c == engine.margin
+  claim engine.margin == old engine.margin or restores_to(package, engine.margin)
   claim engine.ready_day == day + package.days
 
   // The engine leaves with a full set of parts.

@@ -1,5 +1,5 @@
 import ./samples { engine_with }
-import ./units { Flights }
+import ./units { Celsius, Flights }
 
 fn package_for(
   margin: Celsius,
@@ -32,7 +32,7 @@ test "a damaged module has to be opened, and a good margin is kept" {
   engine.damaged_modules = ["core"]
   work = visit(edit engine, edit shelf, samples.packages, modest, 10)
   expect work?.package.name == "core"
-  expect (engine.margin, engine.ready_day, engine.is_damaged()) == (70, 15, false)
+  expect (engine.margin, engine.ready_day, engine.is_damaged()) == (Margin(70), 15, false)
 }
 
 test "a tie on price goes to the quickest package, and then to the first" {

@@ -1,4 +1,5 @@
 import ./samples { small_deal }
+import ./units { Margin }
 
 expect Spread.new([7]) == Spread { total: 7, least: 7, p10: 7, median: 7, p90: 7, most: 7 }
 expect Spread.new([9, 1, 5]) == Spread { total: 15, least: 1, p10: 1, median: 5, p90: 9, most: 9 }
@@ -21,7 +22,7 @@ test "the misses are the trials whose engine ends under the return margin" {
   plan = Plan.new(deal, deal.policies[0], 1)
   missed = List
     .filled_by(50, at => at + 1)
-    .filter(number => trial.run(plan, number).engines[0].margin < 56)
+    .filter(number => trial.run(plan, number).engines[0].margin < Margin(56))
   expect 0 < missed.size < 50
 
   summary = run_trials(plan, 50)

@@ -7,7 +7,7 @@ import ./policy { Cause, Policy }
 import ./return_check
 import ./shop { Work }
 import ./timetable { Flight, Outlook, Timetable }
-import ./units { Name }
+import ./units { Margin, Name }
 
 // What all of a policy's trials share.
 pub data Plan { deal: Deal, policy: Policy, timetable: Timetable, seed: Int }
@@ -187,7 +187,7 @@ fn Fleet.deliver(plan: Plan, trial: Int) -> Fleet {
 
     fitted = register_parts(edit shelf, plan.deal, delivered)
     members.push(Member {
-      engine: Engine { name: delivered.name, margin: delivered.margin_c, parts: fitted },
+      engine: Engine { name: delivered.name, margin: Margin(delivered.margin_c), parts: fitted },
       luck: luck.for_engine(plan.seed, trial, at, plan.deal.wear.spread_percent),
     })
   }

@@ -21,7 +21,7 @@ test "a part flies its last flight and no more, and the aircraft waits for the s
   trial = fly_lease(small_deal())
   expect trial.log() == ["50 A part_limit core"]
   expect (trial.grounded_days, trial.flights) == (5, 116)
-  expect trial.counts(0) == [166, 66] and trial.engines[0].margin == 58.4
+  expect trial.counts(0) == [166, 66] and trial.engines[0].margin == Margin(58.4)
   expect trial.shelved.map(part => part.flown) == [100]
 }
 
@@ -40,7 +40,7 @@ test "each flight wears the engine by its own route" {
   ]
 
   // The desert flight is the fourth of each week, so 30 days have 4 of them and 26 mild ones.
-  expect fly_lease(deal).engines[0].margin == 63.4
+  expect fly_lease(deal).engines[0].margin == Margin(63.4)
 }
 
 test "a spare takes over at once, and stays on the wing" {
@@ -283,7 +283,7 @@ test "a spare that flies on is fitted when it's needed, but not one with a spent
   trial = fly_lease(deal)
   expect trial.flown_on() == ["0 C"]
   expect trial.log() == ["0 B part_limit restore", "10 A part_limit restore"]
-  expect trial.grounded_days == 0 and trial.engines[2].margin == -19
+  expect trial.grounded_days == 0 and trial.engines[2].margin == Margin(-19)
 }
 
 test "an engine that falls due again after a visit flies on without a second record" {
@@ -293,7 +293,7 @@ test "an engine that falls due again after a visit flies on without a second rec
   deal.packages = [samples.core_package("quick", 1000, days: 0, restores: 20)]
   trial = fly_lease(deal)
   expect trial.flown_on() == ["0 A"] and trial.log() == ["2 A part_limit quick"]
-  expect trial.engines[0].margin == -8
+  expect trial.engines[0].margin == Margin(-8)
 }
 
 // The engine is due after its flight on day 13, and the next is on day 20. The check is on day 16.
