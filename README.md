@@ -90,8 +90,9 @@ These are proved for every deal and seed, in a run that gets as far as its answe
 
 - **Flight limits.** No part ever flies beyond its flight limit. Every engine is delivered and returned with one part of each of the deal's kinds, under the deal's limits.
 - **Counts.** A flight adds one to each part on the wing, and to no other. A shop visit moves parts between the engine and the shelf without losing one, copying one or changing a count. At the end of a lease, the counts add up to those delivered plus one for each part on the wing on each flight. Looking up a part's delivered count in the deal is only tested.
-- **Packages.** An unfit engine's visit uses the cheapest of the deal's packages that meets its target, and is refused only if none does. After any visit the engine meets its target. A visit takes the package's days, and adds no margin beyond the package's. An engine that isn't fit for its next flight gets the policy's own target, unless the policy tapers. A tapered target is never higher, and where it's lower it still covers the return conditions and the forecast for the rest of the lease. That forecast, the timing of visits and ties on price are only tested.
+- **Packages.** An unfit engine's visit uses the cheapest of the deal's packages that meets its target, and is refused only if none does. After any visit the engine meets its target. A visit takes the package's days, and adds no margin beyond the package's. A usual visit has the policy's own target, unless the policy tapers. A tapered target is never higher, and where it's lower it still covers the return conditions and the forecast for the rest of the lease. That forecast, the timing of visits and ties on price are only tested.
 - **The return check.** A visit that it adds ends by the return, and changes the engine's margin, parts or damage. It picks the package and the target by the rules above, and gives up only if no listed package qualifies. The proofs take an engine's need on each day as given. Working that out from the forecast, ties on price, checking an engine only once, and the logbook's line for no visit are only tested.
+- **Flying on.** Whenever the engines are looked over for their usual visits, one that's undamaged and has a flight left on every part stays as it is, if it has the policy's margin or the day is one of the last `fly_on_days`. Such an engine never stops the policy. Every other one comes off and is rebuilt to the usual target, or else the policy stops. The proofs of flight limits, counts and misses cover an engine that flies on like any other. When the engines are looked over, the logbook's line, and that the earlier days are flown exactly as without the field are only tested.
 - **Stopped policies.** A policy has figures only if every one of its trials finishes, and they count as many trials as were asked for. The report is given one entry, with figures or as stopped, for each of the deal's policies. Which entry is whose, which trial is named, and that a policy's figures don't depend on the others are only tested.
 - **Misses.** A trial is a miss exactly when one of its engines ends the lease short of margin or part life, damaged or in the shop. The summary counts every outcome that's a miss, and counts it under each of its shortfalls. Its first miss is the first trial that misses when it's flown alone, and it has no misses only if no trial does. The logbook's verdict is "MISS" exactly for a miss. The proofs stop at those numbers and that word: putting them on the page is only tested, and so is the lease's length in days.
 - **Luck.** All three commands fly the deal with the seed that they're given, and read no clock, file or other randomness as they work. An engine's generator is made from the seed, the trial's number, the engine's place in the list and the spread of wear, whatever the policy. Repairs and waiting as a spare draw nothing from it. That a flight draws the same under every policy, and that the draws have the right rates, are only tested.
@@ -99,6 +100,6 @@ These are proved for every deal and seed, in a run that gets as far as its answe
 - **Funds.** No fund goes below zero, and its opening balance plus what's paid in equals what's paid out plus what's left. In a trial, every bill for a package or new parts is paid or short in its own engine's fund, or else is for damage and isn't claimed. These proofs and those of the rates take a trial's record of its visits as given. That each visit records the right engine, minutes and flights is only tested. So are which field of the deal feeds which fund, the amount paid in, the sums over trials, the averages, the years and the printed lines.
 - **Spreads.** The least, P10, median, P90 and most of a list of figures are what their names say. Which figures go in, and which column each lands in, are only tested.
 
-Also only tested are the timetable and each flight's wear, which engines fly and when they come off, and the costs, grounded days and wasted life. Besides hand-worked cases, there's a separate plain model (src/model.tests), which is compared with whole trials on generated deals with mixed routes. Every line of the two reports and of the logbook is compared with the model's too (src/model_report.tests), on a deal whose trials differ widely and miss in every way, and all are also compared on generated deals, including reports in which some policies stop. The model pays into the funds flight by flight, and finds a rate by trying it. It shares the program's library of random numbers, and its reading of the spec. Apart from the model, generated leases with no surprises have to end without a miss if the return check allows for the shop's days. Scripts run the built program on the example and on the largest numbers.
+Also only tested are the timetable and each flight's wear, which engines fly and on which day they come off, and the costs, grounded days and wasted life. Besides hand-worked cases, there's a separate plain model (src/model.tests), which is compared with whole trials on generated deals with mixed routes. Every line of the two reports and of the logbook is compared with the model's too (src/model_report.tests), on a deal whose trials differ widely and miss in every way, and all are also compared on generated deals, including reports in which some policies stop. The model pays into the funds flight by flight, and finds a rate by trying it. It shares the program's library of random numbers, and its reading of the spec. Apart from the model, generated leases with no surprises have to end without a miss if the return check allows for the shop's days, whether or not they fly on. Scripts run the built program on the example and on the largest numbers.
 
 Checked at run time: a deal is refused if a number is out of range, a name is unknown, two parts, engines, packages or policies share a name, or a part arrives beyond its limit.

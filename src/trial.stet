@@ -87,6 +87,22 @@ spec fn are_checks_in_time(events: [Event], deal: Deal) -> Bool {
   }
 }
 
+// The logbook numbers days from 1, and the last of them is the lease's length.
+spec fn is_in_last_days(plan: Plan, day: Int) -> Bool {
+  day + 1 > plan.deal.lease_days() - plan.policy.fly_on_days
+}
+
+// It could make another flight, if margin didn't matter.
+spec fn is_sound(engine: Engine) -> Bool {
+  engine.damaged_modules.size == 0
+    and every part in engine.parts { part.flown < part.kind.flight_limit }
+}
+
+spec fn stays_in_service(engine: Engine, plan: Plan, day: Int) -> Bool {
+  is_sound(engine)
+    and (engine.margin.units >= plan.policy.remove_below_c.units or is_in_last_days(plan, day))
+}
+
 // Marking it `simd` gives it a copy for newer processors, which is about a tenth faster.
 pub simd fn run(plan: Plan, number: Int) -> Trial {
   // Every engine comes back to be inspected, with a full set of parts.
@@ -219,6 +235,10 @@ fn register_parts(edit shelf: Shelf, deal: Deal, delivered: DeliveredEngine) -> 
 // This runs before every flight, and is seldom true. Asking it first keeps the shop's code out of
 // that loop, which is about a tenth faster.
 inline fn Fleet.has_unfit(self, plan: Plan) -> Bool {
+  claim result == any member in @members {
+    not is_sound(member.engine) or member.engine.margin.units < plan.policy.remove_below_c.units
+  }
+
   @members.any(member => plan.policy.removal_cause(member.engine) is not none)
 }
 
@@ -233,6 +253,25 @@ fn Fleet.repair_unfit(edit self, plan: Plan, day: Int, flight: Int) {
   claim @total_flown() == (old self).total_flown()
   claim @has_luck_of(old self)
   claim if are_checks_in_time(old @events, plan.deal) { are_checks_in_time(@events, plan.deal) }
+
+  // An engine that's fit, or that flies on, keeps its place and can't stop the policy.
+  claim every at, before in old @members {
+    if stays_in_service(before.engine, plan, day) {
+      @members[at].engine == before.engine and @members[at].is_on_wing == before.is_on_wing
+    }
+  }
+
+  claim if fails NoPackage(stop) { not stays_in_service(stop.engine, plan, day) }
+
+  // Every other one comes off and is rebuilt.
+  spec usual = plan.policy.target(plan.deal.return_conditions, plan.rest_of_lease(flight))
+  claim if succeeds {
+    every at, before in old @members {
+      if not stays_in_service(before.engine, plan, day) {
+        not @members[at].is_on_wing and @members[at].engine.meets(usual)
+      }
+    }
+  }
 
   // Each is rebuilt to the policy's target.
   claim before shop.visit(_, _, _, asked, _) {
@@ -421,6 +460,8 @@ fn Member.fly(edit self, flight: Flight, hazards: [Damage]) {
   proved require @engine.has_part_life(1)
   claim flew_once(old @engine.parts, @engine.parts) and @is_on_wing == old @is_on_wing
   claim total_flown(@engine.parts) == total_flown(old @engine.parts) + @engine.parts.size
+  claim @usage.flights == old @usage.flights + 1
+    and @usage.minutes == old @usage.minutes + flight.minutes
 
   @engine.fly(@luck.wear(flight.wear))
   @usage.flights += 1

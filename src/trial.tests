@@ -356,6 +356,7 @@ data CloseCall {
   return_life: Few,
   taper: Bool,
   is_target_low: Bool,
+  fly_on_weeks: Few?,
 }
 
 fn CloseCall.deal(self) -> Deal {
@@ -383,6 +384,7 @@ fn CloseCall.deal(self) -> Deal {
     target_part_flights: if @is_target_low { 1 } else { 100 },
     taper: @taper,
     return_check_days: visits * @shop_days + @days_to_spare,
+    fly_on_days: 7 * (@fly_on_weeks else 0),
   }
 
   deal
