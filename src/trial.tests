@@ -318,6 +318,14 @@ fn Trial.events_before(self, end: Int) -> List<Event> {
   })
 }
 
+fn stop_before(plan: Plan, end: Int) -> NoPackage? {
+  _ = run(plan, 1) catch stop {
+    if stop.day < end { return stop }
+  }
+
+  none
+}
+
 test "before the last days, a lease is flown as it would be without flying on" (
   choices: Choices,
   days: Small,
@@ -328,16 +336,10 @@ test "before the last days, a lease is flown as it would be without flying on" (
   usual = Plan.new(deal, deal.policies[0], seed)
   late = Plan.new(deal, Policy { ..deal.policies[0], fly_on_days: days }, seed)
   first = deal.lease_days() - days
-  expected = run(usual, 1) catch stop {
-    if stop.day < first { expect run(late, 1) fails NoPackage { day: stop.day, .. } }
-    return
-  }
+  expect stop_before(late, first) == stop_before(usual, first)
 
-  flown = run(late, 1) catch stop {
-    expect stop.day >= first
-    return
-  }
-
+  expected = run(usual, 1) catch _ { return }
+  flown = run(late, 1) catch _ { return }
   expect flown.events_before(first) == expected.events_before(first)
   if flown.flown_on().is_empty() { expect flown == expected }
 }
