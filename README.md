@@ -54,7 +54,9 @@ A deal is one JSON file. Start from [the example](examples/narrowbody.json). A f
 A package meets a target if it leaves enough margin, and opens every module that's damaged or holds a part with too little life. Such a part goes on the shelf with its count. It gives way to the shelved part that has the least life to spare, or else to a new one.
 
 ### The return check
-An engine needs a visit if it's short of today's target, which is the return conditions plus the forecast for every flight that's left. Only packages that have it back by the day of the return count.
+An engine needs a visit if it's damaged or short of today's target. That's the return conditions, plus the forecast for every flight that's left, plus `cushion_c`. If `remove_below_c` is above the return's margin, it takes that margin's place, even for an engine that would fly on. Once no flight is left, the target is just the return conditions.
+
+Only packages that have the engine back by the day of the return count.
 
 1. If any of them meets today's target, the cheapest that does is used.
 2. Otherwise each is judged by what the engine would need on the day that it's back, and one that would change nothing is left out. Any change counts, however slight. The cheapest that meets its own need is used, and that need is the visit's target.
@@ -86,20 +88,29 @@ A trial is short in a kind of fund if any engine has a shortfall there. Each rat
 The next two tables show each kind of fund at the deal's own rate, and the last shows both together by lease year. Their money is summed over the engines and averaged over the trials. If the deal has `reserves`, the logbook shows what the funds pay at each visit, and what's left at the return.
 
 ## What's proved, and what's tested
-These are proved for every deal and seed, in a run that gets as far as its answer. That a run does finish, and without a panic, is only tested.
+The rules below are proved for every deal and seed, except where they say "only tested". They all rest on these jobs, which are only tested:
 
-- **Flight limits.** No part ever flies beyond its flight limit. Every engine is delivered and returned with one part of each of the deal's kinds, under the deal's limits.
-- **Counts.** A flight adds one to each part on the wing, and to no other. A shop visit moves parts between the engine and the shelf without losing one, copying one or changing a count. At the end of a lease, the counts add up to those delivered plus one for each part on the wing on each flight. Looking up a part's delivered count in the deal is only tested.
-- **Packages.** An unfit engine's visit uses the cheapest of the deal's packages that meets its target, and is refused only if none does. After any visit the engine meets its target. A visit takes the package's days, and adds no margin beyond the package's. A usual visit has the policy's own target, unless the policy tapers. A tapered target is never higher, and where it's lower it still covers the return conditions and the forecast for the rest of the lease. That forecast, the timing of visits and ties on price are only tested.
-- **The return check.** A visit that it adds ends by the return, and changes the engine's margin, parts or damage. It picks the package and the target by the rules above, and gives up only if no listed package qualifies. The proofs take an engine's need on each day as given. Working that out from the forecast, ties on price, checking an engine only once, and the logbook's line for no visit are only tested.
-- **Flying on.** Whenever the engines are looked over for their usual visits, one that's undamaged and has a flight left on every part stays as it is, if it has the policy's margin or the day is one of the last `fly_on_days`. Such an engine never stops the policy. Every other one comes off and is rebuilt to the usual target, or else the policy stops. The proofs of flight limits, counts and misses cover an engine that flies on like any other. When the engines are looked over, the logbook's line, and that the earlier days are flown exactly as without the field are only tested.
-- **Stopped policies.** A policy has figures only if every one of its trials finishes, and they count as many trials as were asked for. The report is given one entry, with figures or as stopped, for each of the deal's policies. Which entry is whose, which trial is named, and that a policy's figures don't depend on the others are only tested.
-- **Misses.** A trial is a miss exactly when one of its engines ends the lease short of margin or part life, damaged or in the shop. The summary counts every outcome that's a miss, and counts it under each of its shortfalls. Its first miss is the first trial that misses when it's flown alone, and it has no misses only if no trial does. The logbook's verdict is "MISS" exactly for a miss. The proofs stop at those numbers and that word: putting them on the page is only tested, and so is the lease's length in days.
-- **Luck.** All three commands fly the deal with the seed that they're given, and read no clock, file or other randomness as they work. An engine's generator is made from the seed, the trial's number, the engine's place in the list and the spread of wear, whatever the policy. Repairs and waiting as a spare draw nothing from it. That a flight draws the same under every policy, and that the draws have the right rates, are only tested.
-- **Reserve rates.** At a quoted rate, at least the share of trials asked for have no shortfall in that kind of fund, and at any lower rate too few do. The quote is `none` only if no rate that a deal can hold would do. The count of short trials is that at the deal's own rate, and the count of return misses is exact. A trial is flown the same at any rates, or with none. That opening balances don't change it either is only tested.
-- **Funds.** No fund goes below zero, and its opening balance plus what's paid in equals what's paid out plus what's left. In a trial, every bill for a package or new parts is paid or short in its own engine's fund, or else is for damage and isn't claimed. These proofs and those of the rates take a trial's record of its visits as given. That each visit records the right engine, minutes and flights is only tested. So are which field of the deal feeds which fund, the amount paid in, the sums over trials, the averages, the years and the printed lines.
-- **Spreads.** The least, P10, median, P90 and most of a list of figures are what their names say. Which figures go in, and which column each lands in, are only tested.
+- Reading the deal and the options, finishing without a panic, and printing each figure in its place.
+- The lease's length in days, the timetable, each flight's wear and the forecasts.
+- Which engines fly, on which day each comes off or has its return check, and that it stays off the wing while it's in the shop.
+- Recording every visit, with the right engine, cause, bill, hours and flights.
+- The costs, grounded days and wasted life.
 
-Also only tested are the timetable and each flight's wear, which engines fly and on which day they come off, and the costs, grounded days and wasted life. Besides hand-worked cases, there's a separate plain model (src/model.tests), which is compared with whole trials on generated deals with mixed routes. Every line of the two reports and of the logbook is compared with the model's too (src/model_report.tests), on a deal whose trials differ widely and miss in every way, and all are also compared on generated deals, including reports in which some policies stop. The model pays into the funds flight by flight, and finds a rate by trying it. It shares the program's library of random numbers, and its reading of the spec. Apart from the model, generated leases with no surprises have to end without a miss if the return check allows for the shop's days, whether or not they fly on. Scripts run the built program on the example and on the largest numbers.
+The rules:
+
+- **Flight limits.** No part ever flies beyond its flight limit. Every engine is delivered and returned with one part of each of the deal's kinds.
+- **Counts.** A flight adds one to each part on the wing, and to no other. A shop visit never loses a part, copies one or changes a count. At the end of a lease, the counts add up to those delivered plus those flown. Looking up a part's delivered count, and choosing between a shelved part and a new one, are only tested.
+- **Packages.** A usual visit takes the cheapest of the deal's packages that meets its target, and finds one whenever there is one. After any visit the engine meets its target, has gained no margin beyond the package's, and is due back after the package's days. Ties on price, here and at the return check, are only tested.
+- **Targets.** A usual visit has the policy's own target, unless the policy tapers. A tapered target is never higher. Where it's lower, it still covers the return conditions and the forecast for the rest of the lease.
+- **The return check.** A visit that it adds ends by the return, and changes the engine's margin, parts or damage. It picks the package by the three numbered rules above, and gives up only if no listed package qualifies. Working out what an engine needs on a given day, and checking each engine just once, are only tested.
+- **Flying on.** An engine has no usual visit, and can't stop the policy, if it's undamaged, has a flight left on every part, and either has `remove_below_c` of margin or is in the last `fly_on_days`. When the engines are looked over, every other one is rebuilt to the usual target, or else the policy stops. The other rules here cover an engine that flies on too. That the earlier days are flown exactly as without the field is only tested.
+- **Stopped policies.** A policy has figures only if every one of its trials finishes, and they count as many trials as were asked for. There are as many entries, with figures or stopped, as the deal has policies. It's only tested that each entry is the right policy's and doesn't depend on the others, that a policy stops only for want of a package, and that the right trial is named.
+- **Misses.** A trial is a miss exactly when one of its engines ends the lease short of margin or part life, damaged or in the shop. The logbook's verdict is "MISS" for just those trials, and `reserves` counts them exactly. `compare` finds no misses only if there are none, and its "first trial" is the first that misses. Its counts, in all and by kind of miss, are proved to tally the results that they're given, but passing on every trial's result unchanged is only tested.
+- **Luck.** All three commands use the seed that they're given, and no clock or other randomness. An engine's random numbers come from the seed, the trial's number, the engine's place in the list and the spread of wear, whatever the policy. Repairs and waiting as a spare use up none of them. That a flight draws the same under every policy, and that the draws have the right rates, are only tested.
+- **Reserve rates.** At a quoted rate, at least the share of trials asked for have no shortfall in that kind of fund, and at any lower rate too few do. The quote is `none` only if no rate that a deal can hold would do. "Trials short" is the exact count at the deal's own rate. A trial is flown the same at any rates, or with none. That opening balances don't change the flying is only tested.
+- **Funds.** No fund goes below zero, and its opening balance plus what's paid in equals what's paid out plus what's left. Each recorded bill for a package or new parts is paid or short in its own engine's fund, or else is for damage and isn't claimed. Which of the deal's rates and balances feeds which fund, here and in the quotes, is only tested. So are the amount paid in, the sums over trials, the averages and the years.
+- **Spreads.** The least and the most are what their names say. P10, the median and P90 are the lowest figures that at least 10%, 50% and 90% of the trials didn't exceed. Which figures go in is only tested.
+
+The tests have hand-worked cases, and a separate plain model (src/model.tests), which is compared with whole trials on generated deals with mixed routes. Every line of the two reports and of the logbook is compared with the model's too (src/model_report.tests), on a deal whose trials differ widely and miss in every way, and all are also compared on generated deals, including reports in which some policies stop. The model pays into the funds flight by flight, and finds a rate by trying it. It shares the program's library of random numbers, and its reading of the spec. Apart from the model, generated leases with no surprises have to end without a miss if the return check allows for the shop's days, whether or not they fly on. Scripts run the built program on the example and on the largest numbers.
 
 Checked at run time: a deal is refused if a number is out of range, a name is unknown, two parts, engines, packages or policies share a name, or a part arrives beyond its limit.
