@@ -325,3 +325,83 @@ test "an engine that flies on needs no package, even when the return check gives
 
     """
 }
+
+test "in the last days, the return check leaves alone an engine that will pass under remove_below_c" {
+  var deal = fly_on_deal()
+  deal.engines[0].margin_c = 34
+  deal.policies[0].fly_on_days = 20
+  deal.policies[0].return_check_days = 20
+  expect logbook_of(deal) == """
+    Policy p, trial 1, seed 1
+
+    No shop visits
+
+    Return after day 30: conditions met
+      engine A, 4.00 C: passes
+        disk #1 (130 flown, 870 left)
+
+    Flights: 30
+    Grounded days: 0
+    Part life thrown away: 0 flights
+    Total cost: 0
+
+    """
+}
+
+test "in the last days, a package only has to leave an engine enough for the return" {
+  var deal = fly_on_deal()
+  deal.packages.push(Package { name: "wash", price: 100, days: 2, restores_margin_to_c: 7 })
+  deal.policies[0].return_check_days = 5
+  expect logbook_of(deal) == """
+    Policy p, trial 1, seed 1
+
+    Day 21: engine A is due for the shop, but flies on
+    Day 26: engine A goes to the shop (return check)
+      target: 6.00 C, and 53 flights left on every part
+      package: wash, for 100, in 2 days
+      margin: -1.00 C to 7.00 C
+
+    Return after day 30: conditions met
+      engine A, 4.00 C: passes
+        disk #1 (128 flown, 872 left)
+
+    Flights: 28
+    Grounded days: 2
+    Part life thrown away: 0 flights
+    Total cost: 120
+
+    """
+}
+
+test "in the last days, a tapered visit buys only the margin that the return needs" {
+  var deal = fly_on_deal()
+  deal.engines[0] = DeliveredEngine { name: "A", margin_c: 34, flown: 980 }
+  deal.packages.push(Package {
+    name: "swap",
+    price: 100,
+    days: 2,
+    restores_margin_to_c: none,
+    opens: ["core"],
+  })
+
+  deal.policies[0].taper = true
+  expect logbook_of(deal) == """
+    Policy p, trial 1, seed 1
+
+    Day 21: engine A goes to the shop (part limit)
+      target: 13.00 C, and 60 flights left on every part
+      package: swap, for 100, in 2 days
+      margin: 14.00 C to 14.00 C
+      disk: out #1 (1,000 flown, 0 left), in #2 (0 flown, 1,000 left), bought for 600
+
+    Return after day 30: conditions met
+      engine A, 6.00 C: passes
+        disk #2 (8 flown, 992 left)
+
+    Flights: 28
+    Grounded days: 2
+    Part life thrown away: 0 flights
+    Total cost: 720
+
+    """
+}
