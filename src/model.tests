@@ -302,30 +302,34 @@ fn Model.flights_by(self, day: Int) -> Int {
   day * @deal.routes.sum(route => route.flights_per_week) / 7
 }
 
-// The margin and the part life that an engine needs before this flight, to be returned.
-fn Model.needs(self, flight: Int) -> (Celsius, Int) {
+// The margin and the part life that an engine needs before this flight, to be returned. The day is
+// that of its check, or of the start of its tapered visit.
+fn Model.needs(self, day: Int, flight: Int) -> (Celsius, Int) {
   conditions = @deal.return_conditions
   to_go = @flights_by(@days) - flight
   var margin: Celsius = conditions.margin_c
   if to_go > 0 {
-    margin = max(margin, @policy.remove_below_c) + @policy.cushion_c
+    if not @is_late(day) { margin = max(margin, @policy.remove_below_c) }
+    margin += @policy.cushion_c
   }
 
   (margin + @wear_to_go[flight], conditions.part_flights + to_go)
 }
 
 // As the logbook numbers them, the last 10 days of 30 are 21 to 30.
-fn Model.is_excused(self, day: Int, engine: Int) -> Bool {
+fn Model.is_late(self, day: Int) -> Bool {
   first = @days - @policy.fly_on_days + 1
   first <= day + 1 <= @days
-    and @engines[engine].broken.is_empty()
-    and @short_lines(engine, 1).is_empty()
+}
+
+fn Model.is_excused(self, day: Int, engine: Int) -> Bool {
+  @is_late(day) and @engines[engine].broken.is_empty() and @short_lines(engine, 1).is_empty()
 }
 
 fn Model.mend_before(edit self, day: Int, flight: Int) {
   var margin: Celsius = @policy.target_margin_c, life: Int = @policy.target_part_flights
   if @policy.taper {
-    needs = @needs(flight)
+    needs = @needs(day, flight)
     margin = min(margin, needs.0)
     life = min(life, needs.1)
   }
@@ -359,7 +363,7 @@ fn Model.check(edit self, day: Int) {
 }
 
 fn Model.check_engine(edit self, day: Int, engine: Int) {
-  (margin, life) = @needs(@flights_by(day))
+  (margin, life) = @needs(day, @flights_by(day))
   if @is_good(engine, margin, life) { return }
 
   in_time = @by_price().filter(package => package.days <= @days - day)
@@ -370,7 +374,7 @@ fn Model.check_engine(edit self, day: Int, engine: Int) {
   }
 
   for package in in_time {
-    (own_margin, own_life) = @needs(@flights_by(day + package.days))
+    (own_margin, own_life) = @needs(day, @flights_by(day + package.days))
     if not @would_do(package, engine, own_margin, own_life) { continue }
 
     // A visit is tried on a copy, to see whether it changes anything.

@@ -7,7 +7,7 @@ import ./policy { Cause, Policy }
 import ./return_check
 import ./shop { Work }
 import ./timetable { Flight, Outlook, Timetable }
-import ./units { Margin, Name }
+import ./units { Celsius, Margin, Name }
 
 // What all of a policy's trials share.
 pub data Plan { deal: Deal, policy: Policy, timetable: Timetable, seed: Int }
@@ -22,6 +22,8 @@ fn Plan.rest_of_lease(self, next_flight: Int) -> Outlook {
 
 // What an engine needs as this day begins, to make every flight that's left and then be returned.
 pub fn Plan.need_on(self, day: Int) -> Standard {
+  claim result.margin == margin_needed(self, day, @rest_of_lease(@timetable.flights_before(day)))
+
   @policy.return_standard(@deal.return_conditions, @rest_of_lease(@timetable.flights_before(day)))
 }
 
@@ -90,6 +92,14 @@ spec fn are_checks_in_time(events: [Event], deal: Deal) -> Bool {
 // The logbook numbers days from 1, and the last of them is the lease's length.
 spec fn is_in_last_days(plan: Plan, day: Int) -> Bool {
   day + 1 > plan.deal.lease_days() - plan.policy.fly_on_days
+}
+
+// The margin to aim for on this day, if the engine then has the rest of these flights to make.
+spec fn margin_needed(plan: Plan, day: Int, rest: Outlook) -> Celsius {
+  at_return = plan.deal.return_conditions.margin_c
+  if rest.flights == 0 { return at_return }
+  if is_in_last_days(plan, day) { return at_return + rest.wear + plan.policy.cushion_c }
+  max(at_return, plan.policy.remove_below_c) + rest.wear + plan.policy.cushion_c
 }
 
 // It could make another flight, if margin didn't matter.
@@ -276,6 +286,14 @@ fn Fleet.repair_unfit(edit self, plan: Plan, day: Int, flight: Int) {
   // Each is rebuilt to the policy's target.
   claim before shop.visit(_, _, _, asked, _) {
     asked == plan.policy.target(plan.deal.return_conditions, plan.rest_of_lease(flight))
+  }
+
+  // A tapered visit aims for just the margin that's needed, up to the policy's own target.
+  claim before shop.visit(_, _, _, asked, _) {
+    if plan.policy.taper {
+      asked.margin
+        == min(plan.policy.target_margin_c, margin_needed(plan, day, plan.rest_of_lease(flight)))
+    }
   }
 
   for place, edit member in @members {

@@ -344,6 +344,21 @@ test "before the last days, a lease is flown as it would be without flying on" (
   if flown.flown_on().is_empty() { expect flown == expected }
 }
 
+test "if the last days are the whole lease, remove_below_c changes no visit" (
+  choices: Choices,
+  seed: Int,
+) {
+  deal = choices.deal()
+  lax = Policy { ..deal.policies[0], fly_on_days: deal.lease_days(), remove_below_c: 0 }
+  strict = Policy { ..lax, remove_below_c: lax.target_margin_c }
+  (lax_plan, strict_plan) = (Plan.new(deal, lax, seed), Plan.new(deal, strict, seed))
+  expect stop_before(strict_plan, deal.lease_days()) == stop_before(lax_plan, deal.lease_days())
+
+  expected = run(lax_plan, 1) catch _ { return }
+  flown = run(strict_plan, 1)
+  expect flown.visits() == expected.visits() and flown.engines == expected.engines
+}
+
 type Few = Int where 0 <= it <= 10
 
 // A lease with no surprises, whose return conditions the full package can always meet. Its engines
