@@ -17,6 +17,7 @@
 11. Reserves never change how a lease is flown.
 12. Before a policy's `fly_on_days`, a lease is flown exactly as it would be without that field.
 13. An engine that flies on is inspected like any other at the return, and if it's short, the trial is a miss.
+14. In the last `fly_on_days`, neither the return check's target nor a tapered one depends on `remove_below_c`.
 
 ## Other rules
 - A lease covers one aircraft, with any number of engines and spares. The spares have to meet the return conditions too.

@@ -54,7 +54,7 @@ A deal is one JSON file. Start from [the example](examples/narrowbody.json). A f
 A package meets a target if it leaves enough margin, and opens every module that's damaged or holds a part with too little life. Such a part goes on the shelf with its count. It gives way to the shelved part that has the least life to spare, or else to a new one.
 
 ### The return check
-An engine needs a visit if it's damaged or short of today's target. That's the return conditions, plus the forecast for every flight that's left, plus `cushion_c`. If `remove_below_c` is above the return's margin, it takes that margin's place, even for an engine that would fly on. Once no flight is left, the target is just the return conditions.
+An engine needs a visit if it's damaged or short of today's target. That's the return conditions, plus the forecast for every flight that's left, plus `cushion_c`. If `remove_below_c` is above the return's margin, it takes that margin's place, except in the last `fly_on_days`. Once no flight is left, the target is just the return conditions.
 
 Only packages that have the engine back by the day of the return count.
 
@@ -70,6 +70,10 @@ With `fly_on_days` at 10 in a 30-day lease, the last days are 21 to 30, as the l
 In those days, an engine that's due for its margin stays on the wing, or stays a spare, however low that margin falls. It wears, takes damage and earns reserves as usual, and needs no package. The logbook says so once for each engine, where it would first have gone to the shop.
 
 An engine still has its usual visit if a module is damaged, or if a part has no flights left, since no part may fly beyond its limit. The return check takes an engine that's flying on as it finds it, and can still add a visit. At the return, it's inspected like any other.
+
+In the last days, `remove_below_c` plays no part in the return check's target or in a tapered one. The margin needed is the return's, plus the forecast wear, plus `cushion_c`. This goes by the day on which the engine is really checked, or its tapered visit starts, so it covers a check that waited until those days for an engine in the shop.
+
+**A check or visit before the last days still allows for `remove_below_c`, even if its package would end within them.** So an engine can be rebuilt then, or given up on, for margin that it wouldn't have needed. A `fly_on_days` of at least `return_check_days` avoids that for the return check.
 
 ## Reserves
 Every engine, spares included, has two funds of its own. The restoration fund earns `per_hour` for the time that the engine flies, and pays for its packages. The parts fund earns `per_flight`, and pays for its new parts. A visit claims from them as it starts, unless its cause is damage. A fund pays as much as it holds, and the rest is a shortfall, which later earnings don't repay. Grounding, penalties and shelved parts never touch a fund.

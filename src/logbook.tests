@@ -287,7 +287,7 @@ test "the return check takes an engine that's flying on as it finds it" {
 
     Day 21: engine A is due for the shop, but flies on
     Day 26: engine A goes to the shop (return check)
-      target: 10.00 C, and 55 flights left on every part
+      target: 8.00 C, and 55 flights left on every part
       package: wash, for 100, in 2 days
       margin: -1.00 C to 12.00 C
 
@@ -402,6 +402,110 @@ test "in the last days, a tapered visit buys only the margin that the return nee
     Grounded days: 2
     Part life thrown away: 0 flights
     Total cost: 720
+
+    """
+}
+
+test "a return check on the day before the last days still aims for remove_below_c" {
+  var deal = fly_on_deal()
+  deal.engines[0].margin_c = 34
+  deal.policies[0].fly_on_days = 19
+  deal.policies[0].return_check_days = 20
+  expect logbook_of(deal) == """
+    Policy p, trial 1, seed 1
+
+    Day 11: engine A goes to the shop (return check)
+      target: 25.00 C, and 70 flights left on every part
+      package: restore, for 1,000, in 15 days
+      margin: 24.00 C to 40.00 C
+
+    Return after day 30: conditions met
+      engine A, 35.00 C: passes
+        disk #1 (115 flown, 885 left)
+
+    Flights: 15
+    Grounded days: 15
+    Part life thrown away: 0 flights
+    Total cost: 1,150
+
+    """
+}
+
+test "the return check keeps its cushion in the last days" {
+  var deal = fly_on_deal()
+  deal.engines[0].margin_c = 34
+  deal.policies[0].fly_on_days = 20
+  deal.policies[0].return_check_days = 20
+  deal.policies[0].cushion_c = 1.5
+  expect logbook_of(deal) == """
+    Policy p, trial 1, seed 1
+
+    Day 11: engine A goes to the shop (return check)
+      target: 24.50 C, and 70 flights left on every part
+      package: restore, for 1,000, in 15 days
+      margin: 24.00 C to 40.00 C
+
+    Return after day 30: conditions met
+      engine A, 35.00 C: passes
+        disk #1 (115 flown, 885 left)
+
+    Flights: 15
+    Grounded days: 15
+    Part life thrown away: 0 flights
+    Total cost: 1,150
+
+    """
+}
+
+test "a return check that waits until the last days for an engine goes by the day that it's made" {
+  var deal = fly_on_deal()
+  deal.engines[0].margin_c = 10
+  deal.packages = [
+    core_package("restore", 1000, days: 15, restores: 12),
+    Package { name: "quick", price: 2000, days: 2, restores_margin_to_c: 40 },
+  ]
+  deal.policies[0].target_margin_c = 12
+  deal.policies[0].return_check_days = 20
+  expect logbook_of(deal) == """
+    Policy p, trial 1, seed 1
+
+    Day 7: engine A goes to the shop (margin)
+      target: 12.00 C, and 100 flights left on every part
+      package: restore, for 1,000, in 15 days
+      margin: 4.00 C to 12.00 C
+    Day 30: engine A is due for the shop, but flies on
+
+    Return after day 30: conditions met
+      engine A, 3.00 C: passes
+        disk #1 (115 flown, 885 left)
+
+    Flights: 15
+    Grounded days: 15
+    Part life thrown away: 0 flights
+    Total cost: 1,150
+
+    """
+}
+
+test "an earlier return check aims for remove_below_c even if a package would end in the last days" {
+  var deal = fly_on_deal()
+  deal.packages.push(Package { name: "wash", price: 100, days: 4, restores_margin_to_c: 12 })
+  deal.policies[0].return_check_days = 12
+  expect logbook_of(deal) == """
+    Policy p, trial 1, seed 1
+
+    Day 19: engine A gets no visit (return check): no package would have it ready
+    Day 21: engine A is due for the shop, but flies on
+    No shop visits
+
+    Return after day 30: MISS
+      engine A, -6.00 C: low margin
+        disk #1 (130 flown, 870 left)
+
+    Flights: 30
+    Grounded days: 0
+    Part life thrown away: 0 flights
+    Total cost: 500
 
     """
 }

@@ -16,8 +16,8 @@ spec fn suits_today(package: Package, plan: Plan, engine: Engine, day: Int) -> B
 
 spec fn suits_its_own_need(package: Package, plan: Plan, engine: Engine, day: Int) -> Bool {
   is_timely(package, plan, day)
-    and is_enough(package, engine, plan.need_on(day + package.days))
-    and does_work(package, engine, plan.need_on(day + package.days))
+    and is_enough(package, engine, plan.need_on(day, package.days))
+    and does_work(package, engine, plan.need_on(day, package.days))
 }
 
 pub fn decide(plan: Plan, engine: Engine, day: Int) -> Decision {
@@ -43,7 +43,7 @@ pub fn decide(plan: Plan, engine: Engine, day: Int) -> Decision {
 
   // Otherwise it's the cheapest that meets the engine's need on the day that it's back.
   claim if result is :rebuild(package, target) and not is_today_in_reach {
-    target == plan.need_on(day + package.days)
+    target == plan.need_on(day, package.days)
       and suits_its_own_need(package, plan, engine, day)
       and every other in packages {
         if suits_its_own_need(other, plan, engine, day) { package.price <= other.price }
@@ -65,10 +65,10 @@ pub fn decide(plan: Plan, engine: Engine, day: Int) -> Decision {
 
   // An engine makes no flights in the shop, so it needs less by the time that it's back.
   qualified = timely.filter(package => {
-    need = plan.need_on(day + package.days)
+    need = plan.need_on(day, package.days)
     package.reaches(engine, need) and package.changes(engine, need)
   })
 
   package = shop.cheapest(qualified) else return :no_package
-  :rebuild(package, plan.need_on(day + package.days))
+  :rebuild(package, plan.need_on(day, package.days))
 }

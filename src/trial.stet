@@ -20,11 +20,18 @@ fn Plan.rest_of_lease(self, next_flight: Int) -> Outlook {
   @timetable.outlook(next_flight, @deal.lease_days())
 }
 
-// What an engine needs as this day begins, to make every flight that's left and then be returned.
-pub fn Plan.need_on(self, day: Int) -> Standard {
-  claim result.margin == margin_needed(self, day, @rest_of_lease(@timetable.flights_before(day)))
+fn Plan.days_left(self, day: Int) -> Int { @deal.lease_days() - day }
 
-  @policy.return_standard(@deal.return_conditions, @rest_of_lease(@timetable.flights_before(day)))
+// What an engine that's checked on this day needs, to make every flight that's left and then be
+// returned. With `shop_days`, it's what the engine needs once it's back from a visit of that
+// length.
+pub fn Plan.need_on(self, day: Int, shop_days: Int = 0) -> Standard {
+  // The day of the check decides whether remove_below_c counts, whenever the engine is back.
+  claim result.margin
+    == margin_needed(self, day, @rest_of_lease(@timetable.flights_before(day + shop_days)))
+
+  rest = @rest_of_lease(@timetable.flights_before(day + shop_days))
+  @policy.return_standard(@deal.return_conditions, rest, @days_left(day))
 }
 
 // What happened in a trial, and how it left the engines and the shelf.
@@ -274,7 +281,8 @@ fn Fleet.repair_unfit(edit self, plan: Plan, day: Int, flight: Int) {
   claim if fails NoPackage(stop) { not stays_in_service(stop.engine, plan, day) }
 
   // Every other one comes off and is rebuilt.
-  spec usual = plan.policy.target(plan.deal.return_conditions, plan.rest_of_lease(flight))
+  spec usual =
+    plan.policy.target(plan.deal.return_conditions, plan.rest_of_lease(flight), plan.days_left(day))
   claim if succeeds {
     every at, before in old @members {
       if not stays_in_service(before.engine, plan, day) {
@@ -284,9 +292,7 @@ fn Fleet.repair_unfit(edit self, plan: Plan, day: Int, flight: Int) {
   }
 
   // Each is rebuilt to the policy's target.
-  claim before shop.visit(_, _, _, asked, _) {
-    asked == plan.policy.target(plan.deal.return_conditions, plan.rest_of_lease(flight))
-  }
+  claim before shop.visit(_, _, _, asked, _) { asked == usual }
 
   // A tapered visit aims for just the margin that's needed, up to the policy's own target.
   claim before shop.visit(_, _, _, asked, _) {
@@ -298,13 +304,17 @@ fn Fleet.repair_unfit(edit self, plan: Plan, day: Int, flight: Int) {
 
   for place, edit member in @members {
     cause = plan.policy.removal_cause(member.engine) else continue
-    if plan.policy.flies_on(cause, plan.deal.lease_days() - day) {
+    if plan.policy.flies_on(cause, plan.days_left(day)) {
       if not member.has_flown_on { @events.push(:flies_on(day, member.engine.name)) }
       member.has_flown_on = true
       continue
     }
 
-    target = plan.policy.target(plan.deal.return_conditions, plan.rest_of_lease(flight))
+    target = plan.policy.target(
+      plan.deal.return_conditions,
+      plan.rest_of_lease(flight),
+      plan.days_left(day),
+    )
     work = shop.visit(edit member.engine, edit @shelf, plan.deal.packages, target, day)
       else fail NoPackage {
         policy: plan.policy.name,

@@ -341,7 +341,11 @@ test "before the last days, a lease is flown as it would be without flying on" (
   expected = run(usual, 1) catch _ { return }
   flown = run(late, 1) catch _ { return }
   expect flown.events_before(first) == expected.events_before(first)
-  if flown.flown_on().is_empty() { expect flown == expected }
+
+  // The last days are the same too, unless an engine flies on or a target can be lower in them.
+  can_aim_lower = late.policy.remove_below_c > deal.return_conditions.margin_c
+    and (late.policy.taper or late.policy.return_check_days is not none)
+  if flown.flown_on().is_empty() and not can_aim_lower { expect flown == expected }
 }
 
 test "if the last days are the whole lease, remove_below_c changes no visit" (
