@@ -296,6 +296,18 @@ test "an engine that falls due again after a visit flies on without a second rec
   expect trial.engines[0].margin == Margin(-8)
 }
 
+test "an engine that a tapered visit leaves under remove_below_c flies on only once it's back" {
+  var deal = fly_on_deal()
+  (shop_days, flown_on) = each((2, "2 A"), (29, "29 A"), (30, ""))
+  deal.wear.c_per_1000_flights = 0.0
+  deal.engines[0] = DeliveredEngine { name: "A", margin_c: 4, flown: 1000 }
+  deal.packages = [samples.core_package("swap", 100, days: shop_days, restores: 0)]
+  deal.policies[0].taper = true
+  deal.policies[0].fly_on_days = 30
+  trial = fly_lease(deal)
+  expect trial.log() == ["0 A part_limit swap"] and trial.flown_on().join(", ") == flown_on
+}
+
 // The engine is due after its flight on day 13, and the next is on day 20. The check is on day 16.
 test "whether an engine flies on goes by the day that the return check would send it" {
   var deal = fly_on_deal()
