@@ -335,7 +335,7 @@ fn Model.mend_before(edit self, day: Int, flight: Int) {
   }
 
   for at in 0..@engines.size {
-    if @is_good(at, @policy.remove_below_c, 1) { continue }
+    if @engines[at].shop_days_left > 0 or @is_good(at, @policy.remove_below_c, 1) { continue }
     if @is_excused(day, at) {
       if not @engines[at].was_excused { @remark(day, at, flies_on: true) }
       @engines[at].was_excused = true

@@ -375,6 +375,35 @@ test "if the last days are the whole lease, remove_below_c changes no visit" (
   expect flown.visits() == expected.visits() and flown.engines == expected.engines
 }
 
+test "nothing is recorded of an engine while it's in the shop" (choices: Choices, seed: Int) {
+  // Only the dearest package clears the strict policy's remove_below_c, so visits leave engines
+  // due.
+  deal = choices.deal()
+  drawn = deal.policies[0]
+  strict = Policy {
+    ..drawn,
+    remove_below_c: 80,
+    target_margin_c: 80,
+    taper: true,
+    fly_on_days: 100,
+  }
+
+  trial = run(Plan.new(deal, each(drawn, strict), seed), 1) catch _ { return }
+  var back_on = Map<Text, Int>()
+  for event in trial.events {
+    match event {
+      :visit(visit) => {
+        expect visit.day >= (back_on.get(visit.engine) else 0)
+        back_on[visit.engine] = visit.day + visit.work.package.days
+      }
+      :no_visit(day, engine) | :flies_on(day, engine) => {
+        expect day >= (back_on.get(engine) else 0)
+      }
+      :year_end(_) => {}
+    }
+  }
+}
+
 type Few = Int where 0 <= it <= 10
 
 // A lease with no surprises, whose return conditions the full package can always meet. Its engines
