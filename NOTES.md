@@ -27,7 +27,7 @@
 - Unless it flies on, an engine goes to the shop just before the first flight that it isn't fit for. So one that's damaged on the lease's last flight misses, unless its return check is still to come. From the day of the return check on, it goes without waiting for the day of that flight.
 - Margin can go under `remove_below_c`, and under zero, on the last flight before a visit. An engine that flies on has no floor to its margin.
 - Whether an engine flies on goes by the day on which its visit would start. So one that the return check sends early, just before the last days, still goes.
-- The logbook says only once that an engine flies on, even if it has a visit and then falls due again.
+- The logbook says only once that an engine flies on, even if it has a visit and then falls due again. A tapered visit in the last days can leave an engine under `remove_below_c`, and the logbook doesn't say that it flies on until it's back from the shop.
 - A spare is fitted at once and for free, first listed first, and stays on until it needs a visit itself. The shop takes any number of engines at a time.
 - A day is grounded if it ends with the aircraft short of an engine, whether or not it had flights.
 - Of packages with the same price, the quickest is used, and then the first listed. No package lowers a margin.

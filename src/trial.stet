@@ -305,6 +305,9 @@ fn Fleet.repair_unfit(edit self, plan: Plan, day: Int, flight: Int) {
   for place, edit member in @members {
     cause = plan.policy.removal_cause(member.engine) else continue
     if plan.policy.flies_on(cause, plan.days_left(day)) {
+      // A tapered visit can leave an engine due, but it doesn't fly on until it's back.
+      if member.engine.is_in_shop(day) { continue }
+
       if not member.has_flown_on { @events.push(:flies_on(day, member.engine.name)) }
       member.has_flown_on = true
       continue
