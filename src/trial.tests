@@ -5,7 +5,7 @@ import ./model { Choices, Small }
 import ./samples { fly_on_deal, small_deal }
 import ./summary { TrialCount }
 import ./timetable { Route }
-import ./units { Celsius, Days, Flights }
+import ./units { Celsius, Days, Degrees, Flights }
 
 fn fly_lease(deal: Deal) -> Trial { run(Plan.new(deal, deal.policies[0], 1), 1) }
 
@@ -419,6 +419,7 @@ data CloseCall {
   taper: Bool,
   is_target_low: Bool,
   fly_on_weeks: Few?,
+  is_removal_high: Bool,  // whether remove_below_c is above the return's margin
 }
 
 fn CloseCall.deal(self) -> Deal {
@@ -440,9 +441,11 @@ fn CloseCall.deal(self) -> Deal {
 
   // An engine that's rebuilt to a low target may need a second visit for the return.
   visits = if @is_target_low { 2 } else { 1 }
+  remove_below_c: Degrees = if @is_removal_high { 25 } else { 0 }
   deal.policies[0] = Policy {
     name: "careful",
-    target_margin_c: if @is_target_low { 0 } else { 80 },
+    remove_below_c,
+    target_margin_c: if @is_target_low { remove_below_c } else { 80 },
     target_part_flights: if @is_target_low { 1 } else { 100 },
     taper: @taper,
     return_check_days: visits * @shop_days + @days_to_spare,
