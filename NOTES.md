@@ -1,7 +1,7 @@
 # Notes
 
 ## Open questions
-- **Should an engine fly on when one of its parts has no flights left?** The ticket for `fly_on_days` makes an exception only for damage, but rule 1 outranks it. So such an engine has its usual visit, to the usual target, and stops the policy if no package meets that. This goes for a spare too, since it couldn't serve.
+None.
 
 ## Rules that must always hold
 1. No part ever flies beyond its flight limit.

@@ -69,7 +69,7 @@ With `fly_on_days` at 10 in a 30-day lease, the last days are 21 to 30, as the l
 
 In those days, an engine that's due for its margin stays on the wing, or stays a spare, however low that margin falls. It wears, takes damage and earns reserves as usual, and needs no package. The logbook says so once for each engine, where it would first have gone to the shop.
 
-An engine still has its usual visit if a module is damaged, or if a part has no flights left, since no part may fly beyond its limit. The return check takes an engine that's flying on as it finds it, and can still add a visit. At the return, it's inspected like any other.
+An engine still has its usual visit if a module is damaged, or if a part has no flights left, since no part may fly beyond its limit. That goes for a spare too. The return check takes an engine that's flying on as it finds it, and can still add a visit. At the return, it's inspected like any other.
 
 In the last days, `remove_below_c` plays no part in the return check's target or in a tapered one. The margin needed is the return's, plus the forecast wear, plus `cushion_c`. This goes by the day on which the engine is really checked, or its tapered visit starts, so it covers a check that waited until those days for an engine in the shop.
 

@@ -509,3 +509,34 @@ test "an earlier return check aims for remove_below_c even if a package would en
 
     """
 }
+
+test "a spare with a spent part has its usual visit, even in the last days" {
+  var deal = fly_on_deal()
+  deal.engines = [
+    DeliveredEngine { name: "A", margin_c: 60, flown: 100 },
+    DeliveredEngine { name: "S", margin_c: 10, flown: 1000 },
+  ]
+  deal.return_conditions.part_flights = 0
+  deal.policies[0].fly_on_days = 30
+  expect logbook_of(deal) == """
+    Policy p, trial 1, seed 1
+
+    Day 1: engine S goes to the shop (part limit)
+      target: 20.00 C, and 100 flights left on every part
+      package: restore, for 1,000, in 15 days
+      margin: 10.00 C to 40.00 C
+      disk: out #2 (1,000 flown, 0 left), in #3 (0 flown, 1,000 left), bought for 600
+
+    Return after day 30: conditions met
+      engine A, 30.00 C: passes
+        disk #1 (130 flown, 870 left)
+      engine S, 40.00 C: passes
+        disk #3 (0 flown, 1,000 left)
+
+    Flights: 30
+    Grounded days: 0
+    Part life thrown away: 0 flights
+    Total cost: 1,600
+
+    """
+}
