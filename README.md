@@ -47,7 +47,7 @@ A deal is one JSON file. Start from [the example](examples/narrowbody.json). A f
 | `remove_below_c` (0) | An engine comes off under this margin. It also comes off for damage, or when a part has no flights left |
 | `target_margin_c`, `target_part_flights` | The least margin, and flights left on every part, with which it leaves the shop |
 | `taper` (false) | Lowers that target to what the engine needs to finish the lease and be returned |
-| `return_check_days` (none) | This long before the return, an engine that's forecast to miss is rebuilt to what the return needs. Allow for the package's days, or twice that if the usual target is too low for the return |
+| `return_check_days` (none) | This long before the return, an engine that's forecast to miss is rebuilt to what the return needs. Allow for the package's days, or twice that if the usual target is too low for the return. [Earlier isn't safer](#the-return-check) |
 | `cushion_c` (0) | Extra margin in those two forecasts, which assume the usual wear and no damage |
 | `fly_on_days` (0) | In this many of the lease's last days, an engine that's under `remove_below_c` stays in service. It's a whole number up to 1,000,000 |
 
@@ -63,6 +63,8 @@ Only packages that have the engine back by the day of the return count.
 3. If there's still none, the engine gets no visit and isn't checked again. The logbook says so.
 
 A forecast still counts the flights that an engine will lose as a spare or to grounding. So such an engine can be rebuilt for wear that it never gets, or be given up on though a package would have got it through.
+
+**An earlier return check isn't safer.** It looks at each engine only once, so the more `return_check_days`, the longer that faster wear or damage has to spoil its forecast. In the example, "tapered" misses 10 trials with `return_check_days` 120, and 78 with 730.
 
 ### Flying on
 With `fly_on_days` at 10 in a 30-day lease, the last days are 21 to 30, as the logbook numbers them. A number beyond the lease's length means the whole lease.
@@ -88,6 +90,8 @@ Every engine, spares included, has two funds of its own. The restoration fund ea
     tapered       125         314                61                 144             10
 
 A trial is short in a kind of fund if any engine has a shortfall there. Each rate is the least at which `--cover` percent of the trials (1 to 100, default 90) aren't short, or `none` if no rate would do. An average is all the claims, paid or not, for each engine hour or engine flight, rounded up. Neither depends on the deal's own rates, but only the quoted rate allows for the opening balances. Here "light" is cheap because it nearly always misses the return.
+
+**One engine can set the whole quote,** so give a worn engine or spare its opening balance. Otherwise the rate for every engine has to pay for that one's first visit from the little that it flies beforehand. Add `{"name": "S", "margin_c": 16, "flown": 0}` to the example's engines, and "heavy" goes from 125 per hour to 796. At 4 C it's `none`, since S is rebuilt before it has flown. At 16 C, a `restoration_fund` of 3,300,000 brings the quote back to 125. The report doesn't name the engine, but if the deal has `reserves`, the logbook shows whose fund falls short. In trial 1 with S at 16 C and no balance, its visit has "restoration fund pays 487,740 of 3,300,000".
 
 The next two tables show each kind of fund at the deal's own rate, and the last shows both together by lease year. Their money is summed over the engines and averaged over the trials. If the deal has `reserves`, the logbook shows what the funds pay at each visit, and what's left at the return.
 
