@@ -109,8 +109,8 @@ The rules:
 - **Flight limits.** No part ever flies beyond its flight limit. Every engine is delivered and returned with one part of each of the deal's kinds.
 - **Counts.** A flight adds one to each part on the wing, and to no other. A shop visit never loses a part, copies one or changes a count. At the end of a lease, the counts add up to those delivered plus those flown. Looking up a part's delivered count, and choosing between a shelved part and a new one, are only tested.
 - **Packages.** A usual visit takes the cheapest of the deal's packages that meets its target, and finds one whenever there is one. After any visit the engine meets its target, has gained no margin beyond the package's, and is due back after the package's days. Ties on price, here and at the return check, are only tested.
-- **Targets.** A usual visit has the policy's own target, unless the policy tapers. A tapered target is never higher. Where it's lower, it still covers the return conditions and the forecast for the rest of the lease.
-- **The return check.** A visit that it adds ends by the return, and changes the engine's margin, parts or damage. It picks the package by the three numbered rules above, and gives up only if no listed package qualifies. Working out what an engine needs on a given day, and checking each engine just once, are only tested.
+- **Targets.** A usual visit has the policy's own target, unless the policy tapers. A tapered target is never higher. Where it's lower, it still covers the return conditions and the forecast for the rest of the lease. In the last `fly_on_days`, `remove_below_c` plays no part in the margin of a tapered target or of the return check's. Before them, `fly_on_days` plays none, even in the margin that an engine needs when a package has it back.
+- **The return check.** A visit that it adds ends by the return, and changes the engine's margin, parts or damage. It picks the package by the three numbered rules above, and gives up only if no listed package qualifies. The margin that an engine needs is worked out from the forecast as set out there. The part life that it needs, and checking each engine just once, are only tested.
 - **Flying on.** An engine has no usual visit, and can't stop the policy, if it's undamaged, has a flight left on every part, and either has `remove_below_c` of margin or is in the last `fly_on_days`. When the engines are looked over, every other one is rebuilt to the usual target, or else the policy stops. The other rules here cover an engine that flies on too. That the earlier days are flown exactly as without the field is only tested.
 - **Stopped policies.** A policy has figures only if every one of its trials finishes, and they count as many trials as were asked for. There are as many entries, with figures or stopped, as the deal has policies. It's only tested that each entry is the right policy's and doesn't depend on the others, that a policy stops only for want of a package, and that the right trial is named.
 - **Misses.** A trial is a miss exactly when one of its engines ends the lease short of margin or part life, damaged or in the shop. The logbook's verdict is "MISS" for just those trials, and `reserves` counts them exactly. `compare` finds no misses only if there are none, and its "first trial" is the first that misses. Its counts, in all and by kind of miss, are proved to tally the results that they're given, but passing on every trial's result unchanged is only tested.
@@ -119,6 +119,6 @@ The rules:
 - **Funds.** No fund goes below zero, and its opening balance plus what's paid in equals what's paid out plus what's left. Each recorded bill for a package or new parts is paid or short in its own engine's fund, or else is for damage and isn't claimed. Which of the deal's rates and balances feeds which fund, here and in the quotes, is only tested. So are the amount paid in, the sums over trials, the averages and the years.
 - **Spreads.** The least and the most are what their names say. P10, the median and P90 are the lowest figures that at least 10%, 50% and 90% of the trials didn't exceed. Which figures go in is only tested.
 
-The tests have hand-worked cases, and a separate plain model (src/model.tests), which is compared with whole trials on generated deals with mixed routes. Every line of the two reports and of the logbook is compared with the model's too (src/model_report.tests), on a deal whose trials differ widely and miss in every way, and all are also compared on generated deals, including reports in which some policies stop. The model pays into the funds flight by flight, and finds a rate by trying it. It shares the program's library of random numbers, and its reading of the spec. Apart from the model, generated leases with no surprises have to end without a miss if the return check allows for the shop's days, whether or not they fly on. Scripts run the built program on the example and on the largest numbers.
+The tests have hand-worked cases, and a separate plain model (src/model.tests), which is compared with whole trials on generated deals with mixed routes. Every line of the two reports and of the logbook is compared with the model's too (src/model_report.tests), on a deal whose trials differ widely and miss in every way, and all are also compared on generated deals, including reports in which some policies stop. The model pays into the funds flight by flight, and finds a rate by trying it. It shares the program's library of random numbers, and its reading of the spec. Apart from the model, generated leases with no surprises have to end without a miss if the return check allows for the shop's days, whether or not they fly on. If the last days are the whole lease, `remove_below_c` has to change no visit. Scripts run the built program on the example and on the largest numbers.
 
 Checked at run time: a deal is refused if a number is out of range, a name is unknown, two parts, engines, packages or policies share a name, or a part arrives beyond its limit.
