@@ -540,3 +540,101 @@ test "a spare with a spent part has its usual visit, even in the last days" {
 
     """
 }
+
+test "hours, severity and dust all wear an engine, and the first of the quickest packages is used" {
+  var deal = fly_on_deal()
+  deal.routes[0].severity = 2.0
+  deal.wear.c_per_1000_flights = 100.0
+  deal.wear.c_per_1000_hours = 75.0
+  deal.damage = [
+    Damage { name: "dust", per_1000_flights: 1000.0, margin_loss_c: 0.5, module: none },
+  ]
+  deal.engines[0].margin_c = 14
+  deal.packages = [("slow", 9), ("first", 3), ("second", 3)].map(((name, days)) => {
+    Package { name, price: 1000, days, restores_margin_to_c: 40 }
+  })
+
+  deal.policies[0].fly_on_days = 0
+  expect logbook_of(deal) == """
+    Policy p, trial 1, seed 1
+
+    Day 11: engine A goes to the shop (margin)
+      target: 20.00 C, and 100 flights left on every part
+      package: first, for 1,000, in 3 days
+      margin: 4.00 C to 40.00 C
+
+    Return after day 30: conditions met
+      engine A, 23.00 C: passes
+        disk #1 (127 flown, 873 left)
+
+    Flights: 27
+    Grounded days: 3
+    Part life thrown away: 0 flights
+    Total cost: 1,030
+
+    """
+}
+
+test "the logbook says that an engine flies on the day that it's back from a tapered visit" {
+  var deal = fly_on_deal()
+  deal.wear.c_per_1000_flights = 0.0
+  deal.engines[0] = DeliveredEngine { name: "A", margin_c: 4, flown: 1000 }
+  deal.packages.push(Package {
+    name: "swap",
+    price: 100,
+    days: 2,
+    restores_margin_to_c: none,
+    opens: ["core"],
+  })
+
+  deal.policies[0].taper = true
+  deal.policies[0].fly_on_days = 30
+  expect logbook_of(deal) == """
+    Policy p, trial 1, seed 1
+
+    Day 1: engine A goes to the shop (part limit)
+      target: 3.00 C, and 80 flights left on every part
+      package: swap, for 100, in 2 days
+      margin: 4.00 C to 4.00 C
+      disk: out #1 (1,000 flown, 0 left), in #2 (0 flown, 1,000 left), bought for 600
+    Day 3: engine A is due for the shop, but flies on
+
+    Return after day 30: conditions met
+      engine A, 4.00 C: passes
+        disk #2 (28 flown, 972 left)
+
+    Flights: 28
+    Grounded days: 2
+    Part life thrown away: 0 flights
+    Total cost: 720
+
+    """
+}
+
+test "a check on the day of the return asks for the return conditions, with no cushion" {
+  var deal = fly_on_deal()
+  deal.engines[0].margin_c = 36
+  deal.packages.push(Package { name: "wash", price: 100, days: 0, restores_margin_to_c: 10 })
+  deal.return_conditions.margin_c = 10
+  deal.policies[0].fly_on_days = 0
+  deal.policies[0].return_check_days = 0
+  deal.policies[0].cushion_c = 2
+  expect logbook_of(deal) == """
+    Policy p, trial 1, seed 1
+
+    Day 31: engine A goes to the shop (return check)
+      target: 10.00 C, and 50 flights left on every part
+      package: wash, for 100, in 0 days
+      margin: 6.00 C to 10.00 C
+
+    Return after day 30: conditions met
+      engine A, 10.00 C: passes
+        disk #1 (130 flown, 870 left)
+
+    Flights: 30
+    Grounded days: 0
+    Part life thrown away: 0 flights
+    Total cost: 100
+
+    """
+}

@@ -540,3 +540,49 @@ test "a damaged deal is refused or flown, and never panics" (
   deal = Deal.parse(source) catch _ { return }
   expect compare(deal, Compare { trials: 1 }).failures.all(failure => failure.exit_code == 1)
 }
+
+// In this deal, a tapered visit lets the disk that comes out of A finish the lease in B.
+const handover: Str = embed "../test/handover.json"
+const handover_report: Str = embed "../test/handover.compare.txt"
+const handover_logbook: Str = embed "../test/handover.logbook.txt"
+const handover_reserves: Str = embed "../test/handover.reserves.txt"
+
+test "each command reports on a lease in which a disk is handed over" with scenarios {
+  with_tool(() => {
+    write_file("deal.json", handover)
+    expect run_command("compare deal.json --trials 3") == CommandResult { stdout: handover_report }
+    expect run_command("logbook deal.json --policy tapered")
+      == CommandResult { stdout: handover_logbook }
+
+    var deal = Deal.parse(handover)
+    deal.engines[0].restoration_fund = 500
+    deal.reserves = deals.Reserves { per_hour: 15, per_flight: 10 }
+    deal.policies.truncate(2)
+    expect run_reserves(json.encode(deal), "--trials 2")
+      == CommandResult { stdout: handover_reserves }
+  })
+}
+
+test "a part that's listed by name can't arrive beyond its limit" with scenarios {
+  with_tool(() => {
+    write_file("deal.json", handover.replace(`"disk": 70`, `"disk": 101`))
+    expect run_command("compare deal.json") == refusal(
+      2,
+      `the deal is invalid: "engines[1]": "disk" has flown 101, beyond its limit of 100`,
+    )
+  })
+}
+
+test "a margin that no package restores stops the logbook" with scenarios {
+  var deal = samples.fly_on_deal()
+  deal.engines[0].margin_c = 14
+  deal.policies[0].fly_on_days = 0
+  deal.policies[0].target_margin_c = 41
+  with_tool(() => {
+    write_file("deal.json", json.encode(deal))
+    expect run_command("logbook deal.json --policy p --trial 4") == refusal(
+      1,
+      `policy "p", trial 4, day 11, engine "A": no listed package restores 41 C of margin`,
+    )
+  })
+}
