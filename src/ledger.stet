@@ -2,7 +2,7 @@
 // flown, so they can't change it.
 import ./deal { Deal, DeliveredEngine }
 import ./fund { Fund }
-import ./trial { Event, Usage, Visit }
+import ./record { Event, Usage, Visit }
 import ./units { Price }
 
 // A rate is for one `unit`, and usage is counted in steps: minutes of an hour, or whole flights.

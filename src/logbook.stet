@@ -6,8 +6,9 @@ import ./handback
 import ./ledger { Kind, Ledger, is_claimed }
 import ./outcome { Outcome, misses_return }
 import ./parts { Exchange, Part }
+import ./plan { Plan }
+import ./record { Trial, Visit }
 import ./report { amount }
-import ./trial { Plan, Trial, Visit }
 import ./units { Celsius, Margin }
 
 pub fn write(plan: Plan, number: Int, trial: Trial) -> Text {

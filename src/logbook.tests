@@ -2,6 +2,7 @@ import ./deal { DeliveredEngine, Reserves, SparePart }
 import ./engine { Damage }
 import ./samples { checked_deal, core_package, fly_on_deal }
 import ./shop { Package }
+import ./trial
 
 fn logbook_of(deal: Deal) -> Text {
   plan = Plan.new(deal, deal.policies[0], 1)

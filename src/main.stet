@@ -4,12 +4,14 @@ import io
 import system
 import ./deal { Deal }
 import ./logbook
+import ./plan { Plan }
 import ./pricing { Pricing }
 import ./rate { Cover }
+import ./record { NoPackage }
 import ./report
 import ./reserves_report
 import ./summary { Summary, TrialCount }
-import ./trial { NoPackage, Plan }
+import ./trial
 import ./units { Margin }
 
 // Ages aircraft engines through a proposed lease, to compare repair policies.

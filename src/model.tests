@@ -5,12 +5,13 @@ import ./deal { Deal, DeliveredEngine, Reserves, SparePart }
 import ./engine { Damage }
 import ./handback { ReturnConditions }
 import ./outcome { Outcome }
+import ./plan { Plan }
 import ./policy { Policy }
 import ./samples
 import ./shop { Package }
 import ./summary { TrialCount }
 import ./timetable { Route }
-import ./trial { Plan }
+import ./trial
 import ./units { Celsius, Name }
 
 pub data Line { serial: Int, kind: Int, left: Int, engine: Int?, was_removed: Bool = false }

@@ -3,7 +3,7 @@ import ./deal { Deal }
 import ./handback { Shortfall, falls_short, is_returnable }
 import ./parts { Part }
 import ./policy { Cause }
-import ./trial { Trial, Visit }
+import ./record { Trial, Visit }
 
 pub data Outcome {
   bill: Bill,

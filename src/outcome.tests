@@ -1,6 +1,7 @@
 import ./deal { DeliveredEngine, SparePart }
+import ./plan { Plan }
 import ./samples { small_deal }
-import ./trial { Plan }
+import ./trial
 
 fn outcome_of(deal: Deal) -> Outcome {
   Outcome.new(deal, trial.run(Plan.new(deal, deal.policies[0], 1), 1))

@@ -3,9 +3,11 @@ import parallel
 import ./deal { Deal }
 import ./ledger { Kind, Ledger, Totals, is_enough }
 import ./outcome { Outcome }
+import ./plan { Plan }
 import ./rate { Cover, reaches }
+import ./record { Event }
 import ./summary { Spread, TrialCount, is_missed }
-import ./trial { Event, Plan }
+import ./trial
 import ./units { Name, Price }
 
 // Counts and amounts are totals over all the engines and trials.

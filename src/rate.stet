@@ -1,7 +1,7 @@
 // Finds the least reserve rate that's enough, for one trial and for a share of many.
 import ./deal { DeliveredEngine }
 import ./ledger { Kind, claims_of, is_claimed, is_enough }
-import ./trial { Event }
+import ./record { Event }
 import ./units { Price }
 
 pub type Cover = Int where 1 <= it <= 100

@@ -1,8 +1,9 @@
 import ./deal { Deal, Reserves }
 import ./ledger { Ledger }
 import ./model { Choices }
+import ./plan { Plan }
 import ./samples { small_deal }
-import ./trial { Plan }
+import ./trial
 
 fn events_of(deal: Deal, seed: Int = 1) -> List<Event> {
   trial.run(Plan.new(deal, deal.policies[0], seed), 1).events

@@ -4,8 +4,8 @@ import unicode { Align }
 import ./deal { Deal }
 import ./handback { Shortfall }
 import ./policy { Cause }
+import ./record { NoPackage }
 import ./summary { Spread, Summary }
-import ./trial { NoPackage }
 
 // There's no report if every policy stopped.
 pub fn compare(

@@ -2,8 +2,8 @@
 import ./deal { Deal }
 import ./ledger { Kind, Totals }
 import ./pricing { Pricing }
+import ./record { NoPackage }
 import ./report { amount, mean, titled_table, trial_number }
-import ./trial { NoPackage }
 
 // There's no report if every policy stopped.
 pub fn write(

@@ -1,7 +1,7 @@
 // Decides what the return check does with one engine.
 import ./engine { Engine, Standard }
+import ./plan { Plan }
 import ./shop { Package, does_work, is_enough }
-import ./trial { Plan }
 
 pub type Decision = no_need | rebuild(package: Package, target: Standard) | no_package
 

@@ -2,8 +2,9 @@
 import parallel
 import ./handback { Shortfall }
 import ./outcome { Bill, Outcome, misses_return }
+import ./plan { Plan }
 import ./policy { Cause }
-import ./trial { Plan }
+import ./trial
 import ./units { Name }
 
 // Every outcome is held in memory, for the percentiles.

@@ -1,76 +1,14 @@
 // Flies one lease from delivery to return, flight by flight, under one policy.
 import ./deal { Deal, DeliveredEngine, Reserves, days_in_years }
-import ./engine { Damage, Engine, Standard, flew_once }
+import ./engine { Damage, Engine, flew_once }
 import ./luck { Luck }
 import ./parts { Part, Shelf, total_flown }
-import ./policy { Cause, Policy }
+import ./plan { Plan, is_in_last_days, margin_needed }
+import ./record { Event, NoPackage, Trial, Usage, Visit }
 import ./return_check
-import ./shop { Work }
-import ./timetable { Flight, Outlook, Timetable }
-import ./units { Celsius, Margin, Name }
-
-// What all of a policy's trials share.
-pub data Plan { deal: Deal, policy: Policy, timetable: Timetable, seed: Int }
-
-pub fn Plan.new(deal: Deal, policy: Policy, seed: Int) -> Plan {
-  Plan { deal, policy, timetable: Timetable.new(deal.routes, deal.wear), seed }
-}
-
-fn Plan.rest_of_lease(self, next_flight: Int) -> Outlook {
-  @timetable.outlook(next_flight, @deal.lease_days())
-}
-
-fn Plan.days_left(self, day: Int) -> Int { @deal.lease_days() - day }
-
-// What an engine that's checked on this day needs, to make every flight that's left and then be
-// returned. With `shop_days`, it's what the engine needs once it's back from a visit of that
-// length.
-pub fn Plan.need_on(self, day: Int, shop_days: Int = 0) -> Standard {
-  // The day of the check decides whether remove_below_c counts, whenever the engine is back.
-  claim result.margin
-    == margin_needed(self, day, @rest_of_lease(@timetable.flights_before(day + shop_days)))
-
-  rest = @rest_of_lease(@timetable.flights_before(day + shop_days))
-  @policy.return_standard(@deal.return_conditions, rest, @days_left(day))
-}
-
-// What happened in a trial, and how it left the engines and the shelf.
-pub data Trial {
-  events: List<Event>,
-  grounded_days: Int,
-  flights: Int,
-  engines: List<Engine>,
-  shelved: List<Part>,
-}
-
-pub fn Trial.visits(self) -> List<Visit> {
-  @events.filter_map(event => if event is :visit(visit) { visit } else { none })
-}
-
-pub type Event =
-  | visit(Visit)
-  // The return check found that the engine needs a visit, but no package qualifies.
-  | no_visit(day: Int, engine: Name)
-  // The engine was due for its usual visit and stayed in service. Only the first time is recorded.
-  | flies_on(day: Int, engine: Name)
-  // This has each engine's usage, in the deal's order. The last year ends with the return.
-  | year_end(List<Usage>)
-
-pub data Visit {
-  day: Int,
-  engine: Name,
-  place: Size,   // the engine's place in the deal's list
-  usage: Usage,  // as the visit starts
-  cause: Cause,
-  target: Standard,
-  work: Work,
-}
-
-// How much one engine has flown since delivery.
-pub data Usage { flights: Int = 0, minutes: Int = 0 }
-
-// An engine couldn't fly on, and no listed package would have brought it to the policy's target.
-pub data NoPackage { policy: Name, trial: Int, day: Int, engine: Engine, target: Standard }
+import ./shop
+import ./timetable { Flight }
+import ./units { Margin }
 
 // The counts of all the parts that the deal delivers, added up.
 spec fn flown_before(deal: Deal) -> Int {
@@ -94,19 +32,6 @@ spec fn are_checks_in_time(events: [Event], deal: Deal) -> Bool {
       visit.day + visit.work.package.days <= deal.lease_days()
     }
   }
-}
-
-// The logbook numbers days from 1, and the last of them is the lease's length.
-spec fn is_in_last_days(plan: Plan, day: Int) -> Bool {
-  day + 1 > plan.deal.lease_days() - plan.policy.fly_on_days
-}
-
-// The margin to aim for on this day, if the engine then has the rest of these flights to make.
-spec fn margin_needed(plan: Plan, day: Int, rest: Outlook) -> Celsius {
-  at_return = plan.deal.return_conditions.margin_c
-  if rest.flights == 0 { return at_return }
-  if is_in_last_days(plan, day) { return at_return + rest.wear + plan.policy.cushion_c }
-  max(at_return, plan.policy.remove_below_c) + rest.wear + plan.policy.cushion_c
 }
 
 // It could make another flight, if margin didn't matter.

@@ -2,6 +2,7 @@ import ./deal { DeliveredEngine, SparePart }
 import ./engine { Damage }
 import ./handback
 import ./model { Choices, Small }
+import ./policy { Policy }
 import ./samples { fly_on_deal, small_deal }
 import ./summary { TrialCount }
 import ./timetable { Route }
