@@ -3,10 +3,11 @@ import ./engine { Damage }
 import ./handback
 import ./model { Choices, Small }
 import ./policy { Policy }
+import ./record { Event, NoPackage, Usage }
 import ./samples { fly_on_deal, small_deal }
 import ./summary { TrialCount }
 import ./timetable { Route }
-import ./units { Celsius, Days, Degrees, Flights }
+import ./units { Celsius, Days, Degrees, Flights, Margin }
 
 fn fly_lease(deal: Deal) -> Trial { run(Plan.new(deal, deal.policies[0], 1), 1) }
 
