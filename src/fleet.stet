@@ -1,12 +1,13 @@
 // The engines and the shelf during a trial, and every move that they make.
 import ./deal { Deal, DeliveredEngine }
-import ./engine { Damage, Engine, flew_once }
+import ./engine { Damage, Engine, Standard, flew_once }
 import ./luck { Luck }
 import ./parts { Part, Shelf, total_flown }
 import ./plan { Plan, is_in_last_days, margin_needed }
+import ./policy { Cause }
 import ./record { Event, NoPackage, Usage, Visit }
 import ./return_check
-import ./shop
+import ./shop { Work }
 import ./timetable { Flight }
 import ./units { Margin }
 
@@ -18,6 +19,7 @@ pub type Fleet {
 }
 
 type Member {
+  place: Size,
   engine: Engine,
   luck: Luck,
   usage: Usage = Usage {},
@@ -89,6 +91,7 @@ pub fn Fleet.deliver(plan: Plan, trial: Int) -> Fleet {
 
     fitted = register_parts(edit shelf, plan.deal, delivered)
     members.push(Member {
+      place: at,
       engine: Engine { name: delivered.name, margin: Margin(delivered.margin_c), parts: fitted },
       luck: luck.for_engine(plan.seed, trial, at, plan.deal.wear.spread_percent),
     })
@@ -171,7 +174,7 @@ pub fn Fleet.repair_unfit(edit self, plan: Plan, day: Int, flight: Int) {
     }
   }
 
-  for place, edit member in @members {
+  for edit member in @members {
     cause = plan.policy.removal_cause(member.engine) else continue
     if plan.policy.flies_on(cause, plan.days_left(day)) {
       // A tapered visit can leave an engine due, but it doesn't fly on until it's back.
@@ -196,16 +199,7 @@ pub fn Fleet.repair_unfit(edit self, plan: Plan, day: Int, flight: Int) {
         target,
       }
 
-    member.is_on_wing = false
-    @events.push(:visit(Visit {
-      day,
-      engine: member.engine.name,
-      place,
-      usage: member.usage,
-      cause,
-      target,
-      work,
-    }))
+    @events.push(:visit(member.take_off_wing(day, cause, target, work)))
   }
 }
 
@@ -258,7 +252,7 @@ fn Fleet.rebuild_for_return(edit self, plan: Plan, day: Int) {
     }
   }
 
-  for place, edit member in @members {
+  for edit member in @members {
     if member.had_return_check or member.engine.is_in_shop(day) { continue }
 
     member.had_return_check = true
@@ -267,18 +261,7 @@ fn Fleet.rebuild_for_return(edit self, plan: Plan, day: Int) {
       :no_need => {}
       :rebuild(package, target) => {
         work = shop.carry_out(edit member.engine, edit @shelf, package, target, day)
-        member.is_on_wing = false
-        visit = Visit {
-          day,
-          engine: member.engine.name,
-          place,
-          usage: member.usage,
-          cause: :return_check,
-          target,
-          work,
-        }
-
-        @events.push(:visit(visit))
+        @events.push(:visit(member.take_off_wing(day, :return_check, target, work)))
       }
       // It flies on, and the final inspection judges it.
       :no_package => @events.push(:no_visit(day, member.engine.name))
@@ -356,6 +339,18 @@ pub fn Fleet.fly(edit self, plan: Plan, flight: Int) {
 
     if member.is_on_wing { member.fly(scheduled, plan.deal.damage) }
   }
+}
+
+// Gives up the engine's place on the wing for this work, and returns the record of the visit.
+fn Member.take_off_wing(
+  edit self,
+  day: Int,
+  cause: Cause,
+  target: Standard,
+  take work: Work,
+) -> Visit {
+  @is_on_wing = false
+  Visit { day, engine: @engine.name, place: @place, usage: @usage, cause, target, work }
 }
 
 fn Member.fly(edit self, flight: Flight, hazards: [Damage]) {
