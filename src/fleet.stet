@@ -3,9 +3,10 @@ import ./deal { Deal, DeliveredEngine }
 import ./engine { Damage, Engine, Standard, flew_once }
 import ./luck { Luck }
 import ./parts { Part, Shelf, total_flown }
-import ./plan { Plan, is_in_last_days, margin_needed }
+import ./plan { Plan, margin_needed }
 import ./policy { Cause }
 import ./record { Event, NoPackage, Usage, Visit }
+import ./removal { is_sound, stays_in_service }
 import ./return_check
 import ./shop { Work }
 import ./timetable { Flight }
@@ -50,17 +51,6 @@ pub spec fn are_checks_in_time(events: [Event], deal: Deal) -> Bool {
       visit.day + visit.work.package.days <= deal.lease_days()
     }
   }
-}
-
-// It could make another flight, if margin didn't matter.
-spec fn is_sound(engine: Engine) -> Bool {
-  engine.damaged_modules.size == 0
-    and every part in engine.parts { part.flown < part.kind.flight_limit }
-}
-
-spec fn stays_in_service(engine: Engine, plan: Plan, day: Int) -> Bool {
-  is_sound(engine)
-    and (engine.margin.units >= plan.policy.remove_below_c.units or is_in_last_days(plan, day))
 }
 
 pub spec fn Fleet.total_flown(self) -> Int {
@@ -131,8 +121,9 @@ pub inline fn Fleet.has_unfit(self, plan: Plan) -> Bool {
   @members.any(member => plan.policy.removal_cause(member.engine) is not none)
 }
 
-// Sends each engine that isn't fit for this flight to the shop, unless it flies on.
-pub fn Fleet.repair_unfit(edit self, plan: Plan, day: Int, flight: Int) {
+// Does what's decided for each engine before this flight. It's one pass, so that the day's events
+// are in the order of the deal's engines.
+pub fn Fleet.look_over(edit self, plan: Plan, day: Int, flight: Int) {
   require flight < plan.timetable.flights_before(plan.deal.lease_days())
   claim if succeeds {
     every member in @members { member.engine.has_part_life(1) }
@@ -175,31 +166,30 @@ pub fn Fleet.repair_unfit(edit self, plan: Plan, day: Int, flight: Int) {
   }
 
   for edit member in @members {
-    cause = plan.policy.removal_cause(member.engine) else continue
-    if plan.policy.flies_on(cause, plan.days_left(day)) {
-      // A tapered visit can leave an engine due, but it doesn't fly on until it's back.
-      if member.engine.is_in_shop(day) { continue }
-
-      if not member.has_flown_on { @events.push(:flies_on(day, member.engine.name)) }
-      member.has_flown_on = true
-      continue
-    }
-
-    target = plan.policy.target(
-      plan.deal.return_conditions,
-      plan.rest_of_lease(flight),
-      plan.days_left(day),
-    )
-    work = shop.visit(edit member.engine, edit @shelf, plan.deal.packages, target, day)
-      else fail NoPackage {
-        policy: plan.policy.name,
-        trial: @trial,
-        day,
-        engine: member.engine,
-        target,
+    match removal.decide(plan, member.engine, day) {
+      :no_action => {}
+      :flies_on => {
+        if not member.has_flown_on { @events.push(:flies_on(day, member.engine.name)) }
+        member.has_flown_on = true
       }
+      :comes_off(cause) => {
+        target = plan.policy.target(
+          plan.deal.return_conditions,
+          plan.rest_of_lease(flight),
+          plan.days_left(day),
+        )
+        work = shop.visit(edit member.engine, edit @shelf, plan.deal.packages, target, day)
+          else fail NoPackage {
+            policy: plan.policy.name,
+            trial: @trial,
+            day,
+            engine: member.engine,
+            target,
+          }
 
-    @events.push(:visit(member.take_off_wing(day, cause, target, work)))
+        @events.push(:visit(member.take_off_wing(day, cause, target, work)))
+      }
+    }
   }
 }
 
@@ -225,7 +215,7 @@ pub fn Fleet.check_for_return(edit self, plan: Plan, day: Int) {
   // That starts today, even if the flight is days away, since the policy has only allowed time for
   // the shop.
   flight = plan.timetable.flights_before(day)
-  if plan.rest_of_lease(flight).flights > 0 { @repair_unfit(plan, day, flight) }
+  if plan.rest_of_lease(flight).flights > 0 { @look_over(plan, day, flight) }
   @rebuild_for_return(plan, day)
 }
 

@@ -37,13 +37,7 @@ pub fn Policy.removal_cause(self, engine: Engine) -> Cause? {
 }
 
 // In this file, `days_left` includes today.
-fn Policy.is_in_last_days(self, days_left: Int) -> Bool { days_left <= @fly_on_days }
-
-// Whether an engine that's due for this cause stays in service instead.
-// One with a spent part never does, since its next flight would be beyond that part's limit.
-pub fn Policy.flies_on(self, cause: Cause, days_left: Int) -> Bool {
-  cause is :margin and @is_in_last_days(days_left)
-}
+pub fn Policy.is_in_last_days(self, days_left: Int) -> Bool { days_left <= @fly_on_days }
 
 // What to aim for today, so that an engine stays on the wing for the rest of its flights and can
 // then be returned.

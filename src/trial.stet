@@ -51,7 +51,7 @@ pub simd fn run(plan: Plan, number: Int) -> Trial {
       invariant fleet.total_flown()
         == flown_before(plan.deal) + flights * plan.deal.engines_on_wing * plan.deal.parts.size
 
-      if fleet.has_unfit(plan) { fleet.repair_unfit(plan, day, flight) }
+      if fleet.has_unfit(plan) { fleet.look_over(plan, day, flight) }
       if not fleet.fill_wing(plan, day) { break }
       fleet.fly(plan, flight)
       flights += 1
