@@ -3,7 +3,8 @@ import json
 import server/scenarios { CommandResult, run_command, start_command, write_file }
 import ./deal as deals
 import ./engine { Damage }
-import ./model { Choices, Small }
+import ./generated { Choices, FewTrials, Rivals }
+import ./model
 import ./model_report { plain_lines }
 import ./policy { Policy }
 import ./samples
@@ -63,8 +64,6 @@ test "no two figures of a spread are alike in the eventful deal" {
   expect Set.of(cells).size == cells.size
 }
 
-type FewTrials = Int where 1 <= it <= 4
-
 test "compare agrees with the plain model on any deal" (
   choices: Choices,
   seed: Int,
@@ -76,28 +75,6 @@ test "compare agrees with the plain model on any deal" (
   expect plain_lines(printout.output) == expected
   expect printout.failures.size == if expected.is_empty() { 1 } else { 0 }
   expect printout.failures.all(failure => failure.exit_code == 1)
-}
-
-// A deal with three policies. Some ask too much, and a rare leak can stop any of them.
-data Rivals { choices: Choices, policies: [(Choices, Bool); 3], leak_rate: Small }
-
-fn Rivals.deal(self) -> Deal {
-  var deal = @choices.deal()
-  deal.modules.push("sump")
-  deal.damage.push(Damage {
-    name: "leak",
-    per_1000_flights: F64(@leak_rate) / 100.0,
-    module: "sump",
-  })
-
-  deal.policies = List.filled_by(3, at => {
-    (choices, asks_too_much) = @policies[at]
-    var policy = Policy { ..choices.deal().policies[0], name: "p{at}" }
-    if asks_too_much { policy.target_margin_c = 100 }
-    policy
-  })
-
-  deal
 }
 
 test "every policy that finishes gets its own figures, whichever others stop" (

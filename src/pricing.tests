@@ -1,12 +1,10 @@
 import ./deal { Reserves }
-import ./model { Choices }
+import ./generated { Choices, FewTrials }
 import ./samples { small_deal }
 
 fn price(deal: Deal, seed: Int, trials: TrialCount, cover: Cover) -> Pricing {
   run_trials(Plan.new(deal, deal.policies[0], seed), trials, cover)
 }
-
-type FewTrials = Int where 1 <= it <= 8
 
 test "a quoted rate, put in the deal, covers the share, and one less doesn't" (
   choices: Choices,

@@ -1,6 +1,6 @@
 import ./deal { Deal, Reserves }
+import ./generated { Choices }
 import ./ledger { Ledger }
-import ./model { Choices }
 import ./plan { Plan }
 import ./samples { small_deal }
 import ./trial

@@ -1,7 +1,7 @@
 import ./deal { DeliveredEngine, SparePart }
 import ./engine { Damage }
+import ./generated { Choices, Small }
 import ./handback
-import ./model { Choices, Small }
 import ./policy { Policy }
 import ./record { Event, NoPackage, Usage }
 import ./samples { fly_on_deal, small_deal }
