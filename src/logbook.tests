@@ -1,13 +1,9 @@
 import ./deal { DeliveredEngine, Reserves, SparePart }
 import ./engine { Damage }
-import ./samples { checked_deal, core_package, fly_on_deal }
+import ./samples { checked_deal, core_package, first_plan, first_trial, fly_on_deal }
 import ./shop { Package }
-import ./trial
 
-fn logbook_of(deal: Deal) -> Text {
-  plan = Plan.new(deal, deal.policies[0], 1)
-  write(plan, 1, trial.run(plan, 1))
-}
+fn logbook_of(deal: Deal) -> Text { write(first_plan(deal), 1, first_trial(deal)) }
 
 test "the return check uses the cheapest package that has the engine back by the return" {
   var deal = checked_deal(margin: 12, return_margin: 10, check_days: 10)

@@ -7,7 +7,7 @@ import ./generated { Choices, FewTrials, Rivals }
 import ./model
 import ./model_report { plain_lines }
 import ./policy { Policy }
-import ./samples
+import ./samples { first_trial }
 
 // This deal leaves nothing to chance, so its reports can be checked by hand.
 const small: Str = embed "../test/small.json"
@@ -254,8 +254,8 @@ test "reserves never change how a lease is flown" (choices: Choices, seed: Int) 
   options = Compare { trials: 2, seed }
   expect compare(deal, options) == compare(bare, options)
 
-  flown = trial.run(Plan.new(deal, deal.policies[0], seed), 1) catch _ { return }
-  expect trial.run(Plan.new(bare, bare.policies[0], seed), 1) == flown
+  flown = first_trial(deal, seed) catch _ { return }
+  expect first_trial(bare, seed) == flown
 }
 
 test "reserves prices a policy that flies on beside one that doesn't" with scenarios {

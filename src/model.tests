@@ -4,8 +4,8 @@ import random
 import ./deal { Deal, Reserves }
 import ./generated { Choices }
 import ./outcome { Outcome }
-import ./plan { Plan }
 import ./policy { Policy }
+import ./samples { first_plan }
 import ./shop { Package }
 import ./summary { TrialCount }
 import ./timetable { Route }
@@ -460,7 +460,7 @@ pub fn Model.wasted_value(self) -> Int {
 
 test "a trial agrees with the plain model" (choices: Choices, seed: Int, number: TrialCount) {
   deal = choices.deal()
-  plan = Plan.new(deal, deal.policies[0], seed)
+  plan = first_plan(deal, seed)
   model = fly_lease(deal, deal.policies[0], seed, number) catch stuck {
     _ = trial.run(plan, number) catch e {
       expect (e.trial, e.day) == (number, stuck.day)

@@ -1,11 +1,7 @@
 import ./deal { DeliveredEngine, SparePart }
-import ./plan { Plan }
-import ./samples { small_deal }
-import ./trial
+import ./samples { first_trial, small_deal }
 
-fn outcome_of(deal: Deal) -> Outcome {
-  Outcome.new(deal, trial.run(Plan.new(deal, deal.policies[0], 1), 1))
-}
+fn outcome_of(deal: Deal) -> Outcome { Outcome.new(deal, first_trial(deal)) }
 
 test "the bill has the package, the new part and the grounded days" {
   outcome = outcome_of(small_deal())

@@ -1,4 +1,5 @@
-const disk = PartKind { name: "disk", module: "core", flight_limit: 100, price: 5000 }
+import ./samples { disk }
+
 const shaft = PartKind { name: "shaft", module: "core", flight_limit: 100, price: 700 }
 
 // A shelf of used disks that have flown this many flights.

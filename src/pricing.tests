@@ -1,10 +1,6 @@
 import ./deal { Reserves }
 import ./generated { Choices, FewTrials }
-import ./samples { small_deal }
-
-fn price(deal: Deal, seed: Int, trials: TrialCount, cover: Cover) -> Pricing {
-  run_trials(Plan.new(deal, deal.policies[0], seed), trials, cover)
-}
+import ./samples { first_plan, small_deal }
 
 test "a quoted rate, put in the deal, covers the share, and one less doesn't" (
   choices: Choices,
@@ -13,13 +9,13 @@ test "a quoted rate, put in the deal, covers the share, and one less doesn't" (
   cover: Cover,
 ) {
   deal = choices.deal()
-  pricing = price(deal, seed, trials, cover) catch _ { return }
+  pricing = run_trials(first_plan(deal, seed), trials, cover) catch _ { return }
   for kind in Kind.all {
     fund = pricing.of(kind)
     quote = fund.quote else Int.max_value()
     for rate in [quote, max(quote - 1, 0)] {
       priced = Deal { ..deal, reserves: Reserves { per_hour: rate, per_flight: rate } }
-      again = price(priced, seed, trials, cover).of(kind)
+      again = run_trials(first_plan(priced, seed), trials, cover).of(kind)
       is_covered = 100 * (trials - again.trials_short) >= cover * trials
       expect is_covered == (fund.quote == rate)
       expect (again.quote, again.average) == (fund.quote, fund.average)
@@ -33,8 +29,8 @@ test "no money is made or lost, and the bills and misses are compare's" (
   trials: FewTrials,
 ) {
   deal = choices.deal()
-  pricing = price(deal, seed, trials, 90) catch _ { return }
-  compared = summary.run_trials(Plan.new(deal, deal.policies[0], seed), trials)
+  pricing = run_trials(first_plan(deal, seed), trials, 90) catch _ { return }
+  compared = summary.run_trials(first_plan(deal, seed), trials)
   expect pricing.misses == compared.misses
   for at, bill in [compared.bill.packages, compared.bill.new_parts] {
     kind = Kind.all[at]
@@ -52,8 +48,8 @@ test "trials beyond the first batch are each flown once, under their own numbers
   deal.engines[0].margin_c = 3
   deal.reserves = Reserves { per_hour: 20 }
   trials = 2 * batch_size + 1
-  pricing = price(deal, 1, trials, 90)
-  compared = summary.run_trials(Plan.new(deal, deal.policies[0], 1), trials)
+  pricing = run_trials(first_plan(deal), trials, 90)
+  compared = summary.run_trials(first_plan(deal), trials)
   expect (pricing.trials, pricing.misses) == (trials, compared.misses)
   expect pricing.restoration.totals.paid_in == 20 * compared.flights
   expect pricing.closings.map(closing => closing.paid_in) == [20 * compared.flights]

@@ -1,15 +1,11 @@
 import ./deal { Deal, Reserves }
 import ./generated { Choices }
 import ./ledger { Ledger }
-import ./plan { Plan }
-import ./samples { small_deal }
-import ./trial
+import ./samples { first_trial, small_deal }
 
-fn events_of(deal: Deal, seed: Int = 1) -> List<Event> {
-  trial.run(Plan.new(deal, deal.policies[0], seed), 1).events
+fn least(kind: Kind, deal: Deal) -> Price? {
+  least_for_trial(kind, deal.engines, first_trial(deal).events)
 }
-
-fn least(kind: Kind, deal: Deal) -> Price? { least_for_trial(kind, deal.engines, events_of(deal)) }
 
 // Its one visit comes after 50 flights of an hour, and claims 500 and 5,000.
 test "the least rate earns what the opening balance lacks, by the start of the visit" {
@@ -38,12 +34,12 @@ test "a rate that's more than a deal can hold is none" {
 
 fn is_short_at(rate: Price, kind: Kind, deal: Deal, seed: Int) -> Bool {
   priced = Deal { ..deal, reserves: Reserves { per_hour: rate, per_flight: rate } }
-  Ledger.new(kind, priced, events_of(priced, seed)).funds.any(fund => fund.shortfall > 0)
+  Ledger.new(kind, priced, first_trial(priced, seed).events).funds.any(fund => fund.shortfall > 0)
 }
 
 test "a trial's least rate leaves no fund short, and one less does" (choices: Choices, seed: Int) {
   deal = choices.deal()
-  events = events_of(deal, seed) catch _ { return }
+  events = (first_trial(deal, seed) catch _ { return }).events
   for kind in Kind.all {
     if least_for_trial(kind, deal.engines, events) is some(rate) {
       expect not is_short_at(rate, kind, deal, seed)

@@ -1,11 +1,14 @@
-// Small values that the tests of several modules share.
+// The sample values and helpers that the tests of several modules share.
 import ./deal { Deal, DeliveredEngine }
 import ./engine { Engine }
 import ./handback { ReturnConditions }
 import ./parts { PartKind, Shelf }
+import ./plan { Plan }
 import ./policy { Policy }
+import ./record { Trial }
 import ./shop { Package }
 import ./timetable { Route, Wear }
+import ./trial
 import ./units { Celsius, Days, Degrees, Flights, Margin, Name, Price }
 
 pub const hub = PartKind { name: "hub", module: "fan", flight_limit: 200, price: 2000 }
@@ -101,3 +104,9 @@ pub fn fly_on_deal() -> Deal {
     ],
   }
 }
+
+// The plan of the deal's first policy.
+pub fn first_plan(deal: Deal, seed: Int = 1) -> Plan { Plan.new(deal, deal.policies[0], seed) }
+
+// Flies trial 1 of that plan.
+pub fn first_trial(deal: Deal, seed: Int = 1) -> Trial { trial.run(first_plan(deal, seed), 1) }

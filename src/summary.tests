@@ -1,4 +1,4 @@
-import ./samples { small_deal }
+import ./samples { first_plan, small_deal }
 import ./units { Margin }
 
 expect Spread.new([7]) == Spread { total: 7, least: 7, p10: 7, median: 7, p90: 7, most: 7 }
@@ -9,7 +9,7 @@ expect Spread.new(List.filled_by(100, at => i128(100 - at)))
 
 test "trials with no chance in them add up exactly" {
   deal = small_deal()
-  summary = run_trials(Plan.new(deal, deal.policies[0], 1), 3)
+  summary = run_trials(first_plan(deal), 3)
   expect (summary.cost.total, summary.cost.p90, summary.grounded_days.total) == (16_650, 5550, 15)
   expect summary.visits_by_cause == [0, 3, 0, 0] and summary.package_uses == [0, 0, 3]
   expect summary.misses == 0 and summary.first_miss is none
@@ -19,7 +19,7 @@ test "the misses are the trials whose engine ends under the return margin" {
   var deal = small_deal()
   deal.wear.spread_percent = 50
   deal.return_conditions.margin_c = 56
-  plan = Plan.new(deal, deal.policies[0], 1)
+  plan = first_plan(deal)
   missed = List
     .filled_by(50, at => at + 1)
     .filter(number => trial.run(plan, number).engines[0].margin < Margin(56))

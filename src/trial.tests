@@ -4,12 +4,10 @@ import ./generated { Choices, Small }
 import ./handback
 import ./policy { Policy }
 import ./record { Event, NoPackage, Usage }
-import ./samples { fly_on_deal, small_deal }
+import ./samples { first_plan, first_trial, fly_on_deal, small_deal }
 import ./summary { TrialCount }
 import ./timetable { Route }
 import ./units { Celsius, Days, Degrees, Flights, Margin }
-
-fn fly_lease(deal: Deal) -> Trial { run(Plan.new(deal, deal.policies[0], 1), 1) }
 
 fn Trial.log(self) -> List<Text> {
   @visits().map(visit => "{visit.day} {visit.engine} {visit.cause.name} {visit.work.package.name}")
@@ -20,7 +18,7 @@ fn Trial.counts(self, engine: Int) -> List<Int> {
 }
 
 test "a part flies its last flight and no more, and the aircraft waits for the shop" {
-  trial = fly_lease(small_deal())
+  trial = first_trial(small_deal())
   expect trial.log() == ["50 A part_limit core"]
   expect (trial.grounded_days, trial.flights) == (5, 116)
   expect trial.counts(0) == [166, 66] and trial.engines[0].margin == Margin(58.4)
@@ -30,7 +28,7 @@ test "a part flies its last flight and no more, and the aircraft waits for the s
 test "an engine comes off when its margin runs out" {
   var deal = small_deal()
   deal.engines[0].margin_c = 3
-  expect fly_lease(deal).log() == ["31 A margin core"]
+  expect first_trial(deal).log() == ["31 A margin core"]
 }
 
 test "each flight wears the engine by its own route" {
@@ -42,13 +40,13 @@ test "each flight wears the engine by its own route" {
   ]
 
   // The desert flight is the fourth of each week, so 30 days have 4 of them and 26 mild ones.
-  expect fly_lease(deal).engines[0].margin == Margin(63.4)
+  expect first_trial(deal).engines[0].margin == Margin(63.4)
 }
 
 test "a spare takes over at once, and stays on the wing" {
   var deal = small_deal()
   deal.engines.push(DeliveredEngine { name: "B", margin_c: 70, flown: 0 })
-  trial = fly_lease(deal)
+  trial = first_trial(deal)
   expect (trial.grounded_days, trial.flights) == (0, 121)
   expect trial.counts(0) == [100, 0] and trial.counts(1) == [71, 71]
 }
@@ -66,7 +64,7 @@ test "an engine's usage counts only the flights that it makes, each by its own r
   ]
 
   // The long flight is the fourth of each week, so A makes 7 of them and B makes 10.
-  trial = fly_lease(deal)
+  trial = first_trial(deal)
   first = Usage { flights: 50, minutes: 3630 }
   expect trial.visits().map(visit => (visit.place, visit.usage)) == [(0, first)]
   expect trial.year_ends() == [[first, Usage { flights: 71, minutes: 5160 }]]
@@ -76,10 +74,10 @@ test "a year ends after day 365.25 times its number, and the last with the retur
   var deal = small_deal()
   for edit package in deal.packages { package.days = 0 }
   deal.lease_months = 12
-  expect fly_lease(deal).year_ends().map(usages => Int(usages[0].flights)) == [365]
+  expect first_trial(deal).year_ends().map(usages => Int(usages[0].flights)) == [365]
 
   deal.lease_months = 49
-  expect fly_lease(deal).year_ends().map(usages => Int(usages[0].flights))
+  expect first_trial(deal).year_ends().map(usages => Int(usages[0].flights))
     == [365, 730, 1095, 1461, 1491]
 }
 
@@ -87,14 +85,14 @@ test "an engine that's delivered with a spent part goes straight to the shop" {
   var deal = small_deal()
   deal.engines[0].flown_by_part["disk"] = 100
   deal.spare_parts = [SparePart { part: "disk", flown: 20 }]
-  expect fly_lease(deal).log() == ["0 A part_limit core", "85 A part_limit full"]
+  expect first_trial(deal).log() == ["0 A part_limit core", "85 A part_limit full"]
 }
 
 test "damage takes an engine off before its next flight" {
   var deal = small_deal()
   deal.engines[0].flown = 0
   deal.damage = [Damage { name: "bird", per_1000_flights: 1000.0, module: "fan" }]
-  expect fly_lease(deal).log()[..2] == ["1 A damage fan", "4 A damage fan"]
+  expect first_trial(deal).log()[..2] == ["1 A damage fan", "4 A damage fan"]
 }
 
 test "two modules that are damaged on one flight both have to be opened" {
@@ -104,7 +102,7 @@ test "two modules that are damaged on one flight both have to be opened" {
     Damage { name: "bird", per_1000_flights: 1000.0, module: "fan" },
     Damage { name: "fire", per_1000_flights: 1000.0, module: "core" },
   ]
-  expect fly_lease(deal).log()[0] == "1 A damage full"
+  expect first_trial(deal).log()[0] == "1 A damage full"
 }
 
 // How many flights the one engine had made at each of its visits for damage. It flies once
@@ -135,7 +133,7 @@ test "an engine is damaged on the same of its flights under every policy" (
     return_check_days: 300,
   }
 
-  usual = run(Plan.new(deal, deal.policies[0], seed), number)
+  usual = run(first_plan(deal, seed), number)
   busy = run(Plan.new(deal, eager, seed), number)
   expect usual.log() != busy.log()
 
@@ -153,7 +151,7 @@ test "a part that's too short for one engine finishes the lease in another" {
   ]
   deal.engines_on_wing = 2
   deal.policies[0].taper = true
-  trial = fly_lease(deal)
+  trial = first_trial(deal)
   expect trial.log() == ["10 A margin core", "105 B part_limit core", "120 A part_limit core"]
 
   // A's disk had flown 20, and made 10 flights in A. It makes 10 more in B, on days 110 to 119.
@@ -164,17 +162,17 @@ test "a part that's too short for one engine finishes the lease in another" {
 test "a target that no package meets stops the trial" {
   var deal = small_deal()
   deal.policies[0].target_margin_c = 81
-  expect fly_lease(deal) fails NoPackage { policy: "modest", trial: 1, day: 50, .. }
+  expect first_trial(deal) fails NoPackage { policy: "modest", trial: 1, day: 50, .. }
 }
 
 test "the return check rebuilds only an engine that would miss" {
   var deal = small_deal()
   deal.policies[0].return_check_days = 20
   deal.return_conditions.part_flights = 34
-  expect fly_lease(deal).log() == ["50 A part_limit core"]
+  expect first_trial(deal).log() == ["50 A part_limit core"]
 
   deal.return_conditions.part_flights = 35
-  expect fly_lease(deal).log() == ["50 A part_limit core", "101 A return_check full"]
+  expect first_trial(deal).log() == ["50 A part_limit core", "101 A return_check full"]
 }
 
 test "the return check waits for an engine that's in the shop" {
@@ -182,7 +180,7 @@ test "the return check waits for an engine that's in the shop" {
   deal.policies[0].return_check_days = 69
   deal.return_conditions.part_flights = 0
   deal.return_conditions.margin_c = 70
-  expect fly_lease(deal).log() == ["50 A part_limit core", "55 A return_check full"]
+  expect first_trial(deal).log() == ["50 A part_limit core", "55 A return_check full"]
 }
 
 // The "fan" package is cheaper and would save enough flights too, but it would change nothing.
@@ -190,7 +188,7 @@ test "a package can get an engine through by the flights that it saves, if it do
   var deal = small_deal()
   deal.policies[0].return_check_days = 8
   deal.return_conditions.part_flights = 35
-  trial = fly_lease(deal)
+  trial = first_trial(deal)
   expect trial.log() == ["50 A part_limit core", "113 A return_check core"]
   expect handback.inspect(trial.engines[0], deal.return_conditions, deal.lease_days()) == []
 }
@@ -201,14 +199,14 @@ test "of packages with the same price that meet their own need, the quickest and
     ((name, days)) => { samples.core_package(name, 1000, days) }
   )
 
-  expect fly_lease(deal).log() == ["20 A return_check first"]
+  expect first_trial(deal).log() == ["20 A return_check first"]
 }
 
 test "the return check pays for no visit that would fall short" {
   var deal = small_deal()
   deal.policies[0].return_check_days = 20
   deal.return_conditions.margin_c = 90
-  expect fly_lease(deal).log() == ["50 A part_limit core"]
+  expect first_trial(deal).log() == ["50 A part_limit core"]
 }
 
 test "an engine that falls due on the day of the return check still gets the usual target" {
@@ -216,7 +214,7 @@ test "an engine that falls due on the day of the return check still gets the usu
   deal.policies[0].return_check_days = 71
   deal.policies[0].target_margin_c = 80
   deal.return_conditions.part_flights = 0
-  expect fly_lease(deal).log() == ["50 A part_limit full"]
+  expect first_trial(deal).log() == ["50 A part_limit full"]
 }
 
 // Sixty days with one flight a week, on days 6, 13 and so on up to 55.
@@ -232,12 +230,12 @@ fn weekly_deal(disk_flown: Flights, shop_days: Days, check_days: Days) -> Deal {
 
 test "the return check rebuilds an engine whose part ran out on the last flight" {
   deal = weekly_deal(disk_flown: 92, shop_days: 3, check_days: 4)
-  expect fly_lease(deal).log() == ["56 A return_check core"]
+  expect first_trial(deal).log() == ["56 A return_check core"]
 }
 
 test "an engine that's due at the return check doesn't wait for its next flight" {
   deal = weekly_deal(disk_flown: 96, shop_days: 30, check_days: 32)
-  expect fly_lease(deal).log() == ["28 A part_limit core"]
+  expect first_trial(deal).log() == ["28 A part_limit core"]
 }
 
 test "after the last flight, the return check leaves alone an engine that will pass" {
@@ -246,15 +244,15 @@ test "after the last flight, the return check leaves alone an engine that will p
   deal.policies[0].cushion_c = 2
   deal.policies[0].remove_below_c = each(0, 20.25)
   deal.engines[0].margin_c = 21
-  expect fly_lease(deal).log() == []
+  expect first_trial(deal).log() == []
 
   deal.engines[0].flown = 0
-  expect fly_lease(deal).log() == []
+  expect first_trial(deal).log() == []
 }
 
 test "a return check on the day of the return rebuilds an engine that would miss" {
   deal = weekly_deal(disk_flown: 80, shop_days: 0, check_days: 0)
-  expect fly_lease(deal).log() == ["60 A return_check core"]
+  expect first_trial(deal).log() == ["60 A return_check core"]
 }
 
 fn Trial.flown_on(self) -> List<Text> {
@@ -266,12 +264,12 @@ test "a part that runs out in the last days still sends its engine to the shop" 
   (margin, flown_on) = each((24, "20 A"), (28, "24 A"), (29, ""), (90, ""))
   deal.engines[0].margin_c = Celsius(margin)
   deal.engines[0].flown = 975
-  trial = fly_lease(deal)
+  trial = first_trial(deal)
   expect trial.flown_on().join(", ") == flown_on and trial.log() == ["25 A part_limit restore"]
   expect trial.shelved.map(part => part.flown) == [1000]
 
   deal.packages[0].opens = []
-  expect fly_lease(deal) fails NoPackage { day: 25, .. }
+  expect first_trial(deal) fails NoPackage { day: 25, .. }
 }
 
 test "a spare that flies on is fitted when it's needed, but not one with a spent part" {
@@ -282,7 +280,7 @@ test "a spare that flies on is fitted when it's needed, but not one with a spent
     DeliveredEngine { name: "B", margin_c: 1, flown: 1000 },
     DeliveredEngine { name: "C", margin_c: 1, flown: 0 },
   ]
-  trial = fly_lease(deal)
+  trial = first_trial(deal)
   expect trial.flown_on() == ["0 C"]
   expect trial.log() == ["0 B part_limit restore", "10 A part_limit restore"]
   expect trial.grounded_days == 0 and trial.engines[2].margin == Margin(-19)
@@ -293,7 +291,7 @@ test "an engine that falls due again after a visit flies on without a second rec
   deal.policies[0].fly_on_days = 30
   deal.engines[0] = DeliveredEngine { name: "A", margin_c: 4, flown: 998 }
   deal.packages = [samples.core_package("quick", 1000, days: 0, restores: 20)]
-  trial = fly_lease(deal)
+  trial = first_trial(deal)
   expect trial.flown_on() == ["0 A"] and trial.log() == ["2 A part_limit quick"]
   expect trial.engines[0].margin == Margin(-8)
 }
@@ -306,7 +304,7 @@ test "an engine that a tapered visit leaves under remove_below_c flies on only o
   deal.packages = [samples.core_package("swap", 100, days: shop_days, restores: 0)]
   deal.policies[0].taper = true
   deal.policies[0].fly_on_days = 30
-  trial = fly_lease(deal)
+  trial = first_trial(deal)
   expect trial.log() == ["0 A part_limit swap"] and trial.flown_on().join(", ") == flown_on
 }
 
@@ -317,10 +315,10 @@ test "whether an engine flies on goes by the day that the return check would sen
   deal.engines[0].margin_c = 6
   deal.policies[0].return_check_days = 14
   deal.policies[0].fly_on_days = 13
-  expect fly_lease(deal).flown_on() == [] and fly_lease(deal).log() == ["16 A margin restore"]
+  expect first_trial(deal).flown_on() == [] and first_trial(deal).log() == ["16 A margin restore"]
 
   deal.policies[0].fly_on_days = 14
-  expect fly_lease(deal).flown_on() == ["16 A"] and fly_lease(deal).log() == []
+  expect first_trial(deal).flown_on() == ["16 A"] and first_trial(deal).log() == []
 }
 
 // What happened before this day. A year's end has no day, and these leases are under a year.
@@ -347,7 +345,7 @@ test "before the last days, a lease is flown as it would be without flying on" (
 ) {
   var deal = choices.deal()
   deal.policies[0].fly_on_days = 0
-  usual = Plan.new(deal, deal.policies[0], seed)
+  usual = first_plan(deal, seed)
   late = Plan.new(deal, Policy { ..deal.policies[0], fly_on_days: days }, seed)
   first = deal.lease_days() - days
   expect stop_before(late, first) == stop_before(usual, first)
@@ -461,7 +459,7 @@ test "a return check that allows for the shop's days prevents every foreseeable 
   call: CloseCall,
 ) {
   deal = call.deal()
-  for engine in fly_lease(deal).engines {
+  for engine in first_trial(deal).engines {
     expect handback.inspect(engine, deal.return_conditions, deal.lease_days()) == []
   }
 }
