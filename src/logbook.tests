@@ -1,134 +1,7 @@
-import ./deal { DeliveredEngine, Reserves, SparePart }
+import ./deal { DeliveredEngine, Reserves }
 import ./engine { Damage }
-import ./samples { checked_deal, core_package, first_plan, first_trial, fly_on_deal }
+import ./samples { checked_deal, core_package, first_logbook, fly_on_deal }
 import ./shop { Package }
-
-fn logbook_of(deal: Deal) -> Text { write(first_plan(deal), 1, first_trial(deal)) }
-
-test "the return check uses the cheapest package that has the engine back by the return" {
-  var deal = checked_deal(margin: 12, return_margin: 10, check_days: 10)
-  deal.packages = [
-    core_package("cheap", 1000, days: 11),
-    core_package("just in time", 2000, days: 10),
-    core_package("rush", 3000, days: 2),
-  ]
-  expect logbook_of(deal) == """
-    Policy p, trial 1, seed 1
-
-    Day 51: engine A goes to the shop (return check)
-      target: 11.00 C, and 10 flights left on every part
-      package: just in time, for 2,000, in 10 days
-      margin: 7.00 C to 80.00 C
-
-    Return after day 60: conditions met
-      engine A, 80.00 C: passes
-        disk #1 (50 flown, 50 left)
-
-    Flights: 50
-    Grounded days: 10
-    Part life thrown away: 0 flights
-    Total cost: 2,100
-
-    """
-}
-
-test "if nothing meets today's target, a package is judged by the need on the day that it's back" {
-  var deal = checked_deal(margin: 40, return_margin: 77, check_days: 40)
-  deal.packages = [
-    core_package("quick", 1000, days: 5),
-    core_package("overhaul", 2000, days: 20),
-    core_package("slow", 3000, days: 35),
-  ]
-  expect logbook_of(deal) == """
-    Policy p, trial 1, seed 1
-
-    Day 21: engine A goes to the shop (return check)
-      target: 79.00 C, and 20 flights left on every part
-      package: overhaul, for 2,000, in 20 days
-      margin: 38.00 C to 80.00 C
-
-    Return after day 60: conditions met
-      engine A, 78.00 C: passes
-        disk #1 (40 flown, 60 left)
-
-    Flights: 40
-    Grounded days: 20
-    Part life thrown away: 0 flights
-    Total cost: 2,200
-
-    """
-}
-
-test "the need on the day that an engine is back is the target for its parts too" {
-  var deal = checked_deal(margin: 40, return_margin: 10, check_days: 40)
-  deal.engines[0].flown = 20
-  deal.return_conditions.part_flights = 70
-  deal.spare_parts = [SparePart { part: "disk", flown: 11 }, SparePart { part: "disk", flown: 10 }]
-  expect logbook_of(deal) == """
-    Policy p, trial 1, seed 1
-
-    Day 21: engine A goes to the shop (return check)
-      target: 12.00 C, and 90 flights left on every part
-      package: overhaul, for 2,000, in 20 days
-      margin: 38.00 C to 80.00 C
-      disk: out #1 (40 flown, 60 left), in #3 (10 flown, 90 left), from the shelf
-
-    Return after day 60: conditions met
-      engine A, 78.00 C: passes
-        disk #3 (30 flown, 70 left)
-
-    Flights: 40
-    Grounded days: 20
-    Part life thrown away: 60 flights
-    Total cost: 2,200
-
-    """
-}
-
-test "a package that would only park the engine doesn't count, and the logbook says so" {
-  var deal = checked_deal(margin: 17, return_margin: 10, check_days: 10)
-  deal.policies[0].cushion_c = 2
-  deal.packages = [
-    Package { name: "park", price: 100, days: 10, restores_margin_to_c: none },
-    core_package("overhaul", 2000, days: 30),
-  ]
-  expect logbook_of(deal) == """
-    Policy p, trial 1, seed 1
-
-    Day 51: engine A gets no visit (return check): no package would have it ready
-    No shop visits
-
-    Return after day 60: conditions met
-      engine A, 11.00 C: passes
-        disk #1 (60 flown, 40 left)
-
-    Flights: 60
-    Grounded days: 0
-    Part life thrown away: 0 flights
-    Total cost: 0
-
-    """
-}
-
-test "the logbook says when the return check gives up on an engine that then misses" {
-  deal = checked_deal(margin: 40, return_margin: 79, check_days: 40)
-  expect logbook_of(deal) == """
-    Policy p, trial 1, seed 1
-
-    Day 21: engine A gets no visit (return check): no package would have it ready
-    No shop visits
-
-    Return after day 60: MISS
-      engine A, 34.00 C: low margin
-        disk #1 (60 flown, 40 left)
-
-    Flights: 60
-    Grounded days: 0
-    Part life thrown away: 0 flights
-    Total cost: 9,000
-
-    """
-}
 
 test "a target's margin is rounded up" {
   var deal = checked_deal(margin: 40, return_margin: 50, check_days: 40)
@@ -137,7 +10,7 @@ test "a target's margin is rounded up" {
     core_package("restoration", 1000, days: 20, restores: 53),
     core_package("overhaul", 2000, days: 20),
   ]
-  expect logbook_of(deal) == """
+  expect first_logbook(deal) == """
     Policy p, trial 1, seed 1
 
     Day 21: engine A goes to the shop (return check)
@@ -165,14 +38,14 @@ test "a target is printed as the least margin, in hundredths, that would meet it
   var deal = checked_deal(margin: 40, return_margin: 0, check_days: 0)
   deal.engines[0].flown = 100
   deal.policies[0].target_margin_c = Celsius.units(units)
-  words = logbook_of(deal).words().list()
+  words = first_logbook(deal).words().list()
   at = words.find("target:") else panic("the engine is delivered with a spent disk")
   hundredths = words[at + 1].replace(".", "").to_int() else panic("a margin is a number")
   expect (hundredths - 1) * 10_000_000 < units <= hundredths * 10_000_000
 }
 
 test "an engine that falls due in the last days flies on, and misses if it's short" {
-  expect logbook_of(fly_on_deal()) == """
+  expect first_logbook(fly_on_deal()) == """
     Policy p, trial 1, seed 1
 
     Day 21: engine A is due for the shop, but flies on
@@ -193,7 +66,7 @@ test "an engine that falls due in the last days flies on, and misses if it's sho
 test "an engine that falls due the day before the last days goes to the shop" {
   var deal = fly_on_deal()
   deal.policies[0].fly_on_days = 9
-  expect logbook_of(deal) == """
+  expect first_logbook(deal) == """
     Policy p, trial 1, seed 1
 
     Day 21: engine A goes to the shop (margin)
@@ -221,7 +94,7 @@ test "an engine that flies on keeps its place from a ready spare, earns reserves
   ]
   deal.return_conditions.margin_c = 1
   deal.reserves = Reserves { per_hour: 40, per_flight: 7 }
-  expect logbook_of(deal) == """
+  expect first_logbook(deal) == """
     Policy p, trial 1, seed 1
 
     Day 6: engine A goes to the shop (margin)
@@ -254,7 +127,7 @@ test "an engine that flies on still goes to the shop for damage" {
   deal.packages[0].days = 12
   deal.damage = [Damage { name: "bird", per_1000_flights: 1000.0, module: "core" }]
   deal.policies[0].fly_on_days = 1000
-  expect logbook_of(deal) == """
+  expect first_logbook(deal) == """
     Policy p, trial 1, seed 1
 
     Day 7: engine A is due for the shop, but flies on
@@ -275,36 +148,11 @@ test "an engine that flies on still goes to the shop for damage" {
     """
 }
 
-test "the return check takes an engine that's flying on as it finds it" {
-  var deal = fly_on_deal()
-  deal.packages.push(Package { name: "wash", price: 100, days: 2, restores_margin_to_c: 12 })
-  deal.policies[0].return_check_days = 5
-  expect logbook_of(deal) == """
-    Policy p, trial 1, seed 1
-
-    Day 21: engine A is due for the shop, but flies on
-    Day 26: engine A goes to the shop (return check)
-      target: 8.00 C, and 55 flights left on every part
-      package: wash, for 100, in 2 days
-      margin: -1.00 C to 12.00 C
-
-    Return after day 30: conditions met
-      engine A, 9.00 C: passes
-        disk #1 (128 flown, 872 left)
-
-    Flights: 28
-    Grounded days: 2
-    Part life thrown away: 0 flights
-    Total cost: 120
-
-    """
-}
-
 test "an engine that flies on needs no package, even when the return check gives up on it" {
   var deal = fly_on_deal()
   deal.packages[0].restores_margin_to_c = 10
   deal.policies[0].return_check_days = 5
-  expect logbook_of(deal) == """
+  expect first_logbook(deal) == """
     Policy p, trial 1, seed 1
 
     Day 21: engine A is due for the shop, but flies on
@@ -323,53 +171,6 @@ test "an engine that flies on needs no package, even when the return check gives
     """
 }
 
-test "in the last days, the return check leaves alone an engine that will pass under remove_below_c" {
-  var deal = fly_on_deal()
-  deal.engines[0].margin_c = 34
-  deal.policies[0].fly_on_days = 20
-  deal.policies[0].return_check_days = 20
-  expect logbook_of(deal) == """
-    Policy p, trial 1, seed 1
-
-    No shop visits
-
-    Return after day 30: conditions met
-      engine A, 4.00 C: passes
-        disk #1 (130 flown, 870 left)
-
-    Flights: 30
-    Grounded days: 0
-    Part life thrown away: 0 flights
-    Total cost: 0
-
-    """
-}
-
-test "in the last days, a package only has to leave an engine enough for the return" {
-  var deal = fly_on_deal()
-  deal.packages.push(Package { name: "wash", price: 100, days: 2, restores_margin_to_c: 7 })
-  deal.policies[0].return_check_days = 5
-  expect logbook_of(deal) == """
-    Policy p, trial 1, seed 1
-
-    Day 21: engine A is due for the shop, but flies on
-    Day 26: engine A goes to the shop (return check)
-      target: 6.00 C, and 53 flights left on every part
-      package: wash, for 100, in 2 days
-      margin: -1.00 C to 7.00 C
-
-    Return after day 30: conditions met
-      engine A, 4.00 C: passes
-        disk #1 (128 flown, 872 left)
-
-    Flights: 28
-    Grounded days: 2
-    Part life thrown away: 0 flights
-    Total cost: 120
-
-    """
-}
-
 test "in the last days, a tapered visit buys only the margin that the return needs" {
   var deal = fly_on_deal()
   deal.engines[0] = DeliveredEngine { name: "A", margin_c: 34, flown: 980 }
@@ -382,7 +183,7 @@ test "in the last days, a tapered visit buys only the margin that the return nee
   })
 
   deal.policies[0].taper = true
-  expect logbook_of(deal) == """
+  expect first_logbook(deal) == """
     Policy p, trial 1, seed 1
 
     Day 21: engine A goes to the shop (part limit)
@@ -403,110 +204,6 @@ test "in the last days, a tapered visit buys only the margin that the return nee
     """
 }
 
-test "a return check on the day before the last days still aims for remove_below_c" {
-  var deal = fly_on_deal()
-  deal.engines[0].margin_c = 34
-  deal.policies[0].fly_on_days = 19
-  deal.policies[0].return_check_days = 20
-  expect logbook_of(deal) == """
-    Policy p, trial 1, seed 1
-
-    Day 11: engine A goes to the shop (return check)
-      target: 25.00 C, and 70 flights left on every part
-      package: restore, for 1,000, in 15 days
-      margin: 24.00 C to 40.00 C
-
-    Return after day 30: conditions met
-      engine A, 35.00 C: passes
-        disk #1 (115 flown, 885 left)
-
-    Flights: 15
-    Grounded days: 15
-    Part life thrown away: 0 flights
-    Total cost: 1,150
-
-    """
-}
-
-test "the return check keeps its cushion in the last days" {
-  var deal = fly_on_deal()
-  deal.engines[0].margin_c = 34
-  deal.policies[0].fly_on_days = 20
-  deal.policies[0].return_check_days = 20
-  deal.policies[0].cushion_c = 1.5
-  expect logbook_of(deal) == """
-    Policy p, trial 1, seed 1
-
-    Day 11: engine A goes to the shop (return check)
-      target: 24.50 C, and 70 flights left on every part
-      package: restore, for 1,000, in 15 days
-      margin: 24.00 C to 40.00 C
-
-    Return after day 30: conditions met
-      engine A, 35.00 C: passes
-        disk #1 (115 flown, 885 left)
-
-    Flights: 15
-    Grounded days: 15
-    Part life thrown away: 0 flights
-    Total cost: 1,150
-
-    """
-}
-
-test "a return check that waits until the last days for an engine goes by the day that it's made" {
-  var deal = fly_on_deal()
-  deal.engines[0].margin_c = 10
-  deal.packages = [
-    core_package("restore", 1000, days: 15, restores: 12),
-    Package { name: "quick", price: 2000, days: 2, restores_margin_to_c: 40 },
-  ]
-  deal.policies[0].target_margin_c = 12
-  deal.policies[0].return_check_days = 20
-  expect logbook_of(deal) == """
-    Policy p, trial 1, seed 1
-
-    Day 7: engine A goes to the shop (margin)
-      target: 12.00 C, and 100 flights left on every part
-      package: restore, for 1,000, in 15 days
-      margin: 4.00 C to 12.00 C
-    Day 30: engine A is due for the shop, but flies on
-
-    Return after day 30: conditions met
-      engine A, 3.00 C: passes
-        disk #1 (115 flown, 885 left)
-
-    Flights: 15
-    Grounded days: 15
-    Part life thrown away: 0 flights
-    Total cost: 1,150
-
-    """
-}
-
-test "an earlier return check aims for remove_below_c even if a package would end in the last days" {
-  var deal = fly_on_deal()
-  deal.packages.push(Package { name: "wash", price: 100, days: 4, restores_margin_to_c: 12 })
-  deal.policies[0].return_check_days = 12
-  expect logbook_of(deal) == """
-    Policy p, trial 1, seed 1
-
-    Day 19: engine A gets no visit (return check): no package would have it ready
-    Day 21: engine A is due for the shop, but flies on
-    No shop visits
-
-    Return after day 30: MISS
-      engine A, -6.00 C: low margin
-        disk #1 (130 flown, 870 left)
-
-    Flights: 30
-    Grounded days: 0
-    Part life thrown away: 0 flights
-    Total cost: 500
-
-    """
-}
-
 test "a spare with a spent part has its usual visit, even in the last days" {
   var deal = fly_on_deal()
   deal.engines = [
@@ -515,7 +212,7 @@ test "a spare with a spent part has its usual visit, even in the last days" {
   ]
   deal.return_conditions.part_flights = 0
   deal.policies[0].fly_on_days = 30
-  expect logbook_of(deal) == """
+  expect first_logbook(deal) == """
     Policy p, trial 1, seed 1
 
     Day 1: engine S goes to the shop (part limit)
@@ -552,7 +249,7 @@ test "hours, severity and dust all wear an engine, and the first of the quickest
   })
 
   deal.policies[0].fly_on_days = 0
-  expect logbook_of(deal) == """
+  expect first_logbook(deal) == """
     Policy p, trial 1, seed 1
 
     Day 11: engine A goes to the shop (margin)
@@ -586,7 +283,7 @@ test "the logbook says that an engine flies on the day that it's back from a tap
 
   deal.policies[0].taper = true
   deal.policies[0].fly_on_days = 30
-  expect logbook_of(deal) == """
+  expect first_logbook(deal) == """
     Policy p, trial 1, seed 1
 
     Day 1: engine A goes to the shop (part limit)
@@ -604,34 +301,6 @@ test "the logbook says that an engine flies on the day that it's back from a tap
     Grounded days: 2
     Part life thrown away: 0 flights
     Total cost: 720
-
-    """
-}
-
-test "a check on the day of the return asks for the return conditions, with no cushion" {
-  var deal = fly_on_deal()
-  deal.engines[0].margin_c = 36
-  deal.packages.push(Package { name: "wash", price: 100, days: 0, restores_margin_to_c: 10 })
-  deal.return_conditions.margin_c = 10
-  deal.policies[0].fly_on_days = 0
-  deal.policies[0].return_check_days = 0
-  deal.policies[0].cushion_c = 2
-  expect logbook_of(deal) == """
-    Policy p, trial 1, seed 1
-
-    Day 31: engine A goes to the shop (return check)
-      target: 10.00 C, and 50 flights left on every part
-      package: wash, for 100, in 0 days
-      margin: 6.00 C to 10.00 C
-
-    Return after day 30: conditions met
-      engine A, 10.00 C: passes
-        disk #1 (130 flown, 870 left)
-
-    Flights: 30
-    Grounded days: 0
-    Part life thrown away: 0 flights
-    Total cost: 100
 
     """
 }

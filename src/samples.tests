@@ -2,6 +2,8 @@
 import ./deal { Deal, DeliveredEngine }
 import ./engine { Engine }
 import ./handback { ReturnConditions }
+import ./logbook
+import ./outcome { Outcome }
 import ./parts { PartKind, Shelf }
 import ./plan { Plan }
 import ./policy { Policy }
@@ -110,3 +112,13 @@ pub fn first_plan(deal: Deal, seed: Int = 1) -> Plan { Plan.new(deal, deal.polic
 
 // Flies trial 1 of that plan.
 pub fn first_trial(deal: Deal, seed: Int = 1) -> Trial { trial.run(first_plan(deal, seed), 1) }
+
+pub fn first_outcome(deal: Deal) -> Outcome { Outcome.new(deal, first_trial(deal)) }
+
+pub fn first_logbook(deal: Deal) -> Text { logbook.write(first_plan(deal), 1, first_trial(deal)) }
+
+// Each visit's day, engine, cause and package. Unlike the logbook, this counts days from 0.
+pub fn visit_log(flown: Trial) -> List<Text> {
+  flown.visits()
+    .map(visit => "{visit.day} {visit.engine} {visit.cause.name} {visit.work.package.name}")
+}

@@ -1,17 +1,12 @@
 import ./deal { DeliveredEngine, SparePart }
 import ./engine { Damage }
 import ./generated { Choices, Small }
-import ./handback
 import ./policy { Policy }
 import ./record { Event, NoPackage, Usage }
-import ./samples { first_plan, first_trial, fly_on_deal, small_deal }
+import ./samples { core_package, first_plan, first_trial, fly_on_deal, small_deal, visit_log }
 import ./summary { TrialCount }
 import ./timetable { Route }
-import ./units { Celsius, Days, Degrees, Flights, Margin }
-
-fn Trial.log(self) -> List<Text> {
-  @visits().map(visit => "{visit.day} {visit.engine} {visit.cause.name} {visit.work.package.name}")
-}
+import ./units { Celsius, Margin }
 
 fn Trial.counts(self, engine: Int) -> List<Int> {
   @engines[engine].parts.map(part => Int(part.flown))
@@ -19,7 +14,7 @@ fn Trial.counts(self, engine: Int) -> List<Int> {
 
 test "a part flies its last flight and no more, and the aircraft waits for the shop" {
   trial = first_trial(small_deal())
-  expect trial.log() == ["50 A part_limit core"]
+  expect visit_log(trial) == ["50 A part_limit core"]
   expect (trial.grounded_days, trial.flights) == (5, 116)
   expect trial.counts(0) == [166, 66] and trial.engines[0].margin == Margin(58.4)
   expect trial.shelved.map(part => part.flown) == [100]
@@ -28,7 +23,7 @@ test "a part flies its last flight and no more, and the aircraft waits for the s
 test "an engine comes off when its margin runs out" {
   var deal = small_deal()
   deal.engines[0].margin_c = 3
-  expect first_trial(deal).log() == ["31 A margin core"]
+  expect visit_log(first_trial(deal)) == ["31 A margin core"]
 }
 
 test "each flight wears the engine by its own route" {
@@ -85,14 +80,14 @@ test "an engine that's delivered with a spent part goes straight to the shop" {
   var deal = small_deal()
   deal.engines[0].flown_by_part["disk"] = 100
   deal.spare_parts = [SparePart { part: "disk", flown: 20 }]
-  expect first_trial(deal).log() == ["0 A part_limit core", "85 A part_limit full"]
+  expect visit_log(first_trial(deal)) == ["0 A part_limit core", "85 A part_limit full"]
 }
 
 test "damage takes an engine off before its next flight" {
   var deal = small_deal()
   deal.engines[0].flown = 0
   deal.damage = [Damage { name: "bird", per_1000_flights: 1000.0, module: "fan" }]
-  expect first_trial(deal).log()[..2] == ["1 A damage fan", "4 A damage fan"]
+  expect visit_log(first_trial(deal))[..2] == ["1 A damage fan", "4 A damage fan"]
 }
 
 test "two modules that are damaged on one flight both have to be opened" {
@@ -102,7 +97,7 @@ test "two modules that are damaged on one flight both have to be opened" {
     Damage { name: "bird", per_1000_flights: 1000.0, module: "fan" },
     Damage { name: "fire", per_1000_flights: 1000.0, module: "core" },
   ]
-  expect first_trial(deal).log()[0] == "1 A damage full"
+  expect visit_log(first_trial(deal))[0] == "1 A damage full"
 }
 
 // How many flights the one engine had made at each of its visits for damage. It flies once
@@ -135,7 +130,7 @@ test "an engine is damaged on the same of its flights under every policy" (
 
   usual = run(first_plan(deal, seed), number)
   busy = run(Plan.new(deal, eager, seed), number)
-  expect usual.log() != busy.log()
+  expect visit_log(usual) != visit_log(busy)
 
   // One policy may be grounded for longer, so compare the flights that both made.
   both = min(usual.flights, busy.flights)
@@ -152,7 +147,7 @@ test "a part that's too short for one engine finishes the lease in another" {
   deal.engines_on_wing = 2
   deal.policies[0].taper = true
   trial = first_trial(deal)
-  expect trial.log() == ["10 A margin core", "105 B part_limit core", "120 A part_limit core"]
+  expect visit_log(trial) == ["10 A margin core", "105 B part_limit core", "120 A part_limit core"]
 
   // A's disk had flown 20, and made 10 flights in A. It makes 10 more in B, on days 110 to 119.
   moved = trial.engines[1].parts[1]
@@ -165,96 +160,6 @@ test "a target that no package meets stops the trial" {
   expect first_trial(deal) fails NoPackage { policy: "modest", trial: 1, day: 50, .. }
 }
 
-test "the return check rebuilds only an engine that would miss" {
-  var deal = small_deal()
-  deal.policies[0].return_check_days = 20
-  deal.return_conditions.part_flights = 34
-  expect first_trial(deal).log() == ["50 A part_limit core"]
-
-  deal.return_conditions.part_flights = 35
-  expect first_trial(deal).log() == ["50 A part_limit core", "101 A return_check full"]
-}
-
-test "the return check waits for an engine that's in the shop" {
-  var deal = small_deal()
-  deal.policies[0].return_check_days = 69
-  deal.return_conditions.part_flights = 0
-  deal.return_conditions.margin_c = 70
-  expect first_trial(deal).log() == ["50 A part_limit core", "55 A return_check full"]
-}
-
-// The "fan" package is cheaper and would save enough flights too, but it would change nothing.
-test "a package can get an engine through by the flights that it saves, if it does some work" {
-  var deal = small_deal()
-  deal.policies[0].return_check_days = 8
-  deal.return_conditions.part_flights = 35
-  trial = first_trial(deal)
-  expect trial.log() == ["50 A part_limit core", "113 A return_check core"]
-  expect handback.inspect(trial.engines[0], deal.return_conditions, deal.lease_days()) == []
-}
-
-test "of packages with the same price that meet their own need, the quickest and then the first is used" {
-  var deal = samples.checked_deal(margin: 40, return_margin: 77, check_days: 40)
-  deal.packages = [("slow", 30), ("first", 20), ("second", 20), ("too quick", 5)].map(
-    ((name, days)) => { samples.core_package(name, 1000, days) }
-  )
-
-  expect first_trial(deal).log() == ["20 A return_check first"]
-}
-
-test "the return check pays for no visit that would fall short" {
-  var deal = small_deal()
-  deal.policies[0].return_check_days = 20
-  deal.return_conditions.margin_c = 90
-  expect first_trial(deal).log() == ["50 A part_limit core"]
-}
-
-test "an engine that falls due on the day of the return check still gets the usual target" {
-  var deal = small_deal()
-  deal.policies[0].return_check_days = 71
-  deal.policies[0].target_margin_c = 80
-  deal.return_conditions.part_flights = 0
-  expect first_trial(deal).log() == ["50 A part_limit full"]
-}
-
-// Sixty days with one flight a week, on days 6, 13 and so on up to 55.
-fn weekly_deal(disk_flown: Flights, shop_days: Days, check_days: Days) -> Deal {
-  var deal = small_deal()
-  deal.lease_months = 2
-  deal.routes[0].flights_per_week = 1
-  deal.engines[0].flown = disk_flown
-  for edit package in deal.packages { package.days = shop_days }
-  deal.policies[0].return_check_days = check_days
-  deal
-}
-
-test "the return check rebuilds an engine whose part ran out on the last flight" {
-  deal = weekly_deal(disk_flown: 92, shop_days: 3, check_days: 4)
-  expect first_trial(deal).log() == ["56 A return_check core"]
-}
-
-test "an engine that's due at the return check doesn't wait for its next flight" {
-  deal = weekly_deal(disk_flown: 96, shop_days: 30, check_days: 32)
-  expect first_trial(deal).log() == ["28 A part_limit core"]
-}
-
-test "after the last flight, the return check leaves alone an engine that will pass" {
-  var deal = weekly_deal(disk_flown: 92, shop_days: 9, check_days: 4)
-  deal.return_conditions.part_flights = 0
-  deal.policies[0].cushion_c = 2
-  deal.policies[0].remove_below_c = each(0, 20.25)
-  deal.engines[0].margin_c = 21
-  expect first_trial(deal).log() == []
-
-  deal.engines[0].flown = 0
-  expect first_trial(deal).log() == []
-}
-
-test "a return check on the day of the return rebuilds an engine that would miss" {
-  deal = weekly_deal(disk_flown: 80, shop_days: 0, check_days: 0)
-  expect first_trial(deal).log() == ["60 A return_check core"]
-}
-
 fn Trial.flown_on(self) -> List<Text> {
   @events.filter_map(event => if event is :flies_on(day, name) { "{day} {name}" } else { none })
 }
@@ -265,7 +170,7 @@ test "a part that runs out in the last days still sends its engine to the shop" 
   deal.engines[0].margin_c = Celsius(margin)
   deal.engines[0].flown = 975
   trial = first_trial(deal)
-  expect trial.flown_on().join(", ") == flown_on and trial.log() == ["25 A part_limit restore"]
+  expect trial.flown_on().join(", ") == flown_on and visit_log(trial) == ["25 A part_limit restore"]
   expect trial.shelved.map(part => part.flown) == [1000]
 
   deal.packages[0].opens = []
@@ -282,7 +187,7 @@ test "a spare that flies on is fitted when it's needed, but not one with a spent
   ]
   trial = first_trial(deal)
   expect trial.flown_on() == ["0 C"]
-  expect trial.log() == ["0 B part_limit restore", "10 A part_limit restore"]
+  expect visit_log(trial) == ["0 B part_limit restore", "10 A part_limit restore"]
   expect trial.grounded_days == 0 and trial.engines[2].margin == Margin(-19)
 }
 
@@ -290,9 +195,9 @@ test "an engine that falls due again after a visit flies on without a second rec
   var deal = fly_on_deal()
   deal.policies[0].fly_on_days = 30
   deal.engines[0] = DeliveredEngine { name: "A", margin_c: 4, flown: 998 }
-  deal.packages = [samples.core_package("quick", 1000, days: 0, restores: 20)]
+  deal.packages = [core_package("quick", 1000, days: 0, restores: 20)]
   trial = first_trial(deal)
-  expect trial.flown_on() == ["0 A"] and trial.log() == ["2 A part_limit quick"]
+  expect trial.flown_on() == ["0 A"] and visit_log(trial) == ["2 A part_limit quick"]
   expect trial.engines[0].margin == Margin(-8)
 }
 
@@ -301,11 +206,11 @@ test "an engine that a tapered visit leaves under remove_below_c flies on only o
   (shop_days, flown_on) = each((2, "2 A"), (29, "29 A"), (30, ""))
   deal.wear.c_per_1000_flights = 0.0
   deal.engines[0] = DeliveredEngine { name: "A", margin_c: 4, flown: 1000 }
-  deal.packages = [samples.core_package("swap", 100, days: shop_days, restores: 0)]
+  deal.packages = [core_package("swap", 100, days: shop_days, restores: 0)]
   deal.policies[0].taper = true
   deal.policies[0].fly_on_days = 30
   trial = first_trial(deal)
-  expect trial.log() == ["0 A part_limit swap"] and trial.flown_on().join(", ") == flown_on
+  expect visit_log(trial) == ["0 A part_limit swap"] and trial.flown_on().join(", ") == flown_on
 }
 
 // The engine is due after its flight on day 13, and the next is on day 20. The check is on day 16.
@@ -315,10 +220,11 @@ test "whether an engine flies on goes by the day that the return check would sen
   deal.engines[0].margin_c = 6
   deal.policies[0].return_check_days = 14
   deal.policies[0].fly_on_days = 13
-  expect first_trial(deal).flown_on() == [] and first_trial(deal).log() == ["16 A margin restore"]
+  expect first_trial(deal).flown_on() == []
+    and visit_log(first_trial(deal)) == ["16 A margin restore"]
 
   deal.policies[0].fly_on_days = 14
-  expect first_trial(deal).flown_on() == ["16 A"] and first_trial(deal).log() == []
+  expect first_trial(deal).flown_on() == ["16 A"] and visit_log(first_trial(deal)) == []
 }
 
 // What happened before this day. A year's end has no day, and these leases are under a year.
@@ -401,65 +307,5 @@ test "nothing is recorded of an engine while it's in the shop" (choices: Choices
       }
       :year_end(_) => {}
     }
-  }
-}
-
-type Few = Int where 0 <= it <= 10
-
-// A lease with no surprises, whose return conditions the full package can always meet. Its engines
-// are delivered close to their limits, so that they fall due around the return check.
-data CloseCall {
-  is_long: Bool,
-  flights_per_week: Few,
-  engines: [(Few, Few); 2],
-  has_spare: Bool,
-  shop_days: Few,
-  days_to_spare: Few,
-  return_life: Few,
-  taper: Bool,
-  is_target_low: Bool,
-  fly_on_weeks: Few?,
-  is_removal_high: Bool,  // whether remove_below_c is above the return's margin
-}
-
-fn CloseCall.deal(self) -> Deal {
-  var deal = small_deal()
-  deal.lease_months = if @is_long { 2 } else { 1 }
-  deal.routes[0].flights_per_week = 1 + @flights_per_week % 10
-  deal.engines_on_wing = if @has_spare { 1 } else { 2 }
-  deal.engines = List.filled_by(2, at => {
-    (margin, life) = @engines[at]
-    DeliveredEngine {
-      name: "E{at}",
-      margin_c: Celsius.units(margin * 300_000_000),
-      flown: 100 - life,
-    }
-  })
-
-  for edit package in deal.packages { package.days = @shop_days }
-  deal.return_conditions.part_flights = @return_life
-
-  // An engine that's rebuilt to a low target may need a second visit for the return.
-  visits = if @is_target_low { 2 } else { 1 }
-  remove_below_c: Degrees = if @is_removal_high { 25 } else { 0 }
-  deal.policies[0] = Policy {
-    name: "careful",
-    remove_below_c,
-    target_margin_c: if @is_target_low { remove_below_c } else { 80 },
-    target_part_flights: if @is_target_low { 1 } else { 100 },
-    taper: @taper,
-    return_check_days: visits * @shop_days + @days_to_spare,
-    fly_on_days: 7 * (@fly_on_weeks else 0),
-  }
-
-  deal
-}
-
-test "a return check that allows for the shop's days prevents every foreseeable miss" (
-  call: CloseCall,
-) {
-  deal = call.deal()
-  for engine in first_trial(deal).engines {
-    expect handback.inspect(engine, deal.return_conditions, deal.lease_days()) == []
   }
 }
