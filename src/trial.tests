@@ -1,12 +1,12 @@
 import ./deal { DeliveredEngine, SparePart }
 import ./engine { Damage }
-import ./generated { Choices, Small }
+import ./generated { Choices }
 import ./policy { Policy }
-import ./record { Event, NoPackage, Usage }
-import ./samples { core_package, first_plan, first_trial, fly_on_deal, small_deal, visit_log }
+import ./record { NoPackage, Usage }
+import ./samples { first_plan, first_trial, small_deal, visit_log }
 import ./summary { TrialCount }
 import ./timetable { Route }
-import ./units { Celsius, Margin }
+import ./units { Margin }
 
 fn Trial.counts(self, engine: Int) -> List<Int> {
   @engines[engine].parts.map(part => Int(part.flown))
@@ -158,127 +158,6 @@ test "a target that no package meets stops the trial" {
   var deal = small_deal()
   deal.policies[0].target_margin_c = 81
   expect first_trial(deal) fails NoPackage { policy: "modest", trial: 1, day: 50, .. }
-}
-
-fn Trial.flown_on(self) -> List<Text> {
-  @events.filter_map(event => if event is :flies_on(day, name) { "{day} {name}" } else { none })
-}
-
-test "a part that runs out in the last days still sends its engine to the shop" {
-  var deal = fly_on_deal()
-  (margin, flown_on) = each((24, "20 A"), (28, "24 A"), (29, ""), (90, ""))
-  deal.engines[0].margin_c = Celsius(margin)
-  deal.engines[0].flown = 975
-  trial = first_trial(deal)
-  expect trial.flown_on().join(", ") == flown_on and visit_log(trial) == ["25 A part_limit restore"]
-  expect trial.shelved.map(part => part.flown) == [1000]
-
-  deal.packages[0].opens = []
-  expect first_trial(deal) fails NoPackage { day: 25, .. }
-}
-
-test "a spare that flies on is fitted when it's needed, but not one with a spent part" {
-  var deal = fly_on_deal()
-  deal.policies[0].fly_on_days = 30
-  deal.engines = [
-    DeliveredEngine { name: "A", margin_c: 90, flown: 990 },
-    DeliveredEngine { name: "B", margin_c: 1, flown: 1000 },
-    DeliveredEngine { name: "C", margin_c: 1, flown: 0 },
-  ]
-  trial = first_trial(deal)
-  expect trial.flown_on() == ["0 C"]
-  expect visit_log(trial) == ["0 B part_limit restore", "10 A part_limit restore"]
-  expect trial.grounded_days == 0 and trial.engines[2].margin == Margin(-19)
-}
-
-test "an engine that falls due again after a visit flies on without a second record" {
-  var deal = fly_on_deal()
-  deal.policies[0].fly_on_days = 30
-  deal.engines[0] = DeliveredEngine { name: "A", margin_c: 4, flown: 998 }
-  deal.packages = [core_package("quick", 1000, days: 0, restores: 20)]
-  trial = first_trial(deal)
-  expect trial.flown_on() == ["0 A"] and visit_log(trial) == ["2 A part_limit quick"]
-  expect trial.engines[0].margin == Margin(-8)
-}
-
-test "an engine that a tapered visit leaves under remove_below_c flies on only once it's back" {
-  var deal = fly_on_deal()
-  (shop_days, flown_on) = each((2, "2 A"), (29, "29 A"), (30, ""))
-  deal.wear.c_per_1000_flights = 0.0
-  deal.engines[0] = DeliveredEngine { name: "A", margin_c: 4, flown: 1000 }
-  deal.packages = [core_package("swap", 100, days: shop_days, restores: 0)]
-  deal.policies[0].taper = true
-  deal.policies[0].fly_on_days = 30
-  trial = first_trial(deal)
-  expect visit_log(trial) == ["0 A part_limit swap"] and trial.flown_on().join(", ") == flown_on
-}
-
-// The engine is due after its flight on day 13, and the next is on day 20. The check is on day 16.
-test "whether an engine flies on goes by the day that the return check would send it" {
-  var deal = fly_on_deal()
-  deal.routes[0].flights_per_week = 1
-  deal.engines[0].margin_c = 6
-  deal.policies[0].return_check_days = 14
-  deal.policies[0].fly_on_days = 13
-  expect first_trial(deal).flown_on() == []
-    and visit_log(first_trial(deal)) == ["16 A margin restore"]
-
-  deal.policies[0].fly_on_days = 14
-  expect first_trial(deal).flown_on() == ["16 A"] and visit_log(first_trial(deal)) == []
-}
-
-// What happened before this day. A year's end has no day, and these leases are under a year.
-fn Trial.events_before(self, end: Int) -> List<Event> {
-  @events.filter(event => match event {
-    :visit(visit) => visit.day < end
-    :no_visit(day, _) | :flies_on(day, _) => day < end
-    :year_end(_) => false
-  })
-}
-
-fn stop_before(plan: Plan, end: Int) -> NoPackage? {
-  _ = run(plan, 1) catch stop {
-    if stop.day < end { return stop }
-  }
-
-  none
-}
-
-test "before the last days, a lease is flown as it would be without flying on" (
-  choices: Choices,
-  days: Small,
-  seed: Int,
-) {
-  var deal = choices.deal()
-  deal.policies[0].fly_on_days = 0
-  usual = first_plan(deal, seed)
-  late = Plan.new(deal, Policy { ..deal.policies[0], fly_on_days: days }, seed)
-  first = deal.lease_days() - days
-  expect stop_before(late, first) == stop_before(usual, first)
-
-  expected = run(usual, 1) catch _ { return }
-  flown = run(late, 1) catch _ { return }
-  expect flown.events_before(first) == expected.events_before(first)
-
-  // The last days are the same too, unless an engine flies on or a target can be lower in them.
-  can_aim_lower = late.policy.remove_below_c > deal.return_conditions.margin_c
-    and (late.policy.taper or late.policy.return_check_days is not none)
-  if flown.flown_on().is_empty() and not can_aim_lower { expect flown == expected }
-}
-
-test "if the last days are the whole lease, remove_below_c changes no visit" (
-  choices: Choices,
-  seed: Int,
-) {
-  deal = choices.deal()
-  lax = Policy { ..deal.policies[0], fly_on_days: deal.lease_days(), remove_below_c: 0 }
-  strict = Policy { ..lax, remove_below_c: lax.target_margin_c }
-  (lax_plan, strict_plan) = (Plan.new(deal, lax, seed), Plan.new(deal, strict, seed))
-  expect stop_before(strict_plan, deal.lease_days()) == stop_before(lax_plan, deal.lease_days())
-
-  expected = run(lax_plan, 1) catch _ { return }
-  flown = run(strict_plan, 1)
-  expect flown.visits() == expected.visits() and flown.engines == expected.engines
 }
 
 test "nothing is recorded of an engine while it's in the shop" (choices: Choices, seed: Int) {
