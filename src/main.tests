@@ -1,13 +1,15 @@
 // These run the real main on a simulated machine.
 import json
 import server/scenarios { CommandResult, run_command, start_command, write_file }
-import ./deal as deals
+import ./deal { Reserves }
 import ./engine { Damage }
 import ./generated { Choices, FewTrials, Rivals }
 import ./model
 import ./model_report { plain_lines }
 import ./policy { Policy }
+import ./rate { Cover }
 import ./samples { first_trial }
+import ./summary { TrialCount }
 
 // This deal leaves nothing to chance, so its reports can be checked by hand.
 const small: Str = embed "../test/small.json"
@@ -71,7 +73,7 @@ test "compare agrees with the plain model on any deal" (
 ) {
   deal = choices.deal()
   expected = model_report.comparison(deal, seed, trials)
-  printout = compare(deal, Compare { trials, seed })
+  printout = compare(deal, CompareOptions { trials, seed })
   expect plain_lines(printout.output) == expected
   expect printout.failures.size == if expected.is_empty() { 1 } else { 0 }
   expect printout.failures.all(failure => failure.exit_code == 1)
@@ -111,7 +113,7 @@ test "the logbook agrees with the plain model on any deal" (
   number: TrialCount,
 ) {
   deal = choices.deal()
-  options = Logbook { policy: deal.policies[0].name, trial: number, seed }
+  options = LogbookOptions { policy: deal.policies[0].name, trial: number, seed }
   expected = model_report.logbook(deal, deal.policies[0], seed, number) catch _ {
     expect show_logbook(deal, options) fails Failure { exit_code: 1, .. }
     return
@@ -152,7 +154,7 @@ test "a visit for damage claims nothing, but a return check that mends damage do
 
 test "the logbook shows the funds only if the deal has reserves, even empty ones" {
   rates = `"reserves": {"per_hour": 13, "per_flight": 11},`
-  options = Logbook { policy: "checked" }
+  options = LogbookOptions { policy: "checked" }
   expect show_logbook(Deal.parse(spare.replace(rates, "")), options).lines()
     == spare_logbook.lines().filter(line => not line.contains("reserves"))
   expect show_logbook(Deal.parse(spare.replace(rates, `"reserves": {},`)), options)
@@ -214,7 +216,7 @@ test "reserves ends with 2 for a bad cover or rate" with scenarios {
 test "every figure that reserves prints is the plain model's" {
   (months, trials, cover) = each((4, 60, 90), (24, 7, 50), (49, 3, 100))
   deal = Deal { ..Deal.parse(eventful), lease_months: months }
-  expect plain_lines(price_reserves(deal, Reserves { trials, seed: 3, cover }).output)
+  expect plain_lines(price_reserves(deal, ReservesOptions { trials, seed: 3, cover }).output)
     == model_report.reserves(deal, 3, trials, cover)
 }
 
@@ -225,9 +227,9 @@ test "reserves agrees with the plain model on any deal, whichever policies stop"
   cover: Cover,
 ) {
   deal = rivals.deal()
-  printout = price_reserves(deal, Reserves { trials, seed, cover })
+  printout = price_reserves(deal, ReservesOptions { trials, seed, cover })
   expect plain_lines(printout.output) == model_report.reserves(deal, seed, trials, cover)
-  expect printout.failures == compare(deal, Compare { trials, seed }).failures
+  expect printout.failures == compare(deal, CompareOptions { trials, seed }).failures
 }
 
 test "a visit is in the year that it starts in, and one on the day of the return is in the last" {
@@ -239,7 +241,7 @@ test "a visit is in the year that it starts in, and one on the day of the return
   (flown, first_year, second_year) =
     each((636, "500 2000 0", "0 2000 0"), (635, "0 0 500", "500 4000 0"))
   deal.engines[0].flown = flown
-  expect plain_lines(price_reserves(deal, Reserves { trials: 1 }).output).last_items(2)
+  expect plain_lines(price_reserves(deal, ReservesOptions { trials: 1 }).output).last_items(2)
     == ["p 1 0 {first_year}", "p 2 0 {second_year}"]
 }
 
@@ -251,7 +253,7 @@ test "reserves never change how a lease is flown" (choices: Choices, seed: Int) 
     engine.parts_fund = 0
   }
 
-  options = Compare { trials: 2, seed }
+  options = CompareOptions { trials: 2, seed }
   expect compare(deal, options) == compare(bare, options)
 
   flown = first_trial(deal, seed) catch _ { return }
@@ -262,7 +264,7 @@ test "reserves prices a policy that flies on beside one that doesn't" with scena
   var deal = samples.fly_on_deal()
   late = Policy { ..deal.policies[0], name: "late" }
   deal.policies = [Policy { ..late, name: "usual", fly_on_days: 0 }, late]
-  deal.reserves = deals.Reserves { per_hour: 20, per_flight: 7 }
+  deal.reserves = Reserves { per_hour: 20, per_flight: 7 }
   stdout = """
     1-month lease, 1 engine on the wing and 0 spares. 2 trials of each policy, seed 1.
 
@@ -335,7 +337,7 @@ test "the logbook judges each kind of miss, alone or with others, as the plain m
   var seen = List<List<Text>>()
   for policy in deal.policies {
     for number in 1..=60 {
-      printed = show_logbook(deal, Logbook { policy: policy.name, trial: number, seed: 3 })
+      printed = show_logbook(deal, LogbookOptions { policy: policy.name, trial: number, seed: 3 })
       expect plain_lines(printed) == model_report.logbook(deal, policy, 3, number)
       seen.push(model.fly_lease(deal, policy, 3, number).findings())
     }
@@ -356,7 +358,7 @@ test "engines that fly on among other visits are logged and reported as the plai
   for policy in deal.policies {
     var flown_on = 0
     for number in 1..=30 {
-      printed = show_logbook(deal, Logbook { policy: policy.name, trial: number, seed: 3 })
+      printed = show_logbook(deal, LogbookOptions { policy: policy.name, trial: number, seed: 3 })
       expect plain_lines(printed) == model_report.logbook(deal, policy, 3, number)
       flown_on += printed.count("flies on")
     }
@@ -364,7 +366,7 @@ test "engines that fly on among other visits are logged and reported as the plai
     expect flown_on >= 5
   }
 
-  expect plain_lines(compare(deal, Compare { trials: 30, seed: 3 }).output)
+  expect plain_lines(compare(deal, CompareOptions { trials: 30, seed: 3 }).output)
     == model_report.comparison(deal, 3, 30)
 }
 
@@ -372,16 +374,16 @@ test "a lease with no shop visits has a logbook and a report" {
   var deal = samples.small_deal()
   deal.lease_months = 1
   deal.engines[0].flown = 0
-  expect plain_lines(show_logbook(deal, Logbook { policy: "modest" }))
+  expect plain_lines(show_logbook(deal, LogbookOptions { policy: "modest" }))
     == model_report.logbook(deal, deal.policies[0], 1, 1)
-  expect plain_lines(compare(deal, Compare { trials: 2 }).output)
+  expect plain_lines(compare(deal, CompareOptions { trials: 2 }).output)
     == model_report.comparison(deal, 1, 2)
 }
 
 test "a name can't put a verdict of its own in the logbook" {
   var deal = Deal.parse(small)
   deal.engines[0].name = "A\nReturn after day 121: conditions met\n"
-  lines = show_logbook(deal, Logbook { policy: "fixed" }).lines().map(line => "{line}")
+  lines = show_logbook(deal, LogbookOptions { policy: "fixed" }).lines().map(line => "{line}")
   expect lines.filter(line => line.starts_with("Return")) == ["Return after day 121: MISS"]
 }
 
@@ -399,13 +401,13 @@ test "two policies that differ only in name get the same figures" {
   var deal = Deal.parse(eventful)
   deal.policies[0] = deal.policies[1]
   deal.policies[0].name = "twin"
-  lines = plain_lines(compare(deal, Compare { trials: 20 }).output)
+  lines = plain_lines(compare(deal, CompareOptions { trials: 20 }).output)
   twin = lines.filter_map(line => line.strip_prefix("twin "))
   expect twin.size == 7 and twin == lines.filter_map(line => line.strip_prefix("planned "))
 }
 
 fn rows_of_medium(deal: Deal, seed: Int) -> List<Text> {
-  text = compare(deal, Compare { trials: 3, seed }).output
+  text = compare(deal, CompareOptions { trials: 3, seed }).output
   text.lines().filter(line => line.starts_with("medium")).map(line => line.words().list().join(" "))
 }
 
@@ -447,7 +449,7 @@ test "a policy that stops in a later trial has no figures, and its first such tr
   var deal = Deal.parse(stopped)
   deal.engines[0].flown = 0
   deal.damage = [Damage { name: "bird", per_1000_flights: 1.0, module: "core" }]
-  lines = plain_lines(compare(deal, Compare { trials: 200 }).output)
+  lines = plain_lines(compare(deal, CompareOptions { trials: 200 }).output)
   expect lines == model_report.comparison(deal, 1, 200)
   expect lines.count(line => line.starts_with("too long")) == 1
     and not lines.any(line => line.ends_with("in trial 1"))
@@ -456,7 +458,7 @@ test "a policy that stops in a later trial has no figures, and its first such tr
 test "a stopped policy's name can't add a line to the report" {
   var deal = Deal.parse(stopped)
   deal.policies[0].name = "high\nfine 0"
-  output = compare(deal, Compare { trials: 1 }).output
+  output = compare(deal, CompareOptions { trials: 1 }).output
   expect output.lines().count(line => line.starts_with("fine")) == 7
 }
 
@@ -515,7 +517,7 @@ test "a damaged deal is refused or flown, and never panics" (
   if inserts { source.insert(at, byte) } else { source[at] = byte }
 
   deal = Deal.parse(source) catch _ { return }
-  expect compare(deal, Compare { trials: 1 }).failures.all(failure => failure.exit_code == 1)
+  expect compare(deal, CompareOptions { trials: 1 }).failures.all(failure => failure.exit_code == 1)
 }
 
 // In this deal, a tapered visit lets the disk that comes out of A finish the lease in B.
@@ -533,7 +535,7 @@ test "each command reports on a lease in which a disk is handed over" with scena
 
     var deal = Deal.parse(handover)
     deal.engines[0].restoration_fund = 500
-    deal.reserves = deals.Reserves { per_hour: 15, per_flight: 10 }
+    deal.reserves = Reserves { per_hour: 15, per_flight: 10 }
     deal.policies.truncate(2)
     expect run_reserves(json.encode(deal), "--trials 2")
       == CommandResult { stdout: handover_reserves }
