@@ -1,4 +1,7 @@
-import ./samples { example }
+import server/scenarios { run_command, write_file }
+import ./commands { CompareOptions, compare }
+import ./main { refusal, with_tool }
+import ./samples { example, fly_on_deal, handover_json, small_json, spare_json }
 
 // What's said about the example once `from` is changed to `to`.
 fn complaint(from: Str, to: Str) -> Text {
@@ -61,4 +64,55 @@ test "a deal needs a package and a policy" {
   expect Deal.parse(json.encode(Deal { ..deal, policies: [] })) fails InvalidDeal {
     message: `"policies": can't be empty`,
   }
+}
+
+test "a part that's listed by name can't arrive beyond its limit" with scenarios {
+  with_tool(() => {
+    write_file("deal.json", handover_json.replace(`"disk": 70`, `"disk": 101`))
+    expect run_command("compare deal.json") == refusal(
+      2,
+      `the deal is invalid: "engines[1]": "disk" has flown 101, beyond its limit of 100`,
+    )
+  })
+}
+
+test "fly_on_days is a whole number from 0 to a million" with scenarios {
+  deal = json.encode(fly_on_deal())
+  with_tool(() => {
+    for days in ["0", "1000000", "-1", "1000001", "1.5", `"10"`, "true", "null", "[]"] {
+      write_file("deal.json", deal.replace(`"fly_on_days":10`, "\"fly_on_days\":{days}"))
+      printed = run_command("compare deal.json --trials 1")
+      if days is "0" | "1000000" {
+        expect (printed.exit_code, printed.stderr) == (0, "")
+      } else {
+        expect (printed.exit_code, printed.stdout) == (2, "")
+        expect printed.stderr.contains("fly_on_days")
+      }
+    }
+  })
+}
+
+test "a negative rate or opening balance is refused" {
+  field = each("per_hour", "per_flight", "restoration_fund", "parts_fund")
+  _ = Deal.parse(spare_json.replace("\"{field}\": ", "\"{field}\": -")) catch e {
+    expect e.message.ends_with(".{field}\": must be at least 0")
+    return
+  }
+
+  panic("the deal was accepted")
+}
+
+test "a damaged deal is refused or flown, and never panics" (
+  position: u16,
+  digit: u8,
+  inserts: Bool,
+) {
+  var source = copy small_json.bytes
+  digits = List.filled_by(source.size, at => at).filter(at => source[at].is_digit())
+  at = digits[Int(position) % digits.size]
+  byte = "0123456789-.e"[Int(digit) % 13]
+  if inserts { source.insert(at, byte) } else { source[at] = byte }
+
+  deal = Deal.parse(source) catch _ { return }
+  expect compare(deal, CompareOptions { trials: 1 }).failures.all(failure => failure.exit_code == 1)
 }

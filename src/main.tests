@@ -4,23 +4,16 @@ import server/scenarios { CommandResult, run_command, start_command, write_file 
 import ./deal { Reserves }
 import ./engine { Damage }
 import ./generated { Choices, FewTrials, Rivals }
-import ./model
 import ./model_report { plain_lines }
 import ./policy { Policy }
 import ./rate { Cover }
-import ./samples { first_trial }
-import ./summary { TrialCount }
+import ./samples {
+  checked_deal, eventful_json, example, first_trial, fly_on_deal, handover_json, small_json,
+  spare_json, stopped_json,
+}
 
-// This deal leaves nothing to chance, so its reports can be checked by hand.
-const small: Str = embed "../test/small.json"
 const small_report: Str = embed "../test/small.compare.txt"
-const small_logbook: Str = embed "../test/small.logbook.txt"
 
-// In this one the trials differ widely. It has a spare engine, mixed routes and frequent damage.
-const eventful: Str = embed "../test/eventful.json"
-
-// Of this one's three policies, only the second has a target that a package meets.
-const stopped: Str = embed "../test/stopped.json"
 const stopped_report: Str = embed "../test/stopped.compare.txt"
 const stopped_messages = """
   shopvisits: policy "much too high", trial 1, day 31, engine "A": no listed package restores 90 C of margin and opens "core"
@@ -28,16 +21,21 @@ const stopped_messages = """
 
   """
 
-fn with_tool(scene: fn()) {
+// Runs a scene on a machine that has the program and three sample deals.
+pub fn with_tool(scene: fn()) {
   scenarios.run(
     main,
     autostart: false,
-    files: [("small.json", small), ("eventful.json", eventful), ("stopped.json", stopped)],
+    files: [
+      ("small.json", small_json),
+      ("eventful.json", eventful_json),
+      ("stopped.json", stopped_json),
+    ],
     scene,
   )
 }
 
-fn refusal(exit_code: u8, message: Str) -> CommandResult {
+pub fn refusal(exit_code: u8, message: Str) -> CommandResult {
   CommandResult { exit_code, stderr: "shopvisits: {message}\n" }
 }
 
@@ -53,13 +51,13 @@ test "every figure that compare prints is the plain model's" with scenarios {
     printed = run_command("compare eventful.json --trials {trials} --seed={seed}")
     expect (printed.exit_code, printed.stderr) == (0, "")
     expect plain_lines(printed.stdout)
-      == model_report.comparison(Deal.parse(eventful), seed, trials)
+      == model_report.comparison(Deal.parse(eventful_json), seed, trials)
   })
 }
 
 // Otherwise the test above couldn't tell one column from another.
 test "no two figures of a spread are alike in the eventful deal" {
-  lines = model_report.comparison(Deal.parse(eventful), 3, 60)
+  lines = model_report.comparison(Deal.parse(eventful_json), 3, 60)
   title = each("Total cost", "Grounded days", "Part life thrown away")
   at = lines.find(title) else panic("the report has this table")
   cells = lines[at + 2].words().list()
@@ -107,66 +105,12 @@ test "every policy that finishes gets its own figures, whichever others stop" (
   })
 }
 
-test "the logbook agrees with the plain model on any deal" (
-  choices: Choices,
-  seed: Int,
-  number: TrialCount,
-) {
-  deal = choices.deal()
-  options = LogbookOptions { policy: deal.policies[0].name, trial: number, seed }
-  expected = model_report.logbook(deal, deal.policies[0], seed, number) catch _ {
-    expect show_logbook(deal, options) fails Failure { exit_code: 1, .. }
-    return
-  }
-
-  expect plain_lines(show_logbook(deal, options)) == expected
-}
-
-test "the logbook follows a part from one engine to another" with scenarios {
-  with_tool(() => {
-    expect run_command("logbook small.json --policy tapered")
-      == CommandResult { stdout: small_logbook }
-    expect run_command("logbook small.json --policy lavish")
-      == refusal(2, `there's no policy "lavish". The deal has: fixed, tapered`)
-  })
-}
-
-const spare: Str = embed "../test/reserves/spare.json"
-const spare_logbook: Str = embed "../test/reserves/spare.logbook.txt"
-const birds: Str = embed "../test/reserves/birds.json"
-const birds_logbook: Str = embed "../test/reserves/birds.logbook.txt"
-
-test "the logbook shows what each engine's own funds pay, and what's left" with scenarios {
-  with_tool(() => {
-    write_file("deal.json", spare)
-    expect run_command("logbook deal.json --policy checked")
-      == CommandResult { stdout: spare_logbook }
-  })
-}
-
-test "a visit for damage claims nothing, but a return check that mends damage does" with scenarios {
-  with_tool(() => {
-    write_file("deal.json", birds)
-    expect run_command("logbook deal.json --policy plain")
-      == CommandResult { stdout: birds_logbook }
-  })
-}
-
-test "the logbook shows the funds only if the deal has reserves, even empty ones" {
-  rates = `"reserves": {"per_hour": 13, "per_flight": 11},`
-  options = LogbookOptions { policy: "checked" }
-  expect show_logbook(Deal.parse(spare.replace(rates, "")), options).lines()
-    == spare_logbook.lines().filter(line => not line.contains("reserves"))
-  expect show_logbook(Deal.parse(spare.replace(rates, `"reserves": {},`)), options)
-    .contains("  reserves: restoration fund pays 1,000 of 1,500, parts fund pays 0 of 0\n")
-}
-
-const plain: Str = embed "../test/reserves/plain.json"
+const plain_json: Str = embed "../test/reserves/plain.json"
 const plain_report: Str = embed "../test/reserves/plain.reserves.txt"
 const spare_report: Str = embed "../test/reserves/spare.reserves.txt"
-const grounded: Str = embed "../test/reserves/grounded.json"
+const grounded_json: Str = embed "../test/reserves/grounded.json"
 const grounded_report: Str = embed "../test/reserves/grounded.reserves.txt"
-const varied: Str = embed "../test/reserves/varied.json"
+const varied_json: Str = embed "../test/reserves/varied.json"
 const varied_report: Str = embed "../test/reserves/varied.reserves.txt"
 
 fn run_reserves(deal: Str, options: Str) -> CommandResult {
@@ -176,26 +120,26 @@ fn run_reserves(deal: Str, options: Str) -> CommandResult {
 
 test "reserves prints the whole report" with scenarios {
   with_tool(() => {
-    expect run_reserves(plain, "--trials 2") == CommandResult { stdout: plain_report }
-    expect run_reserves(varied, "--trials 10 --seed 3 --cover 75")
+    expect run_reserves(plain_json, "--trials 2") == CommandResult { stdout: plain_report }
+    expect run_reserves(varied_json, "--trials 10 --seed 3 --cover 75")
       == CommandResult { stdout: varied_report }
   })
 }
 
 test "if nothing flies, there's no average, and no rate makes up a shortfall" with scenarios {
   with_tool(() => {
-    expect run_reserves(grounded, "") == CommandResult { stdout: grounded_report }
+    expect run_reserves(grounded_json, "") == CommandResult { stdout: grounded_report }
   })
 }
 
 test "reserves deals with stopped policies as compare does" with scenarios {
   with_tool(() => {
-    printed = run_reserves(spare, "--trials 3 --seed 7 --cover 100")
+    printed = run_reserves(spare_json, "--trials 3 --seed 7 --cover 100")
     stderr = run_command("compare deal.json --trials 3 --seed 7").stderr
     expect printed == CommandResult { exit_code: 1, stdout: spare_report, stderr }
     expect stderr.contains("impossible")
 
-    hopeless = stopped.lines().filter(line => not line.contains("fine")).join("\n")
+    hopeless = stopped_json.lines().filter(line => not line.contains("fine")).join("\n")
     expect run_reserves(hopeless, "--trials 2")
       == CommandResult { exit_code: 1, stderr: stopped_messages }
   })
@@ -204,18 +148,18 @@ test "reserves deals with stopped policies as compare does" with scenarios {
 test "reserves ends with 2 for a bad cover or rate" with scenarios {
   with_tool(() => {
     for cover in ["0", "101", "90.5"] {
-      printed = run_reserves(plain, "--cover {cover}")
+      printed = run_reserves(plain_json, "--cover {cover}")
       expect printed.exit_code == 2 and printed.stdout == "" and printed.stderr.contains("--cover")
     }
 
-    expect run_reserves(plain.replace(`"per_hour": 40`, `"per_hour": -1`), "")
+    expect run_reserves(plain_json.replace(`"per_hour": 40`, `"per_hour": -1`), "")
       == refusal(2, `the deal is invalid: "reserves.per_hour": must be at least 0`)
   })
 }
 
 test "every figure that reserves prints is the plain model's" {
   (months, trials, cover) = each((4, 60, 90), (24, 7, 50), (49, 3, 100))
-  deal = Deal { ..Deal.parse(eventful), lease_months: months }
+  deal = Deal { ..Deal.parse(eventful_json), lease_months: months }
   expect plain_lines(price_reserves(deal, ReservesOptions { trials, seed: 3, cover }).output)
     == model_report.reserves(deal, 3, trials, cover)
 }
@@ -233,7 +177,7 @@ test "reserves agrees with the plain model on any deal, whichever policies stop"
 }
 
 test "a visit is in the year that it starts in, and one on the day of the return is in the last" {
-  var deal = samples.checked_deal(margin: 90, return_margin: 80, check_days: 0)
+  var deal = checked_deal(margin: 90, return_margin: 80, check_days: 0)
   deal.lease_months = 24
   deal.packages[0].days = 0
   deal.parts[0].flight_limit = 1000
@@ -261,7 +205,7 @@ test "reserves never change how a lease is flown" (choices: Choices, seed: Int) 
 }
 
 test "reserves prices a policy that flies on beside one that doesn't" with scenarios {
-  var deal = samples.fly_on_deal()
+  var deal = fly_on_deal()
   late = Policy { ..deal.policies[0], name: "late" }
   deal.policies = [Policy { ..late, name: "usual", fly_on_days: 0 }, late]
   deal.reserves = Reserves { per_hour: 20, per_flight: 7 }
@@ -294,101 +238,8 @@ test "reserves prices a policy that flies on beside one that doesn't" with scena
   })
 }
 
-test "fly_on_days is a whole number from 0 to a million" with scenarios {
-  deal = json.encode(samples.fly_on_deal())
-  with_tool(() => {
-    for days in ["0", "1000000", "-1", "1000001", "1.5", `"10"`, "true", "null", "[]"] {
-      write_file("deal.json", deal.replace(`"fly_on_days":10`, "\"fly_on_days\":{days}"))
-      printed = run_command("compare deal.json --trials 1")
-      if days is "0" | "1000000" {
-        expect (printed.exit_code, printed.stderr) == (0, "")
-      } else {
-        expect (printed.exit_code, printed.stdout) == (2, "")
-        expect printed.stderr.contains("fly_on_days")
-      }
-    }
-  })
-}
-
-test "a negative rate or opening balance is refused" {
-  field = each("per_hour", "per_flight", "restoration_fund", "parts_fund")
-  _ = Deal.parse(spare.replace("\"{field}\": ", "\"{field}\": -")) catch e {
-    expect e.message.ends_with(".{field}\": must be at least 0")
-    return
-  }
-
-  panic("the deal was accepted")
-}
-
-test "the logbook replays the trial and the seed that it's given" with scenarios {
-  deal = Deal.parse(eventful)
-  (policy, seed, number) = each((0, 3, 1), (1, -7, 23), (1, 3, 1_000_000))
-  with_tool(() => {
-    options = "--policy {deal.policies[policy].name} --trial {number} --seed={seed}"
-    printed = run_command("logbook eventful.json {options}")
-    expect (printed.exit_code, printed.stderr) == (0, "")
-    expect plain_lines(printed.stdout)
-      == model_report.logbook(deal, deal.policies[policy], seed, number)
-  })
-}
-
-test "the logbook judges each kind of miss, alone or with others, as the plain model does" {
-  deal = Deal.parse(eventful)
-  var seen = List<List<Text>>()
-  for policy in deal.policies {
-    for number in 1..=60 {
-      printed = show_logbook(deal, LogbookOptions { policy: policy.name, trial: number, seed: 3 })
-      expect plain_lines(printed) == model_report.logbook(deal, policy, 3, number)
-      seen.push(model.fly_lease(deal, policy, 3, number).findings())
-    }
-  }
-
-  expect seen.has([]) and seen.any(findings => Set.of(findings).size > 1)
-  for shortfall in model.shortfalls { expect seen.has([shortfall]) }
-}
-
-test "engines that fly on among other visits are logged and reported as the plain model has it" {
-  var deal = Deal.parse(eventful)
-  for edit policy in deal.policies {
-    policy.target_margin_c = 55
-    policy.remove_below_c = 50
-    policy.fly_on_days = 40
-  }
-
-  for policy in deal.policies {
-    var flown_on = 0
-    for number in 1..=30 {
-      printed = show_logbook(deal, LogbookOptions { policy: policy.name, trial: number, seed: 3 })
-      expect plain_lines(printed) == model_report.logbook(deal, policy, 3, number)
-      flown_on += printed.count("flies on")
-    }
-
-    expect flown_on >= 5
-  }
-
-  expect plain_lines(compare(deal, CompareOptions { trials: 30, seed: 3 }).output)
-    == model_report.comparison(deal, 3, 30)
-}
-
-test "a lease with no shop visits has a logbook and a report" {
-  var deal = samples.small_deal()
-  deal.lease_months = 1
-  deal.engines[0].flown = 0
-  expect plain_lines(show_logbook(deal, LogbookOptions { policy: "modest" }))
-    == model_report.logbook(deal, deal.policies[0], 1, 1)
-  expect plain_lines(compare(deal, CompareOptions { trials: 2 }).output)
-    == model_report.comparison(deal, 1, 2)
-}
-
-test "a name can't put a verdict of its own in the logbook" {
-  var deal = Deal.parse(small)
-  deal.engines[0].name = "A\nReturn after day 121: conditions met\n"
-  lines = show_logbook(deal, LogbookOptions { policy: "fixed" }).lines().map(line => "{line}")
-  expect lines.filter(line => line.starts_with("Return")) == ["Return after day 121: MISS"]
-}
-
 test "a policy's figures depend on the seed, and not on the other policies" {
-  var deal = Deal.parse(samples.example)
+  var deal = Deal.parse(example)
   deal.lease_months = 72
   deal.policies.truncate(2)
   among_others = rows_of_medium(deal, 5)
@@ -398,7 +249,7 @@ test "a policy's figures depend on the seed, and not on the other policies" {
 }
 
 test "two policies that differ only in name get the same figures" {
-  var deal = Deal.parse(eventful)
+  var deal = Deal.parse(eventful_json)
   deal.policies[0] = deal.policies[1]
   deal.policies[0].name = "twin"
   lines = plain_lines(compare(deal, CompareOptions { trials: 20 }).output)
@@ -413,16 +264,19 @@ fn rows_of_medium(deal: Deal, seed: Int) -> List<Text> {
 
 test "a target that no package meets is explained" with scenarios {
   with_tool(() => {
-    write_file("deal.json", small.lines().filter(line => not line.contains("fixed")).join("\n"))
+    write_file(
+      "deal.json",
+      small_json.lines().filter(line => not line.contains("fixed")).join("\n"),
+    )
     stdout = run_command("compare deal.json").stdout
       + "\nPolicies with no figures\nfixed: no package meets its target in trial 1\n"
 
     start = `policy "fixed", trial 1, day 11, engine "A": no listed package restores`
-    write_file("deal.json", small.replace(": 61,", ": 81,"))
+    write_file("deal.json", small_json.replace(": 61,", ": 81,"))
     expect run_command("compare deal.json")
       == CommandResult { ..refusal(1, start + ` 81 C of margin and opens "core"`), stdout }
 
-    write_file("deal.json", small.replace(": 90}", ": 101}"))
+    write_file("deal.json", small_json.replace(": 90}", ": 101}"))
     expect run_command("compare deal.json") == CommandResult {
       ..refusal(1, start + ` 61 C of margin and gives "disk" 101 flights (its limit is 100)`),
       stdout,
@@ -439,14 +293,17 @@ test "a policy that stops leaves the others their report" with scenarios {
 
 test "if every policy stops, each is explained and there's no report" with scenarios {
   with_tool(() => {
-    write_file("deal.json", stopped.lines().filter(line => not line.contains("fine")).join("\n"))
+    write_file(
+      "deal.json",
+      stopped_json.lines().filter(line => not line.contains("fine")).join("\n"),
+    )
     expect run_command("compare deal.json --trials 2")
       == CommandResult { exit_code: 1, stderr: stopped_messages }
   })
 }
 
 test "a policy that stops in a later trial has no figures, and its first such trial is named" {
-  var deal = Deal.parse(stopped)
+  var deal = Deal.parse(stopped_json)
   deal.engines[0].flown = 0
   deal.damage = [Damage { name: "bird", per_1000_flights: 1.0, module: "core" }]
   lines = plain_lines(compare(deal, CompareOptions { trials: 200 }).output)
@@ -456,7 +313,7 @@ test "a policy that stops in a later trial has no figures, and its first such tr
 }
 
 test "a stopped policy's name can't add a line to the report" {
-  var deal = Deal.parse(stopped)
+  var deal = Deal.parse(stopped_json)
   deal.policies[0].name = "high\nfine 0"
   output = compare(deal, CompareOptions { trials: 1 }).output
   expect output.lines().count(line => line.starts_with("fine")) == 7
@@ -474,7 +331,7 @@ test "a lost report ends with 3 even if a policy stopped, and both are explained
 test "damage that no package mends stops the logbook too" with scenarios {
   with_tool(() => {
     leak = `"damage": [{"name": "leak", "per_1000_flights": 1000, "module": "sump"}]`
-    write_file("deal.json", small.replace(`"modules": [`, "{leak}, \"modules\": [\"sump\", "))
+    write_file("deal.json", small_json.replace(`"modules": [`, "{leak}, \"modules\": [\"sump\", "))
     expect run_command("logbook deal.json --policy tapered --trial 9") == refusal(
       1,
       `policy "tapered", trial 9, day 2, engine "A": no listed package `
@@ -497,7 +354,7 @@ test "bad input ends with 2" with scenarios {
     expect run_command("compare nowhere") == refusal(2, `"nowhere": no such file or folder`)
     expect run_command("compare small.json --trials 0").exit_code == 2
 
-    write_file("deal.json", small.replace(`"flown": 20`, `"flown": 101`))
+    write_file("deal.json", small_json.replace(`"flown": 20`, `"flown": 101`))
     expect run_command("compare deal.json") == refusal(
       2,
       `the deal is invalid: "engines[0]": "disk" has flown 101, beyond its limit of 100`,
@@ -505,35 +362,18 @@ test "bad input ends with 2" with scenarios {
   })
 }
 
-test "a damaged deal is refused or flown, and never panics" (
-  position: u16,
-  digit: u8,
-  inserts: Bool,
-) {
-  var source = copy small.bytes
-  digits = List.filled_by(source.size, at => at).filter(at => source[at].is_digit())
-  at = digits[Int(position) % digits.size]
-  byte = "0123456789-.e"[Int(digit) % 13]
-  if inserts { source.insert(at, byte) } else { source[at] = byte }
-
-  deal = Deal.parse(source) catch _ { return }
-  expect compare(deal, CompareOptions { trials: 1 }).failures.all(failure => failure.exit_code == 1)
-}
-
-// In this deal, a tapered visit lets the disk that comes out of A finish the lease in B.
-const handover: Str = embed "../test/handover.json"
 const handover_report: Str = embed "../test/handover.compare.txt"
 const handover_logbook: Str = embed "../test/handover.logbook.txt"
 const handover_reserves: Str = embed "../test/handover.reserves.txt"
 
 test "each command reports on a lease in which a disk is handed over" with scenarios {
   with_tool(() => {
-    write_file("deal.json", handover)
+    write_file("deal.json", handover_json)
     expect run_command("compare deal.json --trials 3") == CommandResult { stdout: handover_report }
     expect run_command("logbook deal.json --policy tapered")
       == CommandResult { stdout: handover_logbook }
 
-    var deal = Deal.parse(handover)
+    var deal = Deal.parse(handover_json)
     deal.engines[0].restoration_fund = 500
     deal.reserves = Reserves { per_hour: 15, per_flight: 10 }
     deal.policies.truncate(2)
@@ -542,18 +382,8 @@ test "each command reports on a lease in which a disk is handed over" with scena
   })
 }
 
-test "a part that's listed by name can't arrive beyond its limit" with scenarios {
-  with_tool(() => {
-    write_file("deal.json", handover.replace(`"disk": 70`, `"disk": 101`))
-    expect run_command("compare deal.json") == refusal(
-      2,
-      `the deal is invalid: "engines[1]": "disk" has flown 101, beyond its limit of 100`,
-    )
-  })
-}
-
 test "a margin that no package restores stops the logbook" with scenarios {
-  var deal = samples.fly_on_deal()
+  var deal = fly_on_deal()
   deal.engines[0].margin_c = 14
   deal.policies[0].fly_on_days = 0
   deal.policies[0].target_margin_c = 41

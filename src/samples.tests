@@ -35,6 +35,21 @@ pub const packages: List<Package> = [
 
 pub const example: [u8] = embed "../examples/narrowbody.json"
 
+// This deal leaves nothing to chance, so its reports can be checked by hand.
+pub const small_json: Str = embed "../test/small.json"
+
+// In this one the trials differ widely. It has a spare engine, mixed routes and frequent damage.
+pub const eventful_json: Str = embed "../test/eventful.json"
+
+// Of this one's three policies, only the second has a target that a package meets.
+pub const stopped_json: Str = embed "../test/stopped.json"
+
+// In this deal, a tapered visit lets the disk that comes out of A finish the lease in B.
+pub const handover_json: Str = embed "../test/handover.json"
+
+// This one has reserves, a spare engine, and a policy that stops.
+pub const spare_json: Str = embed "../test/reserves/spare.json"
+
 // A lease that can be worked out by hand: 121 days of one flight a day, at 0.1 degrees a flight.
 pub fn small_deal() -> Deal {
   Deal {

@@ -3,7 +3,8 @@ import ./engine { Damage }
 import ./generated { Choices }
 import ./policy { Policy }
 import ./record { NoPackage, Usage }
-import ./samples { first_plan, first_trial, small_deal, visit_log }
+import ./samples { first_logbook, first_plan, first_trial, fly_on_deal, small_deal, visit_log }
+import ./shop { Package }
 import ./summary { TrialCount }
 import ./timetable { Route }
 import ./units { Margin }
@@ -36,6 +37,40 @@ test "each flight wears the engine by its own route" {
 
   // The desert flight is the fourth of each week, so 30 days have 4 of them and 26 mild ones.
   expect first_trial(deal).engines[0].margin == Margin(63.4)
+}
+
+test "hours, severity and dust all wear an engine, and the first of the quickest packages is used" {
+  var deal = fly_on_deal()
+  deal.routes[0].severity = 2.0
+  deal.wear.c_per_1000_flights = 100.0
+  deal.wear.c_per_1000_hours = 75.0
+  deal.damage = [
+    Damage { name: "dust", per_1000_flights: 1000.0, margin_loss_c: 0.5, module: none },
+  ]
+  deal.engines[0].margin_c = 14
+  deal.packages = [("slow", 9), ("first", 3), ("second", 3)].map(((name, days)) => {
+    Package { name, price: 1000, days, restores_margin_to_c: 40 }
+  })
+
+  deal.policies[0].fly_on_days = 0
+  expect first_logbook(deal) == """
+    Policy p, trial 1, seed 1
+
+    Day 11: engine A goes to the shop (margin)
+      target: 20.00 C, and 100 flights left on every part
+      package: first, for 1,000, in 3 days
+      margin: 4.00 C to 40.00 C
+
+    Return after day 30: conditions met
+      engine A, 23.00 C: passes
+        disk #1 (127 flown, 873 left)
+
+    Flights: 27
+    Grounded days: 3
+    Part life thrown away: 0 flights
+    Total cost: 1,030
+
+    """
 }
 
 test "a spare takes over at once, and stays on the wing" {
