@@ -47,6 +47,9 @@ pub const stopped_json: Str = embed "../test/stopped.json"
 // In this deal, a tapered visit lets the disk that comes out of A finish the lease in B.
 pub const handover_json: Str = embed "../test/handover.json"
 
+// This one has reserves, and leaves nothing to chance.
+pub const plain_json: Str = embed "../test/reserves/plain.json"
+
 // This one has reserves, a spare engine, and a policy that stops.
 pub const spare_json: Str = embed "../test/reserves/spare.json"
 

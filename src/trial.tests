@@ -1,3 +1,4 @@
+import ./commands { CompareOptions, compare }
 import ./deal { DeliveredEngine, SparePart }
 import ./engine { Damage }
 import ./generated { Choices }
@@ -222,4 +223,19 @@ test "nothing is recorded of an engine while it's in the shop" (choices: Choices
       :year_end(_) => {}
     }
   }
+}
+
+test "reserves never change how a lease is flown" (choices: Choices, seed: Int) {
+  deal = choices.deal()
+  var bare = Deal { ..deal, reserves: none }
+  for edit engine in bare.engines {
+    engine.restoration_fund = 0
+    engine.parts_fund = 0
+  }
+
+  options = CompareOptions { trials: 2, seed }
+  expect compare(deal, options) == compare(bare, options)
+
+  flown = first_trial(deal, seed) catch _ { return }
+  expect first_trial(bare, seed) == flown
 }
