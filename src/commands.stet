@@ -1,12 +1,12 @@
 // What each command makes of a deal and its options. Reading and printing are left to main.stet.
 import cli
+import ./compare_report
 import ./deal { Deal }
 import ./logbook
 import ./plan { Plan }
 import ./pricing { Pricing }
 import ./rate { Cover }
 import ./record { NoPackage }
-import ./report
 import ./reserves_report
 import ./summary { Summary, TrialCount }
 import ./trial
@@ -47,7 +47,7 @@ pub fn compare(deal: Deal, options: CompareOptions) -> Printout uses nothing {
   }
 
   // Each policy is reported, with figures for all of its trials or else as stopped.
-  claim before report.compare(_, finished, others, _, _) {
+  claim before compare_report.write(_, finished, others, _, _) {
     finished.size + others.size == deal.policies.size
       and every figures in finished { figures.trials == options.trials }
   }
@@ -63,7 +63,7 @@ pub fn compare(deal: Deal, options: CompareOptions) -> Printout uses nothing {
   }
 
   Printout {
-    output: report.compare(deal, summaries, stopped, options.trials, options.seed),
+    output: compare_report.write(deal, summaries, stopped, options.trials, options.seed),
     failures: stopped.map(unmet_target),
   }
 }

@@ -2,13 +2,13 @@
 import printf
 import ./deal { Deal }
 import ./engine { Engine }
+import ./format { amount }
 import ./handback
 import ./ledger { Kind, Ledger, is_claimed }
 import ./outcome { Outcome, misses_return }
 import ./parts { Exchange, Part }
 import ./plan { Plan }
 import ./record { Trial, Visit }
-import ./report { amount }
 import ./units { Celsius, Margin }
 
 pub fn write(plan: Plan, number: Int, trial: Trial) -> Text {

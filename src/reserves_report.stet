@@ -1,9 +1,10 @@
 // The report that prices the reserves.
 import ./deal { Deal }
+import ./format { amount, mean, trial_number }
 import ./ledger { Kind, Totals }
 import ./pricing { Pricing }
 import ./record { NoPackage }
-import ./report { amount, mean, titled_table, trial_number }
+import ./report { titled_table }
 
 // There's no report if every policy stopped.
 pub fn write(

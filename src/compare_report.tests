@@ -1,5 +1,5 @@
 import server/scenarios { CommandResult, run_command }
-import ./commands { CompareOptions }
+import ./commands { CompareOptions, compare }
 import ./generated { Choices, FewTrials }
 import ./main { with_tool }
 import ./model_report { plain_lines }
@@ -39,14 +39,14 @@ test "compare agrees with the plain model on any deal" (
 ) {
   deal = choices.deal()
   expected = model_report.comparison(deal, seed, trials)
-  printout = commands.compare(deal, CompareOptions { trials, seed })
+  printout = compare(deal, CompareOptions { trials, seed })
   expect plain_lines(printout.output) == expected
   expect printout.failures.size == if expected.is_empty() { 1 } else { 0 }
   expect printout.failures.all(failure => failure.exit_code == 1)
 }
 
 fn rows_of_medium(deal: Deal, seed: Int) -> List<Text> {
-  text = commands.compare(deal, CompareOptions { trials: 3, seed }).output
+  text = compare(deal, CompareOptions { trials: 3, seed }).output
   text.lines().filter(line => line.starts_with("medium")).map(line => line.words().list().join(" "))
 }
 
@@ -64,7 +64,7 @@ test "two policies that differ only in name get the same figures" {
   var deal = Deal.parse(eventful_json)
   deal.policies[0] = deal.policies[1]
   deal.policies[0].name = "twin"
-  lines = plain_lines(commands.compare(deal, CompareOptions { trials: 20 }).output)
+  lines = plain_lines(compare(deal, CompareOptions { trials: 20 }).output)
   twin = lines.filter_map(line => line.strip_prefix("twin "))
   expect twin.size == 7 and twin == lines.filter_map(line => line.strip_prefix("planned "))
 }
@@ -73,7 +73,6 @@ expect miss_share(0, 1000) == "0.0%"
 expect miss_share(1, 1_000_000) == "0.1%"
 expect miss_share(7, 7) == "100.0%"
 
-expect mean(2_469_135, 2) == "1,234,568"
 expect fine_mean(7, 3) == "2.33"
 expect fine_mean(1, 1000) == "<0.01"
 expect fine_mean(0, 1000) == "0.00"
