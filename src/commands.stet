@@ -4,11 +4,12 @@ import ./compare_report
 import ./deal { Deal }
 import ./logbook
 import ./plan { Plan }
-import ./pricing { Pricing }
+import ./pricing
 import ./rate { Cover }
 import ./record { NoPackage }
 import ./reserves_report
-import ./summary { Summary, TrialCount }
+import ./results { try_policies }
+import ./summary { TrialCount }
 import ./trial
 import ./units { Margin }
 
@@ -42,29 +43,21 @@ pub fn bad_input(message: Str) -> Failure { Failure { exit_code: 2, message } }
 
 pub fn compare(deal: Deal, options: CompareOptions) -> Printout uses nothing {
   // Every policy flies the same deal from the same seed.
-  claim before summary.run_trials(plan, trials) {
-    identical(plan.deal, deal) and plan.seed == options.seed and trials == options.trials
+  claim before summary.run_trials(plan, count) {
+    identical(plan.deal, deal) and plan.seed == options.seed and count == options.trials
   }
 
   // Each policy is reported, with figures for all of its trials or else as stopped.
-  claim before compare_report.write(_, finished, others, _, _) {
-    finished.size + others.size == deal.policies.size
-      and every figures in finished { figures.trials == options.trials }
+  claim before compare_report.write(_, reported, _, _) {
+    reported.finished.size + reported.stopped.size == deal.policies.size
+      and every row in reported.finished { row.figures.trials == options.trials }
   }
 
-  var summaries = List<Summary>(), stopped = List<NoPackage>()
-  for policy in deal.policies {
-    figures = summary.run_trials(Plan.new(deal, policy, options.seed), options.trials) catch e {
-      stopped.push(e)
-      continue
-    }
-
-    summaries.push(figures)
-  }
-
+  CompareOptions { trials, seed } = options
+  found = try_policies(deal, seed, plan => summary.run_trials(plan, trials))
   Printout {
-    output: compare_report.write(deal, summaries, stopped, options.trials, options.seed),
-    failures: stopped.map(unmet_target),
+    output: compare_report.write(deal, found, trials, seed),
+    failures: found.stopped.map(unmet_target),
   }
 }
 
@@ -78,25 +71,16 @@ pub fn price_reserves(deal: Deal, options: ReservesOptions) -> Printout uses not
   }
 
   // Each policy is reported, with figures for all of its trials or else as stopped.
-  claim before reserves_report.write(_, finished, others, _, _, _) {
-    finished.size + others.size == deal.policies.size
-      and every figures in finished { figures.trials == options.trials }
+  claim before reserves_report.write(_, reported, _, _, _) {
+    reported.finished.size + reported.stopped.size == deal.policies.size
+      and every row in reported.finished { row.figures.trials == options.trials }
   }
 
   ReservesOptions { trials, seed, cover } = options
-  var pricings = List<Pricing>(), stopped = List<NoPackage>()
-  for policy in deal.policies {
-    figures = pricing.run_trials(Plan.new(deal, policy, seed), trials, cover) catch e {
-      stopped.push(e)
-      continue
-    }
-
-    pricings.push(figures)
-  }
-
+  found = try_policies(deal, seed, plan => pricing.run_trials(plan, trials, cover))
   Printout {
-    output: reserves_report.write(deal, pricings, stopped, trials, seed, cover),
-    failures: stopped.map(unmet_target),
+    output: reserves_report.write(deal, found, trials, seed, cover),
+    failures: found.stopped.map(unmet_target),
   }
 }
 

@@ -3,45 +3,37 @@ import ./deal { Deal }
 import ./format { amount, mean, trial_number }
 import ./handback { Shortfall }
 import ./policy { Cause }
-import ./record { NoPackage }
-import ./report { titled_table }
+import ./report { policy_table }
+import ./results { Results, Row }
 import ./summary { Spread, Summary }
 
-// There's no report if every policy stopped.
-pub fn write(
-  deal: Deal,
-  summaries: [Summary],
-  stopped: [NoPackage],
-  trials: Int,
-  seed: Int,
-) -> Text {
-  if summaries.is_empty() { return "" }
-
+pub fn write(deal: Deal, results: Results<Summary>, trials: Int, seed: Int) -> Text {
+  rows = results.finished
   tables: List<Text> = [
-    spread_table("Total cost", summaries, summary => summary.cost),
-    miss_table(summaries),
-    bill_table(summaries),
-    visit_table(deal, summaries),
-    package_table(deal, summaries),
-    spread_table("Grounded days", summaries, summary => summary.grounded_days),
-    waste_table(summaries),
+    spread_table("Total cost", rows, summary => summary.cost),
+    miss_table(rows),
+    bill_table(rows),
+    visit_table(deal, rows),
+    package_table(deal, rows),
+    spread_table("Grounded days", rows, summary => summary.grounded_days),
+    waste_table(rows),
   ]
-  report.assemble(deal, tables, stopped, trials, seed)
+  report.assemble(deal, results, tables, trials, seed)
 }
 
-fn spread_table(title: Str, summaries: [Summary], pick: fn(Summary) -> Spread) -> Text {
-  policy_table(title, ["mean", "least", "P10", "median", "P90", "most"], summaries, summary => {
+fn spread_table(title: Str, rows: [Row<Summary>], pick: fn(Summary) -> Spread) -> Text {
+  policy_table(title, ["mean", "least", "P10", "median", "P90", "most"], rows, summary => {
     spread = pick(summary)
     [mean(spread.total, summary.trials)]
       + [spread.least, spread.p10, spread.median, spread.p90, spread.most].map(amount)
   })
 }
 
-fn bill_table(summaries: [Summary]) -> Text {
+fn bill_table(rows: [Row<Summary>]) -> Text {
   policy_table(
     "Mean cost by kind",
     ["packages", "new parts", "grounding", "penalties"],
-    summaries,
+    rows,
     summary => {
       bill = summary.bill
       [bill.packages, bill.new_parts, bill.grounding, bill.penalties].map(
@@ -51,27 +43,27 @@ fn bill_table(summaries: [Summary]) -> Text {
   )
 }
 
-fn visit_table(deal: Deal, summaries: [Summary]) -> Text {
+fn visit_table(deal: Deal, rows: [Row<Summary>]) -> Text {
   columns = ["all"] + Cause.all.map(cause => cause.label) + ["engine flights per visit"]
-  policy_table("Mean shop visits by cause", columns, summaries, summary => {
+  policy_table("Mean shop visits by cause", columns, rows, summary => {
     visits = summary.visits_by_cause.sum()
     interval = if visits == 0 { "-" } else { mean(summary.flights * deal.engines_on_wing, visits) }
     ([visits] + summary.visits_by_cause).map(total => fine_mean(total, summary.trials)) + [interval]
   })
 }
 
-fn package_table(deal: Deal, summaries: [Summary]) -> Text {
+fn package_table(deal: Deal, rows: [Row<Summary>]) -> Text {
   columns = deal.packages.map(package => package.name[..])
-  policy_table("Mean shop visits by package", columns, summaries, summary => {
+  policy_table("Mean shop visits by package", columns, rows, summary => {
     summary.package_uses.map(total => fine_mean(total, summary.trials))
   })
 }
 
-fn waste_table(summaries: [Summary]) -> Text {
+fn waste_table(rows: [Row<Summary>]) -> Text {
   policy_table(
     "Part life thrown away",
     ["mean flights", "P10", "P90", "mean value"],
-    summaries,
+    rows,
     summary => {
       flights = summary.wasted_flights
       [
@@ -84,22 +76,13 @@ fn waste_table(summaries: [Summary]) -> Text {
   )
 }
 
-fn miss_table(summaries: [Summary]) -> Text {
+fn miss_table(rows: [Row<Summary>]) -> Text {
   columns = ["misses", "share"] + Shortfall.all.map(shortfall => shortfall.label) + ["first trial"]
-  policy_table("Trials that miss the return conditions", columns, summaries, summary => {
+  policy_table("Trials that miss the return conditions", columns, rows, summary => {
     [amount(summary.misses), miss_share(summary.misses, summary.trials)]
       + summary.misses_by_shortfall.map(count => amount(count))
       + [trial_number(summary.first_miss)]
   })
-}
-
-fn policy_table(
-  title: Str,
-  columns: [Str],
-  summaries: [Summary],
-  cells: fn(Summary) -> List<Text>,
-) -> Text {
-  titled_table(title, columns, summaries.map(summary => ["{summary.policy}"] + cells(summary)))
 }
 
 fn fine_mean(total: Int, count: Int) -> Text {

@@ -8,11 +8,10 @@ import ./rate { Cover, reaches }
 import ./record { Event }
 import ./summary { Spread, TrialCount, is_missed }
 import ./trial
-import ./units { Name, Price }
+import ./units { Price }
 
 // Counts and amounts are totals over all the engines and trials.
 pub data Pricing {
-  policy: Name,
   trials: Int,
   misses: Int,
   restoration: FundSummary,
@@ -104,7 +103,6 @@ pub fn run_trials(plan: Plan, trials: TrialCount, cover: Cover) -> Pricing {
 
   (all, closings) = run_in_batches(plan, trials)
   Pricing {
-    policy: plan.policy.name,
     trials: all.size,
     misses: all.count(books => books.is_miss),
     restoration: FundSummary.new(:restoration, plan, all.map(books => books.restoration), cover),

@@ -3,10 +3,20 @@ import printf
 import unicode { Align }
 import ./deal { Deal }
 import ./record { NoPackage }
+import ./results { Results, Row }
 
-pub fn assemble(deal: Deal, tables: [Text], stopped: [NoPackage], trials: Int, seed: Int) -> Text {
+// There's no report if every policy stopped.
+pub fn assemble<T>(
+  deal: Deal,
+  results: Results<T>,
+  tables: [Text],
+  trials: Int,
+  seed: Int,
+) -> Text {
+  if results.finished.is_empty() { return "" }
+
   var sections: List<Text> = [heading(deal, trials, seed)] + tables
-  if not stopped.is_empty() { sections.push(stopped_list(stopped)) }
+  if not results.stopped.is_empty() { sections.push(stopped_list(results.stopped)) }
   sections.join("\n")
 }
 
@@ -27,9 +37,15 @@ fn stopped_list(stopped: [NoPackage]) -> Text {
   text
 }
 
-// Each row has a policy's name, and then a cell for each of the columns.
-pub fn titled_table(title: Str, columns: [Str], rows: [List<Text>]) -> Text {
+// Each row has its policy's name, and then one of `cells` for each of the columns.
+pub fn policy_table<T>(
+  title: Str,
+  columns: [Str],
+  rows: [Row<T>],
+  cells: fn(T) -> List<Text>,
+) -> Text {
   top = (["policy"] + columns).map(column => "{column}")
+  body = rows.map(row => ["{row.policy}"] + cells(row.figures))
   alignments = [Align.left] + List.filled(columns.size, Align.right)
-  "{title}\n" + unicode.format_table([top] + rows, alignments)
+  "{title}\n" + unicode.format_table([top] + body, alignments)
 }

@@ -3,73 +3,64 @@ import ./deal { Deal }
 import ./format { amount, mean, trial_number }
 import ./ledger { Kind, Totals }
 import ./pricing { Pricing }
-import ./record { NoPackage }
-import ./report { titled_table }
+import ./report { policy_table }
+import ./results { Results, Row }
 
-// There's no report if every policy stopped.
-pub fn write(
-  deal: Deal,
-  pricings: [Pricing],
-  stopped: [NoPackage],
-  trials: Int,
-  seed: Int,
-  cover: Int,
-) -> Text {
-  if pricings.is_empty() { return "" }
-
+pub fn write(deal: Deal, results: Results<Pricing>, trials: Int, seed: Int, cover: Int) -> Text {
+  rows = results.finished
   tables: List<Text> = [
-    rate_table(pricings, cover),
-    fund_table("Restoration funds", :restoration, deal, pricings),
-    fund_table("Parts funds", :parts, deal, pricings),
-    year_table(pricings),
+    rate_table(rows, cover),
+    fund_table("Restoration funds", :restoration, deal, rows),
+    fund_table("Parts funds", :parts, deal, rows),
+    year_table(rows, trials),
   ]
-  report.assemble(deal, tables, stopped, trials, seed)
+  report.assemble(deal, results, tables, trials, seed)
 }
 
-fn rate_table(pricings: [Pricing], cover: Int) -> Text {
+fn rate_table(rows: [Row<Pricing>], cover: Int) -> Text {
   columns = ["per hour", "per flight", "average per hour", "average per flight", "return misses"]
-  rows = pricings.map(pricing => {
+  policy_table("Rates that cover {cover}% of trials", columns, rows, pricing => {
     funds = [pricing.restoration, pricing.parts]
-    ["{pricing.policy}"]
-      + funds.map(fund => fund.quote.map(rate => amount(rate)) else "none")
+    funds.map(fund => fund.quote.map(rate => amount(rate)) else "none")
       + funds.map(fund => fund.average.map(amount) else "-")
       + [amount(pricing.misses)]
   })
-
-  titled_table("Rates that cover {cover}% of trials", columns, rows)
 }
 
-fn fund_table(title: Str, kind: Kind, deal: Deal, pricings: [Pricing]) -> Text {
+fn fund_table(title: Str, kind: Kind, deal: Deal, rows: [Row<Pricing>]) -> Text {
   columns: List<Str> = ["paid in", "paid out", "left", "not claimed", "shortfall"]
     + ["P90 shortfall", "trials short", "first trial"]
-  rows = pricings.map(pricing => {
+  policy_table("{title}, at {amount(kind.rate(deal))} per {kind.unit}", columns, rows, pricing => {
     fund = pricing.of(kind)
     totals = fund.totals
     money = [totals.paid_in, totals.paid_out, totals.left, fund.not_claimed, totals.shortfall]
-    ["{pricing.policy}"]
-      + money.map(total => mean(total, pricing.trials))
+    money.map(total => mean(total, pricing.trials))
       + [amount(fund.p90_shortfall), amount(fund.trials_short), trial_number(fund.first_short)]
   })
-
-  titled_table("{title}, at {amount(kind.rate(deal))} per {kind.unit}", columns, rows)
 }
 
-fn year_table(pricings: [Pricing]) -> Text {
-  var rows = List<List<Text>>()
-  for pricing in pricings {
+// A lease year, with the totals of all the funds as it ends and as the year before it did.
+data Year { number: Int, before: Totals, closing: Totals }
+
+fn year_table(rows: [Row<Pricing>], trials: Int) -> Text {
+  var years = List<Row<Year>>()
+  for row in rows {
     var before = Totals {}
-    for at, closing in pricing.closings {
-      money = [
-        closing.paid_in - before.paid_in,
-        closing.paid_out - before.paid_out,
-        closing.shortfall - before.shortfall,
-        closing.left,
-      ]
-      rows.push(["{pricing.policy}", "{at + 1}"] + money.map(total => mean(total, pricing.trials)))
+    for at, closing in row.figures.closings {
+      years.push(Row { policy: row.policy, figures: Year { number: at + 1, before, closing } })
       before = closing
     }
   }
 
   columns = ["year", "paid in", "paid out", "shortfall", "balance"]
-  titled_table("All funds by lease year", columns, rows)
+  policy_table("All funds by lease year", columns, years, year => {
+    Year { number, before, closing } = year
+    money = [
+      closing.paid_in - before.paid_in,
+      closing.paid_out - before.paid_out,
+      closing.shortfall - before.shortfall,
+      closing.left,
+    ]
+    ["{number}"] + money.map(total => mean(total, trials))
+  })
 }

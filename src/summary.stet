@@ -5,14 +5,12 @@ import ./outcome { Bill, Outcome, misses_return }
 import ./plan { Plan }
 import ./policy { Cause }
 import ./trial
-import ./units { Name }
 
 // Every outcome is held in memory, for the percentiles.
 pub type TrialCount = Int where 1 <= it <= 1_000_000
 
 // Counts and amounts are totals over all the trials.
 pub data Summary {
-  policy: Name,
   trials: Int,
   cost: Spread,
   bill: Bill,
@@ -119,7 +117,6 @@ fn Summary.new(plan: Plan, outcomes: [Outcome]) -> Summary {
 
   proof count_range(outcomes, outcome => outcome.is_miss())
   Summary {
-    policy: plan.policy.name,
     trials: outcomes.size,
     cost: Spread.new(outcomes.map(outcome => outcome.bill.total())),
     bill: Bill {
