@@ -6,10 +6,13 @@ import ./record { Event, Usage, Visit }
 import ./units { Price }
 
 // A rate is for one `unit`, and usage is counted in steps: minutes of an hour, or whole flights.
-pub table Kind | unit: Str | steps_per_unit: Int {
-  restoration  | "hour"    | 60
-  parts        | "flight"  | 1
+pub table Kind | title: Str    | unit: Str | steps_per_unit: Int {
+  restoration  | "Restoration" | "hour"    | 60
+  parts        | "Parts"       | "flight"  | 1
 }
+
+// One value for each kind of fund, at the position `Int(kind)`.
+pub type ByKind<T> = [T; Kind.all.size]
 
 pub fn Kind.rate(self, deal: Deal) -> Price {
   reserves = deal.reserves else return 0
@@ -111,7 +114,7 @@ pub spec fn is_enough(rate: Int, kind: Kind, engines: [DeliveredEngine], events:
   }
 }
 
-spec fn Ledger.has_no_shortfall(self) -> Bool {
+pub spec fn Ledger.has_no_shortfall(self) -> Bool {
   every fund in @funds { fund.shortfall == 0 }
 }
 

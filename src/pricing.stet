@@ -1,7 +1,8 @@
 // Runs a policy's trials, and sums up what they mean for the reserves.
+import arrays
 import parallel
 import ./deal { Deal }
-import ./ledger { Kind, Ledger, Totals, is_enough }
+import ./ledger { ByKind, Kind, Ledger, Totals, is_enough }
 import ./outcome { Outcome }
 import ./plan { Plan }
 import ./rate { Cover, reaches }
@@ -14,8 +15,7 @@ import ./units { Price }
 pub data Pricing {
   trials: Int,
   misses: Int,
-  restoration: FundSummary,
-  parts: FundSummary,
+  funds: ByKind<FundSummary>,
   closings: List<Totals>,  // of both kinds together, as each lease year ends
 }
 
@@ -29,15 +29,8 @@ pub data FundSummary {
   first_short: Int?,  // the number of a trial, counting from 1
 }
 
-pub fn Pricing.of(self, kind: Kind) -> FundSummary {
-  match kind {
-    :restoration => @restoration
-    :parts => @parts
-  }
-}
-
 // What one trial came to.
-data Books { is_miss: Bool, restoration: FundBooks, parts: FundBooks }
+data Books { is_miss: Bool, funds: ByKind<FundBooks> }
 data FundBooks { least_rate: Price?, totals: Totals, not_claimed: i128, steps: Int }
 
 // At this rate, no engine's fund of this kind is short in the trial with this number.
@@ -65,8 +58,7 @@ spec fn FundBooks.are_of(self, kind: Kind, plan: Plan, number: Int) -> Bool {
 spec fn Books.are_of(self, plan: Plan, number: Int) -> Bool {
   trial.run(plan, number) returns _
     and @is_miss == is_missed(plan, number)
-    and @restoration.are_of(:restoration, plan, number)
-    and @parts.are_of(:parts, plan, number)
+    and every kind: Kind { @funds[Int(kind)].are_of(kind, plan, number) }
 }
 
 // The trials are counted through a list of verdicts, since a claim's `count` can't fly them itself.
@@ -98,15 +90,17 @@ pub fn run_trials(plan: Plan, trials: TrialCount, cover: Cover) -> Pricing {
   }
 
   // The quote covers the share asked for, and no lower rate does. It's none if no rate does.
-  claim if succeeds { result.restoration.is_of(:restoration, plan, trials, cover) }
-  claim if succeeds { result.parts.is_of(:parts, plan, trials, cover) }
+  claim every kind: Kind {
+    if succeeds { result.funds[Int(kind)].is_of(kind, plan, trials, cover) }
+  }
 
   (all, closings) = run_in_batches(plan, trials)
   Pricing {
     trials: all.size,
     misses: all.count(books => books.is_miss),
-    restoration: FundSummary.new(:restoration, plan, all.map(books => books.restoration), cover),
-    parts: FundSummary.new(:parts, plan, all.map(books => books.parts), cover),
+    funds: arrays.map(Kind.all, kind => {
+      FundSummary.new(kind, plan, all.map(books => books.funds[Int(kind)]), cover)
+    }),
     closings,
   }
 }
@@ -134,29 +128,30 @@ fn run_trial(plan: Plan, number: Int) -> (Books, List<Totals>) {
   claim if succeeds { result.0.are_of(plan, number) }
 
   flown = trial.run(plan, number)
-  var closings = List<Totals>()
+  ledgers = arrays.map(Kind.all, kind => Ledger.new(kind, plan.deal, flown.events))
   books = Books {
     is_miss: Outcome.new(plan.deal, flown).is_miss(),
-    restoration: keep_books(:restoration, plan.deal, flown.events, edit closings),
-    parts: keep_books(:parts, plan.deal, flown.events, edit closings),
+    funds: arrays.map(ledgers, ledger => FundBooks.new(ledger, plan.deal, flown.events)),
   }
+
+  var closings = List<Totals>()
+  for ledger in ledgers { add_years(edit closings, ledger.closings) }
 
   (books, closings)
 }
 
-fn keep_books(kind: Kind, deal: Deal, events: [Event], edit closings: List<Totals>) -> FundBooks {
-  claim (result.totals.shortfall > 0) == not is_enough(kind.rate(deal), kind, deal.engines, events)
+// The ledger is the one that was kept of these events.
+fn FundBooks.new(ledger: Ledger, deal: Deal, events: [Event]) -> FundBooks {
+  claim (result.totals.shortfall > 0) == not ledger.has_no_shortfall()
   claim every rate: Price {
-    reaches(rate, result.least_rate) == is_enough(rate, kind, deal.engines, events)
+    reaches(rate, result.least_rate) == is_enough(rate, ledger.kind, deal.engines, events)
   }
 
-  kept = Ledger.new(kind, deal, events)
-  add_years(edit closings, kept.closings)
   FundBooks {
-    least_rate: rate.least_for_trial(kind, deal.engines, events),
-    totals: kept.totals(),
-    not_claimed: kept.not_claimed,
-    steps: kept.steps,
+    least_rate: rate.least_for_trial(ledger.kind, deal.engines, events),
+    totals: ledger.totals(),
+    not_claimed: ledger.not_claimed,
+    steps: ledger.steps,
   }
 }
 

@@ -8,30 +8,27 @@ import ./results { Results, Row }
 
 pub fn write(deal: Deal, results: Results<Pricing>, trials: Int, seed: Int, cover: Int) -> Text {
   rows = results.finished
-  tables: List<Text> = [
-    rate_table(rows, cover),
-    fund_table("Restoration funds", :restoration, deal, rows),
-    fund_table("Parts funds", :parts, deal, rows),
-    year_table(rows, trials),
-  ]
+  tables = [rate_table(rows, cover)]
+    + Kind.all.map(kind => fund_table(kind, deal, rows))
+    + [year_table(rows, trials)]
   report.assemble(deal, results, tables, trials, seed)
 }
 
 fn rate_table(rows: [Row<Pricing>], cover: Int) -> Text {
   columns = ["per hour", "per flight", "average per hour", "average per flight", "return misses"]
   policy_table("Rates that cover {cover}% of trials", columns, rows, pricing => {
-    funds = [pricing.restoration, pricing.parts]
-    funds.map(fund => fund.quote.map(rate => amount(rate)) else "none")
-      + funds.map(fund => fund.average.map(amount) else "-")
+    pricing.funds.map(fund => fund.quote.map(rate => amount(rate)) else "none")
+      + pricing.funds.map(fund => fund.average.map(amount) else "-")
       + [amount(pricing.misses)]
   })
 }
 
-fn fund_table(title: Str, kind: Kind, deal: Deal, rows: [Row<Pricing>]) -> Text {
+fn fund_table(kind: Kind, deal: Deal, rows: [Row<Pricing>]) -> Text {
   columns: List<Str> = ["paid in", "paid out", "left", "not claimed", "shortfall"]
     + ["P90 shortfall", "trials short", "first trial"]
-  policy_table("{title}, at {amount(kind.rate(deal))} per {kind.unit}", columns, rows, pricing => {
-    fund = pricing.of(kind)
+  title = "{kind.title} funds, at {amount(kind.rate(deal))} per {kind.unit}"
+  policy_table(title, columns, rows, pricing => {
+    fund = pricing.funds[Int(kind)]
     totals = fund.totals
     money = [totals.paid_in, totals.paid_out, totals.left, fund.not_claimed, totals.shortfall]
     money.map(total => mean(total, pricing.trials))
