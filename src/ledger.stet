@@ -56,7 +56,7 @@ pub data Ledger {
   kind: Kind,
   funds: List<Fund>,  // in the order of the deal's engines
   not_claimed: i128 = 0,
-  payments: List<i128> = [],    // what was paid out at each of the trial's events
+  payments: List<i128> = [],    // what was paid toward each of the trial's visits
   closings: List<Totals> = [],  // as each lease year ends
   steps: Int = 0,               // the usage of all the engines, by the end of the latest year
 }
@@ -147,27 +147,23 @@ pub fn Ledger.new(kind: Kind, deal: Deal, events: [Event]) -> Ledger {
     invariant ledger.has_every_bill(events[..at])
     invariant ledger.has_no_shortfall() == is_enough(rate, kind, deal.engines, events[..at])
 
-    var paid: i128 = 0
     match event {
-      :visit(visit) => paid = ledger.settle(rate, visit)
+      :visit(visit) => ledger.settle(rate, visit)
       :no_visit(_, _) | :flies_on(_, _) => {}
       :year_end(usages) => ledger.end_year(rate, usages)
     }
-
-    ledger.payments.push(paid)
   }
 
   ledger
 }
 
-// Returns what the engine's fund pays toward the visit.
-fn Ledger.settle(edit self, rate: Price, visit: Visit) -> i128 {
+fn Ledger.settle(edit self, rate: Price, visit: Visit) {
   edit fund = @funds[visit.place]
   fund.earn(@kind.earnings(rate, visit.usage))
-  if is_claimed(visit) { return fund.pay(@kind.bill(visit)) }
-
-  @not_claimed += @kind.bill(visit)
-  0
+  bill = @kind.bill(visit)
+  claimed = if is_claimed(visit) { bill } else { 0 }
+  @payments.push(fund.pay(claimed))
+  @not_claimed += bill - claimed
 }
 
 fn Ledger.end_year(edit self, rate: Price, usages: [Usage]) {

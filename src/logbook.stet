@@ -16,11 +16,13 @@ pub fn write(plan: Plan, number: Int, trial: Trial) -> Text {
   has_reserves = plan.deal.reserves is not none
   ledgers = Kind.all.map(kind => Ledger.new(kind, plan.deal, trial.events))
   var lines: List<Text> = ["Policy {plan.policy.name}, trial {number}, seed {plan.seed}", ""]
-  for at, event in trial.events {
+  var visits = 0
+  for event in trial.events {
     match event {
       :visit(visit) => {
         lines += visit_lines(visit)
-        if has_reserves { lines.push(claim_line(ledgers, at, visit)) }
+        if has_reserves { lines.push(claim_line(ledgers, visits, visit)) }
+        visits += 1
       }
       :no_visit(day, engine) => lines.push(no_visit_line(day, engine))
       :flies_on(day, engine) => lines.push(flies_on_line(day, engine))
@@ -28,7 +30,7 @@ pub fn write(plan: Plan, number: Int, trial: Trial) -> Text {
     }
   }
 
-  if trial.visits().is_empty() { lines.push("No shop visits") }
+  if visits == 0 { lines.push("No shop visits") }
 
   lines += ["", "Return after day {plan.deal.lease_days()}: {verdict(plan.deal, trial)}"]
   for place, engine in trial.engines {
@@ -66,12 +68,13 @@ fn visit_lines(visit: Visit) -> List<Text> {
   lines + work.exchanges.map(exchange_line)
 }
 
-fn claim_line(ledgers: [Ledger], event: Int, visit: Visit) -> Text {
+fn claim_line(ledgers: [Ledger], earlier_visits: Int, visit: Visit) -> Text {
   if not is_claimed(visit) { return "  reserves: not claimed" }
 
   payments = ledgers.map(ledger => {
     kind = ledger.kind
-    "{kind.name} fund pays {amount(ledger.payments[event])} of {amount(kind.bill(visit))}"
+    paid = ledger.payments[earlier_visits]
+    "{kind.name} fund pays {amount(paid)} of {amount(kind.bill(visit))}"
   })
 
   "  reserves: {payments.join(", ")}"
