@@ -144,8 +144,7 @@ pub fn Fleet.look_over(edit self, plan: Plan, day: Int, flight: Int) {
   claim if fails NoPackage(stop) { not stays_in_service(stop.engine, plan, day) }
 
   // Every other one comes off and is rebuilt.
-  spec usual =
-    plan.policy.target(plan.deal.return_conditions, plan.rest_of_lease(flight), plan.days_left(day))
+  spec usual = plan.usual_target(day, flight)
   claim if succeeds {
     every at, before in old @members {
       if not stays_in_service(before.engine, plan, day) {
@@ -173,11 +172,7 @@ pub fn Fleet.look_over(edit self, plan: Plan, day: Int, flight: Int) {
         member.has_flown_on = true
       }
       :comes_off(cause) => {
-        target = plan.policy.target(
-          plan.deal.return_conditions,
-          plan.rest_of_lease(flight),
-          plan.days_left(day),
-        )
+        target = plan.usual_target(day, flight)
         work = shop.visit(edit member.engine, edit @shelf, plan.deal.packages, target, day)
           else fail NoPackage {
             policy: plan.policy.name,

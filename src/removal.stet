@@ -25,7 +25,7 @@ pub fn decide(plan: Plan, engine: Engine, day: Int) -> Decision {
   cause = plan.policy.removal_cause(engine) else return :no_action
 
   // Only margin can wait. A spent part's next flight would be beyond its limit.
-  can_wait = cause is :margin and plan.policy.is_in_last_days(plan.days_left(day))
+  can_wait = cause is :margin and plan.is_fly_on_day(day)
   if not can_wait { return :comes_off(cause) }
 
   // A tapered visit can leave an engine due, but it doesn't fly on until it's back.

@@ -11,20 +11,28 @@ spec fn is_timely(package: Package, plan: Plan, day: Int) -> Bool {
 }
 
 spec fn suits_today(package: Package, plan: Plan, engine: Engine, day: Int) -> Bool {
-  is_timely(package, plan, day) and is_enough(package, engine, plan.need_on(day))
+  is_timely(package, plan, day) and is_enough(package, engine, plan.need_today(day))
 }
 
 spec fn suits_its_own_need(package: Package, plan: Plan, engine: Engine, day: Int) -> Bool {
   is_timely(package, plan, day)
-    and is_enough(package, engine, plan.need_on(day, package.days))
-    and does_work(package, engine, plan.need_on(day, package.days))
+    and is_enough(
+      package,
+      engine,
+      plan.need_when_back(checked_on: day, back_on: day + package.days),
+    )
+    and does_work(
+      package,
+      engine,
+      plan.need_when_back(checked_on: day, back_on: day + package.days),
+    )
 }
 
 pub fn decide(plan: Plan, engine: Engine, day: Int) -> Decision {
   spec packages = plan.deal.packages
   spec is_today_in_reach = any package in packages { suits_today(package, plan, engine, day) }
 
-  claim (result is :no_need) == engine.meets(plan.need_on(day))
+  claim (result is :no_need) == engine.meets(plan.need_today(day))
 
   // The check never gives up on an engine while a listed package qualifies.
   claim if result is :no_package {
@@ -34,7 +42,7 @@ pub fn decide(plan: Plan, engine: Engine, day: Int) -> Decision {
 
   // If today's target can be met in time, the cheapest package that does so is used.
   claim if result is :rebuild(package, target) and is_today_in_reach {
-    target == plan.need_on(day)
+    target == plan.need_today(day)
       and suits_today(package, plan, engine, day)
       and every other in packages {
         if suits_today(other, plan, engine, day) { package.price <= other.price }
@@ -43,7 +51,7 @@ pub fn decide(plan: Plan, engine: Engine, day: Int) -> Decision {
 
   // Otherwise it's the cheapest that meets the engine's need on the day that it's back.
   claim if result is :rebuild(package, target) and not is_today_in_reach {
-    target == plan.need_on(day, package.days)
+    target == plan.need_when_back(checked_on: day, back_on: day + package.days)
       and suits_its_own_need(package, plan, engine, day)
       and every other in packages {
         if suits_its_own_need(other, plan, engine, day) { package.price <= other.price }
@@ -55,7 +63,7 @@ pub fn decide(plan: Plan, engine: Engine, day: Int) -> Decision {
     packages.has(package) and is_timely(package, plan, day) and does_work(package, engine, target)
   }
 
-  today = plan.need_on(day)
+  today = plan.need_today(day)
   if engine.meets(today) { return :no_need }
 
   timely = plan.deal.packages.filter(package => day + package.days <= plan.deal.lease_days())
@@ -65,10 +73,10 @@ pub fn decide(plan: Plan, engine: Engine, day: Int) -> Decision {
 
   // An engine makes no flights in the shop, so it needs less by the time that it's back.
   qualified = timely.filter(package => {
-    need = plan.need_on(day, package.days)
+    need = plan.need_when_back(checked_on: day, back_on: day + package.days)
     package.reaches(engine, need) and package.changes(engine, need)
   })
 
   package = shop.cheapest(qualified) else return :no_package
-  :rebuild(package, plan.need_on(day, package.days))
+  :rebuild(package, plan.need_when_back(checked_on: day, back_on: day + package.days))
 }
