@@ -248,7 +248,7 @@ fn Fleet.rebuild_for_return(edit self, plan: Plan, day: Int) {
         work = shop.carry_out(edit member.engine, edit @shelf, package, target, day)
         @events.push(:visit(member.take_off_wing(day, :return_check, target, work)))
       }
-      // It flies on, and the final inspection judges it.
+      // It stays in service under the usual rules, and the final inspection judges it.
       :no_package => @events.push(:no_visit(day, member.engine.name))
     }
 

@@ -51,7 +51,7 @@ pub data OtherPackage {
 fn degrees(whole: Int) -> Celsius { Celsius.units(whole * 1_000_000_000) }
 
 pub fn Choices.deal(self) -> Deal {
-  var deal = samples.small_deal()
+  var deal = samples.basic_deal()
   deal.engines = List.filled_by(3, at => {
     DeliveredEngine {
       name: "E{at}",

@@ -105,7 +105,12 @@ pub spec fn earned(kind: Kind, rate: Int, usage: Usage) -> Int {
 }
 
 // At each visit, all that the engine's fund has had covers all that's been claimed from it.
-pub spec fn is_enough(rate: Int, kind: Kind, engines: [DeliveredEngine], events: [Event]) -> Bool {
+pub spec fn pays_every_claim(
+  rate: Int,
+  kind: Kind,
+  engines: [DeliveredEngine],
+  events: [Event],
+) -> Bool {
   every at, event in events {
     if event is :visit(visit) and visit.place < engines.size {
       claims_of(visit.place, kind, events[..at + 1])
@@ -138,14 +143,14 @@ pub fn Ledger.new(kind: Kind, deal: Deal, events: [Event]) -> Ledger {
   claim result.kind == kind
   claim result.keeps_funds_apart(deal.engines, events)
   claim result.has_every_bill(events)
-  claim result.has_no_shortfall() == is_enough(kind.rate(deal), kind, deal.engines, events)
+  claim result.has_no_shortfall() == pays_every_claim(kind.rate(deal), kind, deal.engines, events)
 
   rate = kind.rate(deal)
   var ledger = Ledger { kind, funds: deal.engines.map(engine => Fund.new(kind.opening(engine))) }
   for at, event in events {
     invariant ledger.kind == kind and ledger.keeps_funds_apart(deal.engines, events[..at])
     invariant ledger.has_every_bill(events[..at])
-    invariant ledger.has_no_shortfall() == is_enough(rate, kind, deal.engines, events[..at])
+    invariant ledger.has_no_shortfall() == pays_every_claim(rate, kind, deal.engines, events[..at])
 
     match event {
       :visit(visit) => ledger.settle(rate, visit)

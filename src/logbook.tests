@@ -5,7 +5,7 @@ import ./main { refusal, with_tool }
 import ./model
 import ./model_report { plain_lines }
 import ./samples {
-  checked_deal, core_package, eventful_json, first_logbook, small_deal, small_json, spare_json,
+  basic_deal, checked_deal, core_package, eventful_json, first_logbook, small_json, spare_json,
 }
 import ./summary { TrialCount }
 
@@ -162,7 +162,7 @@ test "engines that fly on among other visits are logged and reported as the plai
 }
 
 test "a lease with no shop visits has a logbook and a report" {
-  var deal = small_deal()
+  var deal = basic_deal()
   deal.lease_months = 1
   deal.engines[0].flown = 0
   expect plain_lines(show_logbook(deal, LogbookOptions { policy: "modest" }))

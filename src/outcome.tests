@@ -1,15 +1,15 @@
 import ./deal { DeliveredEngine, SparePart }
-import ./samples { first_outcome, small_deal }
+import ./samples { basic_deal, first_outcome }
 
 test "the bill has the package, the new part and the grounded days" {
-  outcome = first_outcome(small_deal())
+  outcome = first_outcome(basic_deal())
   expect outcome.bill == Bill { packages: 500, new_parts: 5000, grounding: 50, penalties: 0 }
   expect outcome.bill.total() == 5550 and outcome.package_uses == [0, 0, 1]
   expect outcome.wasted_flights == 0 and not outcome.is_miss()
 }
 
 test "a part that's removed early is thrown away, but an unused spare isn't" {
-  var deal = small_deal()
+  var deal = basic_deal()
   deal.engines[0].margin_c = 3
   deal.spare_parts = [SparePart { part: "hub", flown: 0 }]
   outcome = first_outcome(deal)
@@ -17,7 +17,7 @@ test "a part that's removed early is thrown away, but an unused spare isn't" {
 }
 
 test "a spare engine that never flew can miss the return, and is charged once" {
-  var deal = small_deal()
+  var deal = basic_deal()
   deal.lease_months = 1
   deal.engines[0].flown = 0
   deal.engines.push(DeliveredEngine { name: "B", margin_c: 19, flown: 71 })
@@ -26,7 +26,7 @@ test "a spare engine that never flew can miss the return, and is charged once" {
 }
 
 test "an engine that's rebuilt too late is a miss, even with no penalty" {
-  var deal = small_deal()
+  var deal = basic_deal()
   deal.lease_months = 1
   deal.engines[0].flown = 74
   deal.return_conditions.penalty_per_engine = 0

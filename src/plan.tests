@@ -1,5 +1,5 @@
 import ./handback { ReturnConditions }
-import ./samples { small_deal }
+import ./samples { basic_deal }
 
 const fixed = Policy {
   name: "fixed",
@@ -15,7 +15,7 @@ const strict = ReturnConditions { margin_c: 20, part_flights: 30 }
 // A lease of 913 days, with one flight a day at 0.1 degrees a flight. So from day 903, or flight
 // 903, there are 10 flights and 1 degree to go.
 fn long_plan(policy: Policy, return_conditions: ReturnConditions) -> Plan {
-  Plan.new(Deal { ..small_deal(), lease_months: 30, return_conditions }, policy, 1)
+  Plan.new(Deal { ..basic_deal(), lease_months: 30, return_conditions }, policy, 1)
 }
 
 test "only a tapered target falls as the return nears, and it never rises" {

@@ -2,7 +2,7 @@
 import arrays
 import parallel
 import ./deal { Deal }
-import ./ledger { ByKind, Kind, Ledger, Totals, is_enough }
+import ./ledger { ByKind, Kind, Ledger, Totals, pays_every_claim }
 import ./outcome { Outcome }
 import ./plan { Plan }
 import ./rate { Cover, reaches }
@@ -35,7 +35,8 @@ data FundBooks { least_rate: Price?, totals: Totals, not_claimed: i128, steps: I
 
 // At this rate, no engine's fund of this kind is short in the trial with this number.
 spec fn covers(rate: Int, kind: Kind, plan: Plan, number: Int) -> Bool {
-  trial.run(plan, number) returns flown and is_enough(rate, kind, plan.deal.engines, flown.events)
+  trial.run(plan, number) returns flown
+    and pays_every_claim(rate, kind, plan.deal.engines, flown.events)
 }
 
 // The list says, for each trial in turn, whether this rate covers it.
@@ -144,7 +145,7 @@ fn run_trial(plan: Plan, number: Int) -> (Books, List<Totals>) {
 fn FundBooks.new(ledger: Ledger, deal: Deal, events: [Event]) -> FundBooks {
   claim (result.totals.shortfall > 0) == not ledger.has_no_shortfall()
   claim every rate: Price {
-    reaches(rate, result.least_rate) == is_enough(rate, ledger.kind, deal.engines, events)
+    reaches(rate, result.least_rate) == pays_every_claim(rate, ledger.kind, deal.engines, events)
   }
 
   FundBooks {

@@ -1,6 +1,6 @@
 import ./deal { Reserves }
 import ./generated { Choices, FewTrials }
-import ./samples { first_plan, small_deal }
+import ./samples { basic_deal, first_plan }
 
 test "a quoted rate, put in the deal, covers the share, and one less doesn't" (
   choices: Choices,
@@ -42,7 +42,7 @@ test "no money is made or lost, and the bills and misses are compare's" (
 }
 
 test "trials beyond the first batch are each flown once, under their own numbers" {
-  var deal = small_deal()
+  var deal = basic_deal()
   deal.lease_months = 1
   deal.wear.spread_percent = 50
   deal.engines[0].margin_c = 3

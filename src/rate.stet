@@ -1,6 +1,6 @@
 // Finds the least reserve rate that's enough, for one trial and for a share of many.
 import ./deal { DeliveredEngine }
-import ./ledger { Kind, claims_of, is_claimed, is_enough }
+import ./ledger { Kind, claims_of, is_claimed, pays_every_claim }
 import ./record { Event }
 import ./units { Price }
 
@@ -12,7 +12,7 @@ pub spec fn reaches(rate: Int, least: Price?) -> Bool { least is some(price) and
 // The least rate at which no engine has a shortfall in this trial, or none if no price is enough.
 pub fn least_for_trial(kind: Kind, engines: [DeliveredEngine], events: [Event]) -> Price? {
   claim every rate: Price {
-    is_enough(rate, kind, engines, events) == reaches(rate, result)
+    pays_every_claim(rate, kind, engines, events) == reaches(rate, result)
   }
 
   var least: Price = 0, claimed = List.filled(engines.size, i128(0))
@@ -20,7 +20,7 @@ pub fn least_for_trial(kind: Kind, engines: [DeliveredEngine], events: [Event]) 
     invariant claimed.size == engines.size
     invariant every place, total in claimed { total == claims_of(place, kind, events[..at]) }
     invariant every rate: Price {
-      is_enough(rate, kind, engines, events[..at]) == (rate >= least)
+      pays_every_claim(rate, kind, engines, events[..at]) == (rate >= least)
     }
 
     :visit(visit) = event else continue

@@ -1,7 +1,7 @@
 import ./deal { Deal, Reserves }
 import ./generated { Choices }
 import ./ledger { Ledger }
-import ./samples { first_trial, small_deal }
+import ./samples { basic_deal, first_trial }
 
 fn least(kind: Kind, deal: Deal) -> Price? {
   least_for_trial(kind, deal.engines, first_trial(deal).events)
@@ -9,7 +9,7 @@ fn least(kind: Kind, deal: Deal) -> Price? {
 
 // Its one visit comes after 50 flights of an hour, and claims 500 and 5,000.
 test "the least rate earns what the opening balance lacks, by the start of the visit" {
-  var deal = small_deal()
+  var deal = basic_deal()
   expect least(:restoration, deal) == 10 and least(:parts, deal) == 100
 
   deal.engines[0].restoration_fund = 49
@@ -21,7 +21,7 @@ test "the least rate earns what the opening balance lacks, by the start of the v
 }
 
 test "no rate pays for a visit that comes before the first flight" {
-  var deal = small_deal()
+  var deal = basic_deal()
   deal.engines[0].flown_by_part["disk"] = 100
   deal.engines[0].restoration_fund = 499
   expect least(:restoration, deal) is none

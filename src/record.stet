@@ -40,5 +40,5 @@ pub data Visit {
 // How much one engine has flown since delivery.
 pub data Usage { flights: Int = 0, minutes: Int = 0 }
 
-// An engine couldn't fly on, and no listed package would have brought it to the policy's target.
+// An engine had to come off, and no listed package would have brought it to the policy's target.
 pub data NoPackage { policy: Name, trial: Int, day: Int, engine: Engine, target: Standard }

@@ -1,7 +1,7 @@
 // Decides what the return check does with one engine.
 import ./engine { Engine, Standard }
 import ./plan { Plan }
-import ./shop { Package, does_work, is_enough }
+import ./shop { Package, does_work, meets_target }
 
 pub type Decision = no_need | rebuild(package: Package, target: Standard) | no_package
 
@@ -11,21 +11,14 @@ spec fn is_timely(package: Package, plan: Plan, day: Int) -> Bool {
 }
 
 spec fn suits_today(package: Package, plan: Plan, engine: Engine, day: Int) -> Bool {
-  is_timely(package, plan, day) and is_enough(package, engine, plan.need_today(day))
+  is_timely(package, plan, day) and meets_target(package, engine, plan.need_today(day))
 }
 
 spec fn suits_its_own_need(package: Package, plan: Plan, engine: Engine, day: Int) -> Bool {
+  need = plan.need_when_back(checked_on: day, back_on: day + package.days)
   is_timely(package, plan, day)
-    and is_enough(
-      package,
-      engine,
-      plan.need_when_back(checked_on: day, back_on: day + package.days),
-    )
-    and does_work(
-      package,
-      engine,
-      plan.need_when_back(checked_on: day, back_on: day + package.days),
-    )
+    and meets_target(package, engine, need)
+    and does_work(package, engine, need)
 }
 
 pub fn decide(plan: Plan, engine: Engine, day: Int) -> Decision {

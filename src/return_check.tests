@@ -3,7 +3,7 @@ import ./deal { Deal, DeliveredEngine, SparePart }
 import ./handback
 import ./policy { Policy }
 import ./samples {
-  checked_deal, core_package, first_logbook, first_outcome, first_trial, fly_on_deal, small_deal,
+  basic_deal, checked_deal, core_package, first_logbook, first_outcome, first_trial, fly_on_deal,
   visit_log,
 }
 import ./units { Celsius, Days, Degrees, Flights }
@@ -11,7 +11,7 @@ import ./units { Celsius, Days, Degrees, Flights }
 // When an engine is checked, and whether it needs a visit
 
 test "the return check rebuilds only an engine that would miss" {
-  var deal = small_deal()
+  var deal = basic_deal()
   deal.policies[0].return_check_days = 20
   deal.return_conditions.part_flights = 34
   expect visit_log(first_trial(deal)) == ["50 A part_limit core"]
@@ -21,7 +21,7 @@ test "the return check rebuilds only an engine that would miss" {
 }
 
 test "the return check waits for an engine that's in the shop" {
-  var deal = small_deal()
+  var deal = basic_deal()
   deal.policies[0].return_check_days = 69
   deal.return_conditions.part_flights = 0
   deal.return_conditions.margin_c = 70
@@ -29,7 +29,7 @@ test "the return check waits for an engine that's in the shop" {
 }
 
 test "an engine that falls due on the day of the return check still gets the usual target" {
-  var deal = small_deal()
+  var deal = basic_deal()
   deal.policies[0].return_check_days = 71
   deal.policies[0].target_margin_c = 80
   deal.return_conditions.part_flights = 0
@@ -38,7 +38,7 @@ test "an engine that falls due on the day of the return check still gets the usu
 
 // Sixty days with one flight a week, on days 6, 13 and so on up to 55.
 fn weekly_deal(disk_flown: Flights, shop_days: Days, check_days: Days) -> Deal {
-  var deal = small_deal()
+  var deal = basic_deal()
   deal.lease_months = 2
   deal.routes[0].flights_per_week = 1
   deal.engines[0].flown = disk_flown
@@ -231,7 +231,7 @@ test "the logbook says when the return check gives up on an engine that then mis
 
 // The "fan" package is cheaper and would save enough flights too, but it would change nothing.
 test "a package can get an engine through by the flights that it saves, if it does some work" {
-  var deal = small_deal()
+  var deal = basic_deal()
   deal.policies[0].return_check_days = 8
   deal.return_conditions.part_flights = 35
   trial = first_trial(deal)
@@ -249,7 +249,7 @@ test "of packages with the same price that meet their own need, the quickest and
 }
 
 test "the return check pays for no visit that would fall short" {
-  var deal = small_deal()
+  var deal = basic_deal()
   deal.policies[0].return_check_days = 20
   deal.return_conditions.margin_c = 90
   expect visit_log(first_trial(deal)) == ["50 A part_limit core"]
@@ -436,7 +436,7 @@ test "an earlier return check aims for remove_below_c even if a package would en
 // Whether it prevents misses
 
 test "a return check that's too late for the shop leaves the engine to miss, and pays for no visit" {
-  var deal = small_deal()
+  var deal = basic_deal()
   deal.packages[2].days = 9
   deal.policies[0].return_check_days = 8
   deal.return_conditions.part_flights = 39
@@ -474,7 +474,7 @@ data CloseCall {
 }
 
 fn CloseCall.deal(self) -> Deal {
-  var deal = small_deal()
+  var deal = basic_deal()
   deal.lease_months = if @is_long { 2 } else { 1 }
   deal.routes[0].flights_per_week = 1 + @flights_per_week % 10
   deal.engines_on_wing = if @has_spare { 1 } else { 2 }

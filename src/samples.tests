@@ -54,7 +54,7 @@ pub const plain_json: Str = embed "../test/reserves/plain.json"
 pub const spare_json: Str = embed "../test/reserves/spare.json"
 
 // A lease that can be worked out by hand: 121 days of one flight a day, at 0.1 degrees a flight.
-pub fn small_deal() -> Deal {
+pub fn basic_deal() -> Deal {
   Deal {
     lease_months: 4,
     engines_on_wing: 1,
@@ -78,7 +78,7 @@ pub fn core_package(name: Name, price: Price, days: Days, restores: Degrees = 80
 // Sixty days of one flight a day, at 0.1 degrees a flight, with a return check.
 pub fn checked_deal(margin: Degrees, return_margin: Degrees, check_days: Days) -> Deal {
   Deal {
-    ..small_deal(),
+    ..basic_deal(),
     lease_months: 2,
     modules: ["core"],
     parts: [PartKind { ..disk, price: 500 }],
@@ -104,7 +104,7 @@ pub fn checked_deal(margin: Degrees, return_margin: Degrees, check_days: Days) -
 // which is the first of the policy's last days.
 pub fn fly_on_deal() -> Deal {
   Deal {
-    ..small_deal(),
+    ..basic_deal(),
     lease_months: 1,
     routes: [Route { name: "hop", flights_per_week: 7, hours: 2.0 }],
     wear: Wear { c_per_1000_flights: 1000.0 },

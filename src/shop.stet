@@ -32,7 +32,7 @@ pub fn Package.changes(self, engine: Engine, target: Standard) -> Bool {
 }
 
 // What it means for a package to meet a target, said without the code's helpers.
-pub spec fn is_enough(package: Package, engine: Engine, target: Standard) -> Bool {
+pub spec fn meets_target(package: Package, engine: Engine, target: Standard) -> Bool {
   has_margin = engine.margin.units >= target.margin.units
     or (package.restores_margin_to_c is some(restored) and restored >= target.margin)
   mends_damage = every module in engine.damaged_modules { package.opens.has(module) }
@@ -79,14 +79,15 @@ pub fn visit(
   day: Int,
 ) -> Work? {
   // The visit uses the cheapest listed package that meets the target.
-  claim (result is not none) == any package in packages { is_enough(package, old engine, target) }
+  claim (result is not none)
+    == any package in packages { meets_target(package, old engine, target) }
   claim if result is some(work) {
-    packages.has(work.package) and is_enough(work.package, old engine, target)
+    packages.has(work.package) and meets_target(work.package, old engine, target)
   }
 
   claim if result is some(work) {
     every other in packages {
-      if is_enough(other, old engine, target) { work.package.price <= other.price }
+      if meets_target(other, old engine, target) { work.package.price <= other.price }
     }
   }
 
@@ -119,7 +120,7 @@ pub fn carry_out(
   target: Standard,
   day: Int,
 ) -> Work {
-  proved require is_enough(package, engine, target)
+  proved require meets_target(package, engine, target)
   claim result.package == package
 
   // Nobody pays for a visit that leaves the engine short, or with less margin than it came with.

@@ -1,4 +1,4 @@
-import ./samples { first_plan, small_deal }
+import ./samples { basic_deal, first_plan }
 import ./units { Margin }
 
 expect Spread.new([7]) == Spread { total: 7, least: 7, p10: 7, median: 7, p90: 7, most: 7 }
@@ -8,7 +8,7 @@ expect Spread.new(List.filled_by(100, at => i128(100 - at)))
   == Spread { total: 5050, least: 1, p10: 10, median: 50, p90: 90, most: 100 }
 
 test "trials with no chance in them add up exactly" {
-  deal = small_deal()
+  deal = basic_deal()
   summary = run_trials(first_plan(deal), 3)
   expect (summary.cost.total, summary.cost.p90, summary.grounded_days.total) == (16_650, 5550, 15)
   expect summary.visits_by_cause == [0, 3, 0, 0] and summary.package_uses == [0, 0, 3]
@@ -16,7 +16,7 @@ test "trials with no chance in them add up exactly" {
 }
 
 test "the misses are the trials whose engine ends under the return margin" {
-  var deal = small_deal()
+  var deal = basic_deal()
   deal.wear.spread_percent = 50
   deal.return_conditions.margin_c = 56
   plan = first_plan(deal)

@@ -4,7 +4,7 @@ import ./engine { Damage }
 import ./generated { Choices }
 import ./policy { Policy }
 import ./record { NoPackage, Usage }
-import ./samples { first_logbook, first_plan, first_trial, fly_on_deal, small_deal, visit_log }
+import ./samples { basic_deal, first_logbook, first_plan, first_trial, fly_on_deal, visit_log }
 import ./shop { Package }
 import ./summary { TrialCount }
 import ./timetable { Route }
@@ -15,7 +15,7 @@ fn Trial.counts(self, engine: Int) -> List<Int> {
 }
 
 test "a part flies its last flight and no more, and the aircraft waits for the shop" {
-  trial = first_trial(small_deal())
+  trial = first_trial(basic_deal())
   expect visit_log(trial) == ["50 A part_limit core"]
   expect (trial.grounded_days, trial.flights) == (5, 116)
   expect trial.counts(0) == [166, 66] and trial.engines[0].margin == Margin(58.4)
@@ -23,13 +23,13 @@ test "a part flies its last flight and no more, and the aircraft waits for the s
 }
 
 test "an engine comes off when its margin runs out" {
-  var deal = small_deal()
+  var deal = basic_deal()
   deal.engines[0].margin_c = 3
   expect visit_log(first_trial(deal)) == ["31 A margin core"]
 }
 
 test "each flight wears the engine by its own route" {
-  var deal = small_deal()
+  var deal = basic_deal()
   deal.lease_months = 1
   deal.routes = [
     Route { name: "mild", flights_per_week: 6, hours: 1.0 },
@@ -75,7 +75,7 @@ test "hours, severity and dust all wear an engine, and the first of the quickest
 }
 
 test "a spare takes over at once, and stays on the wing" {
-  var deal = small_deal()
+  var deal = basic_deal()
   deal.engines.push(DeliveredEngine { name: "B", margin_c: 70, flown: 0 })
   trial = first_trial(deal)
   expect (trial.grounded_days, trial.flights) == (0, 121)
@@ -87,7 +87,7 @@ fn Trial.year_ends(self) -> List<List<Usage>> {
 }
 
 test "an engine's usage counts only the flights that it makes, each by its own route" {
-  var deal = small_deal()
+  var deal = basic_deal()
   deal.engines.push(DeliveredEngine { name: "B", margin_c: 70, flown: 0 })
   deal.routes = [
     Route { name: "short", flights_per_week: 6, hours: 1.0 },
@@ -102,7 +102,7 @@ test "an engine's usage counts only the flights that it makes, each by its own r
 }
 
 test "a year ends after day 365.25 times its number, and the last with the return" {
-  var deal = small_deal()
+  var deal = basic_deal()
   for edit package in deal.packages { package.days = 0 }
   deal.lease_months = 12
   expect first_trial(deal).year_ends().map(usages => Int(usages[0].flights)) == [365]
@@ -113,21 +113,21 @@ test "a year ends after day 365.25 times its number, and the last with the retur
 }
 
 test "an engine that's delivered with a spent part goes straight to the shop" {
-  var deal = small_deal()
+  var deal = basic_deal()
   deal.engines[0].flown_by_part["disk"] = 100
   deal.spare_parts = [SparePart { part: "disk", flown: 20 }]
   expect visit_log(first_trial(deal)) == ["0 A part_limit core", "85 A part_limit full"]
 }
 
 test "damage takes an engine off before its next flight" {
-  var deal = small_deal()
+  var deal = basic_deal()
   deal.engines[0].flown = 0
   deal.damage = [Damage { name: "bird", per_1000_flights: 1000.0, module: "fan" }]
   expect visit_log(first_trial(deal))[..2] == ["1 A damage fan", "4 A damage fan"]
 }
 
 test "two modules that are damaged on one flight both have to be opened" {
-  var deal = small_deal()
+  var deal = basic_deal()
   deal.engines[0].flown = 0
   deal.damage = [
     Damage { name: "bird", per_1000_flights: 1000.0, module: "fan" },
@@ -152,7 +152,7 @@ test "an engine is damaged on the same of its flights under every policy" (
   seed: Int,
   number: TrialCount,
 ) {
-  var deal = small_deal()
+  var deal = basic_deal()
   deal.lease_months = 12
   deal.wear.spread_percent = 50
   deal.damage = [Damage { name: "bird", per_1000_flights: 50.0, module: "fan" }]
@@ -175,7 +175,7 @@ test "an engine is damaged on the same of its flights under every policy" (
 }
 
 test "a part that's too short for one engine finishes the lease in another" {
-  var deal = small_deal()
+  var deal = basic_deal()
   deal.engines = [
     DeliveredEngine { name: "A", margin_c: 0.95, flown: 20 },
     DeliveredEngine { name: "B", margin_c: 70, flown: 0 },
@@ -191,7 +191,7 @@ test "a part that's too short for one engine finishes the lease in another" {
 }
 
 test "a target that no package meets stops the trial" {
-  var deal = small_deal()
+  var deal = basic_deal()
   deal.policies[0].target_margin_c = 81
   expect first_trial(deal) fails NoPackage { policy: "modest", trial: 1, day: 50, .. }
 }
