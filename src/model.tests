@@ -1,7 +1,7 @@
 // Compares whole trials with a plain model that calls none of the program's functions. Its engines
-// hold no parts. Instead it keeps a ledger, with one line for each part that says where it is.
+// hold no parts. Instead it keeps an inventory, with one line for each part that says where it is.
 import random
-import ./deal { Deal, Reserves }
+import ./deal { Deal, DeliveredEngine, Reserves }
 import ./generated { Choices }
 import ./outcome { Outcome }
 import ./policy { Policy }
@@ -14,6 +14,9 @@ import ./units { Celsius }
 
 pub data Line { serial: Int, kind: Int, left: Int, engine: Int?, was_removed: Bool = false }
 
+// The model's own kinds of fund, so that it shares none of the program's rules for them.
+pub type FundKind = restoration | parts
+
 pub data State {
   margin: Celsius,
   pace: Int,
@@ -24,14 +27,14 @@ pub data State {
   was_excused: Bool = false,
   flights: Int = 0,
   minutes: Int = 0,
-  funds: [Int; 2],  // for restoration, and for parts
+  funds: Map<FundKind, Int>,
 }
 
-// Money that moved, or didn't, for one engine's restoration fund (0) or parts fund (1).
+// Money that moved, or didn't, for one of an engine's funds.
 pub data Posting {
   day: Int,
   engine: Int,
-  fund: Int,
+  fund: FundKind,
   visit: Int? = none,  // its position in the log
   minutes: Int = 0,    // those of the flight that it's for
   paid_in: Int = 0,
@@ -65,7 +68,7 @@ pub data Model {
   days: Int,
   wear_to_go: List<Celsius>,  // for each flight, the usual wear of it and all that follow it
   minutes: List<Int>,         // of each flight of a week
-  ledger: List<Line> = [],
+  inventory: List<Line> = [],
   engines: List<State> = [],
   wing: List<Int> = [],
   log: List<Entry> = [],
@@ -110,6 +113,10 @@ fn minutes_of(route: Route) -> Int {
   (thousandths * 60 + 500) / 1000
 }
 
+pub fn opening_funds(engine: DeliveredEngine) -> Map<FundKind, Int> {
+  Map.of_pairs([(:restoration, engine.restoration_fund), (:parts, engine.parts_fund)])
+}
+
 fn Model.new(deal: Deal, policy: Policy, seed: Int, number: Int) -> Model {
   days = deal.lease_months * 36_525 / 1200
   week = week_of(deal.routes).map(route => usual_wear(deal, route))
@@ -124,7 +131,7 @@ fn Model.new(deal: Deal, policy: Policy, seed: Int, number: Int) -> Model {
     var first = random.stream(seed, number), rng = random.stream(first.next(), at)
     reach = 100 * deal.wear.spread_percent
     pace = rng.between(10_000 - reach, 10_000 + reach)
-    funds: [Int; 2] = [engine.restoration_fund, engine.parts_fund]
+    funds = opening_funds(engine)
     model.engines.push(State { margin: engine.margin_c, pace, rng, funds })
     for kind, part in deal.parts {
       flown = engine.flown_by_part.get(part.name) else engine.flown
@@ -143,11 +150,11 @@ fn Model.new(deal: Deal, policy: Policy, seed: Int, number: Int) -> Model {
 }
 
 fn Model.add_line(edit self, kind: Int, left: Int, engine: Int?) {
-  @ledger.push(Line { serial: @ledger.size + 1, kind, left, engine })
+  @inventory.push(Line { serial: @inventory.size + 1, kind, left, engine })
 }
 
 fn Model.short_lines(self, engine: Int, life: Int) -> List<Line> {
-  @ledger.filter(line => line.engine == engine and line.left < life)
+  @inventory.filter(line => line.engine == engine and line.left < life)
 }
 
 fn Model.is_good(self, engine: Int, margin: Celsius, life: Int) -> Bool {
@@ -200,8 +207,8 @@ fn Model.rebuild(
     @renew(engine, short.kind, life)
   }
 
-  @charge(day, engine, cause, 0, package.price)
-  @charge(day, engine, cause, 1, @part_cost - part_cost_before)
+  @charge(day, engine, cause, :restoration, package.price)
+  @charge(day, engine, cause, :parts, @part_cost - part_cost_before)
 
   edit state = @engines[engine]
   state.margin = left_with
@@ -209,7 +216,7 @@ fn Model.rebuild(
   state.shop_days_left = package.days
 }
 
-fn Model.charge(edit self, day: Int, engine: Int, cause: Str, fund: Int, bill: Int) {
+fn Model.charge(edit self, day: Int, engine: Int, cause: Str, fund: FundKind, bill: Int) {
   var posting = Posting { day, engine, fund, visit: @log.size - 1 }
   if cause == "damage" {
     posting.not_claimed = bill
@@ -228,8 +235,12 @@ fn Model.earn(edit self, day: Int, engine: Int, minutes: Int) {
   edit state = @engines[engine]
   before = state.minutes * rates.per_hour / 60
   state.minutes += minutes
-  earned: [Int; 2] = [state.minutes * rates.per_hour / 60 - before, rates.per_flight]
-  for fund, paid_in in earned {
+  for fund in FundKind.all {
+    paid_in = match fund {
+      :restoration => state.minutes * rates.per_hour / 60 - before
+      :parts => rates.per_flight
+    }
+
     state.funds[fund] += paid_in
     @postings.push(Posting { day, engine, fund, minutes, paid_in })
   }
@@ -237,14 +248,14 @@ fn Model.earn(edit self, day: Int, engine: Int, minutes: Int) {
 
 fn Model.renew(edit self, engine: Int, kind: Int, life: Int) {
   // Of spares with equal life, the one that has waited longest is used, so lines go to the back.
-  at = @ledger.find_where(line => line.engine == engine and line.kind == kind)
+  at = @inventory.find_where(line => line.engine == engine and line.kind == kind)
     else panic("it has one")
-  removed = @ledger.remove(at)
-  @ledger.push(Line { ..removed, engine: none, was_removed: true })
+  removed = @inventory.remove(at)
+  @inventory.push(Line { ..removed, engine: none, was_removed: true })
 
   part = @deal.parts[kind]
   for left in life..=part.flight_limit {
-    for edit line in @ledger {
+    for edit line in @inventory {
       if line.engine is none and line.kind == kind and line.left == left {
         line.engine = engine
         @swaps.push(Swap { visit: @log.size - 1, removed, fitted: line, is_bought: false })
@@ -257,7 +268,7 @@ fn Model.renew(edit self, engine: Int, kind: Int, life: Int) {
   @swaps.push(Swap {
     visit: @log.size - 1,
     removed,
-    fitted: @ledger[@ledger.size - 1],
+    fitted: @inventory[@inventory.size - 1],
     is_bought: true,
   })
 
@@ -275,7 +286,7 @@ fn Model.can_fly(edit self) -> Bool {
 fn Model.fly(edit self, day: Int, flight: Int) {
   wear = @wear_to_go[flight] - @wear_to_go[flight + 1]
   @flights += 1
-  for edit line in @ledger {
+  for edit line in @inventory {
     if line.engine is some(at) and @wing.has(at) { line.left -= 1 }
   }
 
@@ -380,7 +391,7 @@ fn Model.check_engine(edit self, day: Int, engine: Int) {
     var tried = copy self
     tried.rebuild(day, engine, "return check", package, own_margin, own_life)
     (before, after) = (@engines[engine], tried.engines[engine])
-    if (after.margin, after.broken, tried.ledger) == (before.margin, before.broken, @ledger) {
+    if (after.margin, after.broken, tried.inventory) == (before.margin, before.broken, @inventory) {
       continue
     }
 
@@ -446,7 +457,7 @@ pub fn Model.cost(self) -> Int {
 }
 
 fn Model.wasted(self) -> List<Line> {
-  @ledger.filter(line => line.was_removed and line.engine is none)
+  @inventory.filter(line => line.was_removed and line.engine is none)
 }
 
 pub fn Model.wasted_flights(self) -> Int { @wasted().sum(line => line.left) }
@@ -488,7 +499,7 @@ test "a trial agrees with the plain model" (choices: Choices, seed: Int, number:
   expect (flown.flights, flown.grounded_days) == (model.flights, model.grounded_days)
 
   for at, engine in flown.engines {
-    lines = model.ledger.filter(line => line.engine == at).sorted_by(line => line.kind)
+    lines = model.inventory.filter(line => line.engine == at).sorted_by(line => line.kind)
     expect engine.parts.map(part => (part.serial, part.kind.flight_limit - part.flown))
       == lines.map(line => (line.serial, line.left))
     expect engine.margin.units == model.engines[at].margin.units

@@ -1,7 +1,7 @@
 // What the commands should print, worked out from the plain model's trials. The lines here have
 // single spaces and no commas, so the layout is left to the reports that were checked by hand.
 import ./deal { Deal, Reserves }
-import ./model { Line, Model, Posting }
+import ./model { FundKind, Line, Model, Posting, opening_funds }
 import ./policy { Policy }
 import ./units { Celsius }
 
@@ -162,8 +162,18 @@ pub fn reserves(deal: Deal, seed: Int, trials: Size, cover: Int) -> List<Text> {
       all,
       runs => runs.rates(cover),
     )
-      + section("Restoration funds at {rates.per_hour} per hour", money, all, runs => runs.fund(0))
-      + section("Parts funds at {rates.per_flight} per flight", money, all, runs => runs.fund(1))
+      + section(
+        "Restoration funds at {rates.per_hour} per hour",
+        money,
+        all,
+        runs => runs.fund(:restoration),
+      )
+      + section(
+        "Parts funds at {rates.per_flight} per flight",
+        money,
+        all,
+        runs => runs.fund(:parts),
+      )
       + ["", "All funds by lease year", "policy year paid in paid out shortfall balance"]
       + all.flat_map(runs => runs.years(deal))
   })
@@ -171,11 +181,17 @@ pub fn reserves(deal: Deal, seed: Int, trials: Size, cover: Int) -> List<Text> {
 
 fn Runs.rates(self, cover: Int) -> List<Text> {
   misses = @trials.count(flown => flown.missed_engines() > 0)
-  [@quote(0, cover), @quote(1, cover), @average(0), @average(1), "{misses}"]
+  [
+    @quote(:restoration, cover),
+    @quote(:parts, cover),
+    @average(:restoration),
+    @average(:parts),
+    "{misses}",
+  ]
 }
 
 // Searches for the rate by trying it. None of the tests' deals needs as much as a billion.
-fn Runs.quote(self, fund: Int, cover: Int) -> Text {
+fn Runs.quote(self, fund: FundKind, cover: Int) -> Text {
   var too_low = -1, enough = 1_000_000_000
   if not @is_covered(fund, enough, cover) { return "none" }
   while too_low + 1 < enough {
@@ -186,17 +202,27 @@ fn Runs.quote(self, fund: Int, cover: Int) -> Text {
   "{enough}"
 }
 
-fn Runs.is_covered(self, fund: Int, rate: Int, cover: Int) -> Bool {
+fn Runs.is_covered(self, fund: FundKind, rate: Int, cover: Int) -> Bool {
   100 * @trials.count(flown => not runs_dry(flown, fund, rate)) >= cover * @trials.size
 }
 
+// The usage that the fund earns for, in sixtieths of an hour or of a flight.
+fn sixtieths(fund: FundKind, minutes: Int, flights: Int) -> Int {
+  match fund {
+    :restoration => minutes
+    :parts => 60 * flights
+  }
+}
+
 // Replays the flights and the claims at another rate, in sixtieths of a unit of money.
-fn runs_dry(flown: Model, fund: Int, rate: Int) -> Bool {
-  var held =
-    flown.deal.engines.map(engine => 60 * [engine.restoration_fund, engine.parts_fund][fund])
+fn runs_dry(flown: Model, fund: FundKind, rate: Int) -> Bool {
+  var held = flown.deal.engines.map(engine => 60 * opening_funds(engine)[fund])
   for posting in flown.postings {
     if posting.fund != fund { continue }
-    if posting.visit is none { held[posting.engine] += rate * [posting.minutes, 60][fund] }
+    if posting.visit is none {
+      held[posting.engine] += rate * sixtieths(fund, posting.minutes, flights: 1)
+    }
+
     held[posting.engine] -= 60 * (posting.paid_out + posting.shortfall)
     if held[posting.engine] < 0 { return true }
   }
@@ -204,19 +230,19 @@ fn runs_dry(flown: Model, fund: Int, rate: Int) -> Bool {
   false
 }
 
-fn Runs.average(self, fund: Int) -> Text {
+fn Runs.average(self, fund: FundKind) -> Text {
   claims =
     @trials.sum(flown => posted(flown, fund, posting => posting.paid_out + posting.shortfall))
-  sixtieths =
-    @trials.sum(flown => flown.engines.sum(state => [state.minutes, 60 * state.flights][fund]))
-  if sixtieths == 0 { "-" } else { "{(60 * claims + sixtieths - 1) / sixtieths}" }
+  usage =
+    @trials.sum(flown => flown.engines.sum(state => sixtieths(fund, state.minutes, state.flights)))
+  if usage == 0 { "-" } else { "{(60 * claims + usage - 1) / usage}" }
 }
 
-fn posted(flown: Model, fund: Int, figure: fn(Posting) -> Int) -> Int {
+fn posted(flown: Model, fund: FundKind, figure: fn(Posting) -> Int) -> Int {
   flown.postings.filter(posting => posting.fund == fund).sum(figure)
 }
 
-fn Runs.fund(self, fund: Int) -> List<Text> {
+fn Runs.fund(self, fund: FundKind) -> List<Text> {
   shortfalls = @trials.map(flown => posted(flown, fund, posting => posting.shortfall))
   [
     @mean(flown => posted(flown, fund, posting => posting.paid_in)),
@@ -288,12 +314,14 @@ pub fn logbook(deal: Deal, policy: Policy, seed: Int, number: Int) -> List<Text>
     findings = flown.findings_of(at)
     finding = if findings.is_empty() { "passes" } else { findings.join(" ") }
     lines.push("engine {deal.engines[at].name} {degrees(state.margin)}: {finding}")
-    for line in flown.ledger.filter(line => line.engine == at).sorted_by(line => line.kind) {
+    for line in flown.inventory.filter(line => line.engine == at).sorted_by(line => line.kind) {
       lines.push("{deal.parts[line.kind].name} {life(deal, line)}")
     }
 
     if deal.reserves is not none {
-      lines.push("reserves left: restoration fund {state.funds[0]} parts fund {state.funds[1]}")
+      lines.push(
+        "reserves left: restoration fund {state.funds[:restoration]} parts fund {state.funds[:parts]}"
+      )
     }
   }
 
