@@ -14,6 +14,9 @@ pub table Kind | title: Str    | unit: Str | steps_per_unit: Int {
 // One value for each kind of fund, at the position `Int(kind)`.
 pub type ByKind<T> = [T; Kind.all.size]
 
+// This runs in every trial, where `arrays.map` would cost allocations.
+pub fn by_kind<T: Owned>(value: fn(Kind) -> T) -> ByKind<T> { [value(:restoration), value(:parts)] }
+
 pub fn Kind.rate(self, deal: Deal) -> Price {
   reserves = deal.reserves else return 0
   match self {

@@ -1,8 +1,7 @@
 // Runs a policy's trials, and sums up what they mean for the reserves.
-import arrays
 import parallel
 import ./deal { Deal }
-import ./ledger { ByKind, Kind, Ledger, Totals, pays_every_claim }
+import ./ledger { ByKind, Kind, Ledger, Totals, by_kind, pays_every_claim }
 import ./outcome { Outcome }
 import ./plan { Plan }
 import ./rate { Cover, reaches }
@@ -99,7 +98,7 @@ pub fn run_trials(plan: Plan, trials: TrialCount, cover: Cover) -> Pricing {
   Pricing {
     trials: all.size,
     misses: all.count(books => books.is_miss),
-    funds: arrays.map(Kind.all, kind => {
+    funds: by_kind(kind => {
       FundSummary.new(kind, plan, all.map(books => books.funds[Int(kind)]), cover)
     }),
     closings,
@@ -129,10 +128,10 @@ fn run_trial(plan: Plan, number: Int) -> (Books, List<Totals>) {
   claim if succeeds { result.0.are_of(plan, number) }
 
   flown = trial.run(plan, number)
-  ledgers = arrays.map(Kind.all, kind => Ledger.new(kind, plan.deal, flown.events))
+  ledgers = by_kind(kind => Ledger.new(kind, plan.deal, flown.events))
   books = Books {
     is_miss: Outcome.new(plan.deal, flown).is_miss(),
-    funds: arrays.map(ledgers, ledger => FundBooks.new(ledger, plan.deal, flown.events)),
+    funds: by_kind(kind => FundBooks.new(ledgers[Int(kind)], plan.deal, flown.events)),
   }
 
   var closings = List<Totals>()
