@@ -1,9 +1,21 @@
 #!/bin/sh
 # Runs the built program on the example, at its real size and on real threads.
 set -eu
-deal="$(dirname "$0")/../examples/narrowbody.json"
+top="$(dirname "$0")/.."
+deal="$top/examples/narrowbody.json"
 
-"$PROGRAM" compare "$deal" > first
+# Runs this command as README.md shows it.
+as_shown() {
+  (cd "$top" && "$PROGRAM" "$1" $(sed -n "s|^    tmp/main $1 ||p" README.md))
+}
+
+# Prints what README.md quotes, from the line that starts so up to the next paragraph.
+quoted() {
+  sed -n "/^    $1/,/^[^ ]/p" "$top/README.md" | sed '$d' | sed '$d; s/^    //'
+}
+
+# README.md's options are the defaults, and the same options give the same report.
+as_shown compare > first
 "$PROGRAM" compare "$deal" > second
 diff first second
 
@@ -14,9 +26,13 @@ miss=$(sed -n '/^Trials that miss/,/^$/p' first | awk '$1 == "tapered" { print $
 grep -q '^Return.*: MISS$' missed
 grep -q '^Return.*: conditions met$' met
 
-# README.md quotes the first table, at 1,000 trials and seed 1, which are the defaults.
-sed -n '/^    Total cost$/,/^$/s/^    //p' "$(dirname "$0")/../README.md" > quoted
-sed -n '3,8p' first | diff quoted -
+# README.md quotes the first two tables, and the whole logbook of that miss.
+sed -n '3,8p' first > costs
+sed -n '10,15p' first > misses
+quoted 'Total cost$' | diff - costs
+quoted 'Trials that miss' | diff - misses
+quoted 'Policy tapered' | diff - missed
+as_shown logbook | diff - missed
 
 # At a return margin of 90, only an overhaul's days in the shop bring the need within its reach.
 sed 's/"margin_c": 15,/"margin_c": 90,/' "$deal" > strict.json
@@ -25,8 +41,9 @@ grep -Eq '^heavy +4 +0.4% ' strict
 
 # README.md quotes the rates too. Each covers 90% of the trials, and one less doesn't.
 "$PROGRAM" reserves "$deal" > priced
-sed -n '/^    Rates that cover/,/^$/s/^    //p' "$(dirname "$0")/../README.md" > quoted
-sed -n '3,8p' priced | diff quoted -
+as_shown reserves | diff - priced
+sed -n '3,8p' priced > rates
+quoted 'Rates that cover' | diff - rates
 
 # Prints how many trials of "medium" are short in each kind of fund, at the rates given.
 trials_short() {
