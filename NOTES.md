@@ -9,7 +9,7 @@ None.
 3. Each visit uses the cheapest listed package that meets its target. At the return check, only the packages that qualify count, as README.md sets out. The check never gives up on an engine while one does, and its visit always ends by the return and changes the engine.
 4. A trial that misses the return conditions is always reported as a miss, whether or not an engine flew on.
 5. The same deal and seed give the same report. Every policy faces the same luck, and its figures cover all of its trials, whichever other policies are listed.
-6. `fly_on_days` acts only in the last days. In them, neither the return check's target nor a tapered one depends on `remove_below_c`.
+6. `fly_on_days` changes nothing before the last days. In them, neither the return check's target nor a tapered one depends on `remove_below_c`.
 7. Reserves never change how a lease is flown, so a quoted rate can be put in the deal. With the same trials and seed, it covers the share asked for, and any lower rate doesn't.
 8. No fund goes below zero, and no money is made or lost: opening plus paid in equals paid out plus left, and every bill for packages and new parts is paid, short or not claimed.
 
@@ -18,17 +18,17 @@ None.
 ### Flying
 - A year is 365.25 days. A week's flights are spread evenly over its days, and flights lost to grounding aren't made up.
 - An engine's pace of wear is drawn evenly from the spread, once for each trial, and a visit doesn't change it.
-- A lease covers one aircraft. A spare is fitted at once and for free, first listed first, and stays on until it needs a visit itself. It has to meet the return conditions too.
+- A spare is fitted at once and for free, first listed first, and stays on until it needs a visit itself. It has to meet the return conditions too.
 - A day is grounded if it ends with the aircraft short of an engine, whether or not it had flights.
 
 ### Shop visits
-- An engine goes to the shop just before the first flight that it isn't fit for, so its margin can go under `remove_below_c`, and under zero, on the flight before. One that's damaged on the lease's last flight misses, unless its return check is still to come.
+- Unless it flies on, an engine goes to the shop just before the first flight that it isn't fit for, so its margin can go under `remove_below_c`, and under zero, on the flight before. One that's damaged on the lease's last flight misses, unless its return check is still to come.
 - The shop takes any number of engines at a time.
 - Of packages with the same price, the quickest is used, and then the first listed. No package lowers a margin.
 - A tapered target counts every remaining flight, even those during the visit.
 
 ### The return check and flying on
-- From the day of the return check on, an engine that isn't fit for its next flight has its usual visit at once, and is checked when it's back. It flies on instead only if that day is one of the last days, whenever the flight is.
+- From the day of the return check on, an engine that isn't fit for its next flight has its usual visit at once, and before any check that it's still to have. Whether it flies on instead goes by that day, and not by the day of the flight.
 - The check can be as late as the return itself, which the logbook numbers as the day after the lease's last.
 - The check's target can be above or below the usual one. It chooses a package by its listed price, whatever the grounded days cost, even one that only gets the engine through by keeping it from flying.
 - A tapered visit in the last days can leave an engine under `remove_below_c`. The logbook doesn't say that it flies on until it's back from the shop.
